@@ -1,0 +1,32 @@
+// What a doll is, and the limits on dolls.
+
+// There are twelve colors, and each comes plain or dotted.
+pub const color_count = 12
+pub const paint_count = 2 * color_count
+
+pub const max_girth = 9
+
+// These two keep a piece small enough to draw, and every fraction in it small enough for an Int.
+pub const max_nesting = 8
+pub const max_dolls = 1500
+
+pub type Paint = Int where 0 <= it < paint_count
+pub type Girth = Int where 1 <= it <= max_girth
+pub type Count = Int where 2 <= it <= 7
+
+// A doll's paint says what's inside it. One of bare wood is solid, and knocks once.
+//
+// Its girth is its share of its parent's time. A family's outermost doll has no parent, so its
+// girth is the number of bars that it lasts.
+pub data Doll { paint: Paint? = none, girth: Girth = 1, is_silent: Bool = false }
+
+pub type Insides = List<Doll> where 2 <= it.size <= 7
+
+// Why a change to the dolls can't be made.
+pub table Refusal | reason: Str {
+  contains_itself | "No doll can contain itself."
+  too_deep        | "Dolls nest only eight deep. The wood can't be carved any thinner."
+  too_many_dolls  | "That would put more than 1,500 dolls on the shelves."
+  too_long        | "An outermost doll lasts nine bars at most."
+  out_of_paint    | "All 24 paints are in use. Paint two dolls alike, or close one."
+}

@@ -1,0 +1,65 @@
+// What's inside the dolls of each paint. Dolls that are painted alike share their insides because
+// there's only this one copy of them.
+import ./doll { Doll, Insides, Paint, Refusal, max_nesting }
+
+// A paint's level is how many times its doll can be opened, one inside another.
+type Level = Int where it > 0
+
+// Every doll is of a lower level than the one that it's in, so none can contain itself.
+pub type Paintbox { pub readonly insides: Map<Paint, Insides>, levels: Map<Paint, Level> }
+  claim every paint, dolls in @insides {
+    @levels.get(paint) is some(level) and are_below(dolls, level, @levels)
+  }
+
+fn are_below(dolls: [Doll], level: Int, levels: Map<Paint, Level>) -> Bool {
+  dolls.all(doll => {
+    paint = doll.paint else return true
+    levels.get(paint) is some(inner) and inner < level
+  })
+}
+
+// Gives out levels from the smallest dolls up. A paint that never gets one contains itself, or
+// contains a paint that `insides` doesn't describe.
+pub fn Paintbox.new(take insides: Map<Paint, Insides>) -> Paintbox {
+  claim if succeeds { result.insides == insides }
+
+  var levels = Map<Paint, Level>()
+  for level in 1..=insides.size {
+    invariant every paint, given in levels {
+      insides.get(paint) is some(dolls) and are_below(dolls, given, levels)
+    }
+
+    for paint, dolls in insides {
+      invariant every other, given in levels {
+        insides.get(other) is some(others) and are_below(others, given, levels)
+      }
+
+      if not levels.has(paint) and are_below(dolls, level, levels) { levels[paint] = level }
+    }
+  }
+
+  if insides.any((paint, _) => not levels.has(paint)) { fail Refusal.contains_itself }
+  if levels.any((_, level) => level > max_nesting) { fail Refusal.too_deep }
+  Paintbox { insides, levels }
+}
+
+// The dolls that are directly inside this one.
+pub fn Paintbox.inside(self, doll: Doll) -> [Doll] {
+  paint = doll.paint else return []
+  @insides.get(paint) else return []
+}
+
+// However many times you open a doll and take out one of those inside it, you never come to
+// another with the same paint.
+pub proof fn no_doll_contains_itself(box: Paintbox, chain: [Doll]) {
+  require chain.size >= 2
+  require every i in 1..chain.size { box.inside(chain[i - 1]).has(chain[i]) }
+  claim chain[0].paint != chain[chain.size - 1].paint
+
+  prove every i in 1..chain.size { level_of(box, chain[i]) < level_of(box, chain[0]) }
+}
+
+spec fn level_of(box: Paintbox, doll: Doll) -> Int {
+  paint = doll.paint else return 0
+  box.levels.get(paint) else 0
+}
