@@ -1,0 +1,81 @@
+// A whole piece of music: up to three families of dolls, which share one paintbox.
+import ./doll { Doll, Insides, Paint, Refusal, max_dolls }
+import ./paintbox { Paintbox }
+
+pub const max_families = 3
+pub const shortest_bar = 500
+pub const longest_bar = 8000
+
+pub type BarMs = Int where shortest_bar <= it <= longest_bar
+
+// Each family's outermost doll.
+pub type Families = List<Doll> where 1 <= it.size <= max_families
+
+pub type Piece { pub readonly families: Families, pub readonly box: Paintbox, pub bar_ms: BarMs }
+
+// Where a doll stands. A family that's shorter than the loop is repeated, and `repeat` says which
+// time this is. `path` has the position of each doll on the way in from the outermost.
+pub data Place { family: Int, repeat: Int = 0, path: List<Int> = [] }
+
+// Paints that no doll wears are forgotten, which frees them to be used again.
+pub fn Piece.new(take families: Families, insides: Map<Paint, Insides>, bar_ms: BarMs) -> Piece {
+  box = Paintbox(paints_in_use(families, insides))
+  piece = Piece { families, box, bar_ms }
+  if piece.is_crowded() { fail Refusal.too_many_dolls }
+  piece
+}
+
+pub fn Piece.one_doll() -> Piece {
+  Piece([Doll {}], Map(), 2400) catch _ { panic("one bare doll breaks no rule") }
+}
+
+fn paints_in_use(families: [Doll], insides: Map<Paint, Insides>) -> Map<Paint, Insides> {
+  var used = Map<Paint, Insides>(), waiting: List<Doll> = copy families
+  while waiting.pop() is some(doll) {
+    if doll.paint is some(paint) and not used.has(paint) and insides.get(paint) is some(dolls) {
+      used[paint] = dolls
+      waiting.extend(dolls)
+    }
+  }
+
+  used
+}
+
+// This stops counting at the limit, since eight paints can describe millions of dolls.
+fn Piece.is_crowded(self) -> Bool {
+  var count = 0
+  for family, outermost in @families {
+    repeats = @repeats(family)
+    var waiting: List<Doll> = [outermost]
+    while waiting.pop() is some(doll) {
+      count += repeats
+      if count > max_dolls { return true }
+      waiting.extend(@box.inside(doll))
+    }
+  }
+
+  false
+}
+
+// How many bars pass before the families all start together again.
+pub fn Piece.loop_bars(self) -> Int {
+  var bars = 1
+  for doll in @families { bars = bars / bars.gcd(doll.girth) * doll.girth }
+  bars
+}
+
+pub fn Piece.repeats(self, family: Int) -> Int { @loop_bars() / @families[family].girth }
+
+pub fn Piece.doll_at(self, place: Place) -> Doll? {
+  var doll = try @families.get(place.family)
+  if not 0 <= place.repeat < @repeats(place.family) { return none }
+  for position in place.path { doll = try @box.inside(doll).get(position) }
+  doll
+}
+
+pub fn Place.parent(self) -> Place? {
+  if @path.is_empty() { return none }
+  Place { ..self, path: @path[..@path.size - 1] }
+}
+
+pub fn Place.child(self, position: Int) -> Place { Place { ..self, path: @path + [position] } }
