@@ -28,5 +28,6 @@ pub table Refusal | reason: Str {
   too_deep        | "Dolls nest only eight deep. The wood can't be carved any thinner."
   too_many_dolls  | "That would put more than 1,500 dolls on the shelves."
   too_long        | "An outermost doll lasts nine bars at most."
+  unknown_paint   | "No doll wears that paint."
   out_of_paint    | "All 24 paints are in use. Paint two dolls alike, or close one."
 }

@@ -42,15 +42,7 @@ pub fn parse(text: Str) -> Piece? {
     insides[paint] = try Insides.of(try parse_dolls(part.bytes[2..]))
   }
 
-  if not are_known(families, insides) or not insides.all((_, dolls) => are_known(dolls, insides)) {
-    return none
-  }
-
   Piece(families, insides, bar_ms) catch _ { return none }
-}
-
-fn are_known(dolls: [Doll], insides: Map<Paint, Insides>) -> Bool {
-  dolls.filter_map(doll => doll.paint).all(paint => insides.has(paint))
 }
 
 fn parse_paint(name: u8) -> Paint? { Paint.of(Int(name) - Int('A')) }

@@ -32,7 +32,8 @@ pub fn Piece.one_doll() -> Piece {
 fn paints_in_use(families: [Doll], insides: Map<Paint, Insides>) -> Map<Paint, Insides> {
   var used = Map<Paint, Insides>(), waiting: List<Doll> = copy families
   while waiting.pop() is some(doll) {
-    if doll.paint is some(paint) and not used.has(paint) and insides.get(paint) is some(dolls) {
+    if doll.paint is some(paint) and not used.has(paint) {
+      dolls = insides.get(paint) else fail Refusal.unknown_paint
       used[paint] = dolls
       waiting.extend(dolls)
     }

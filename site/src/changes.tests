@@ -1,0 +1,66 @@
+import ./helpers { Step, built_by, piece_of }
+import ./notation
+
+// The pieces here are written without their tempo.
+fn after(text: Str, path: [Int], change: Change, family: Int = 0) -> Text {
+  changed = apply(piece_of("2400_{text}"), Place { family, path }, change)
+  notation.write(changed).replace("2400_", "")
+}
+
+test "opening a bare doll gives it the first paint that's free" {
+  expect after("o", [], :open(3)) == "A_A.ooo"
+  expect after("B_B.o2o", [1], :open(7)) == "B_A.ooooooo_B.o2A"
+}
+
+test "opening a doll again keeps the dolls that still fit" {
+  expect after("A_A.2oo-o", [], :open(5)) == "A_A.2oo-ooo"
+  expect after("A_A.2ooB_B.oo", [], :open(2)) == "A_A.2oo"
+}
+
+test "a change inside one doll is made inside all that are painted alike" {
+  expect after("AB_A.B2B_B.ooo", [1, 2], :toggle_silence) == "AB_A.B2B_B.oo-o"
+  expect after("AB_A.B2B_B.ooo", [0], :set_girth(4), family: 1) == "AB_A.B2B_B.4ooo"
+}
+
+test "dolls that are painted alike don't share their own girth or silence" {
+  expect after("A_A.BB_B.oo", [1], :toggle_silence) == "A_A.B-B_B.oo"
+  expect after("A_A.BB_B.oo", [0], :set_girth(2)) == "A_A.2BB_B.oo"
+}
+
+test "a doll is repainted, closed or given a paint of its own" {
+  expect after("A_A.Bo_B.2oo", [1], :repaint(1)) == "A_A.BB_B.2oo"
+  expect after("A_A.Bo_B.2oo", [0], :repaint(none)) == "A_A.oo"
+  expect after("A_A.BB_B.2oo", [1], :give_own_paint) == "A_A.BC_B.2oo_C.2oo"
+}
+
+test "a doll can't take the paint of one around it, even by way of another family" {
+  expect after("A_A.oB_B.oo", [1, 0], :repaint(each(0, 1))) fails Refusal.contains_itself
+  expect after("AB_A.oo_B.Ao", [0], :repaint(1)) fails Refusal.contains_itself
+}
+
+test "a doll can't take a paint that has no insides" {
+  expect after("o", [], :repaint(2)) fails Refusal.unknown_paint
+}
+
+test "enclosing a family leaves its old doll the time that it had" {
+  expect after("A_A.ooo", [2], :enclose(2)) == "2B_A.ooo_B.Ao"
+  expect after("o3o", [], :enclose(3), family: 1) == "o9A_A.ooo"
+  expect after("5o", [], :enclose(2)) fails Refusal.too_long
+}
+
+test "families are added and removed" {
+  expect after("A_A.oo", [], :add_family) == "Ao_A.oo"
+  expect after("AB2o_A.oo_B.ooo", [], :remove_family, family: 1) == "A2o_A.oo"
+}
+
+test "the paints run out after 24" {
+  var text = "A_A.BCDo_B.EFGHIJK_C.LMNOPQR_D.STUVWX"
+  for letter in "EFGHIJKLMNOPQRSTUVWX".chars { text.add("_{letter}.oo") }
+  expect after(text, [3], :open(2)) fails Refusal.out_of_paint
+  expect after(text, [], :open(5)).starts_with("A_A.BCDoo_")
+}
+
+test "whatever can be built can be saved and read back" (steps: List<Step>) {
+  piece = built_by(steps)
+  expect notation.parse(notation.write(piece)) == piece
+}
