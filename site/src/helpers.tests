@@ -2,8 +2,11 @@ import ./changes { Change }
 import ./doll { Count }
 import ./notation
 import ./piece { Piece, Place, max_families }
+import ./timeline { Hit }
 
 pub fn piece_of(text: Str) -> Piece { notation.parse(text) else panic("can't read {text}") }
+
+pub fn hits_in(text: Str) -> List<Hit> { timeline.hits_of(timeline.unfold(piece_of(text))) }
 
 // A step opens some doll and then changes it. `turns` choose the way in to that doll.
 pub data Step { family: u8, turns: List<u8>, count: Count, change: Change }

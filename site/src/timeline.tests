@@ -1,0 +1,48 @@
+import ./helpers { Step, built_by, hits_in, piece_of }
+
+fn times(text: Str) -> List<Text> { hits_in(text).map(hit => hit.time.text()) }
+
+test "a fat doll takes a larger share, and a shared paint is heard at each size" {
+  expect times("2400_A_A.2BB_B.3oo") == ["0", "1/2", "2/3", "11/12"]
+}
+
+test "a silent doll keeps its time, and hushes all that's inside it" {
+  expect times("2400_A_A.-o-BB_B.oo") == ["2/3", "5/6"]
+  expect times("2400_-A_A.oo").is_empty()
+}
+
+test "each family repeats to the end of the loop" {
+  expect times("2400_2o3A_A.oo") == ["0", "2", "4", "0", "3/2", "3", "9/2"]
+}
+
+test "the thinnest doll that there can be is still exact" {
+  var text = "2400_A"
+  for i in 0..8 {
+    text.add("_{Char("ABCDEFGH"[i])}.9o9o9o9o9o9o{Char("BCDEFGHo"[i])}")
+  }
+
+  last = hits_in(text).last() else panic("there are hits")
+
+  // That's 55 to the power of 8.
+  expect last.length.text() == "1/83733937890625"
+  expect last.time.text() == "83733937890624/83733937890625"
+}
+
+test "a doll's span is found by its place" {
+  dolls = unfold(piece_of("2400_A2o_A.o2o"))
+  expect span_at(dolls, Place { family: 0, repeat: 1, path: [1] })
+    == Span { from: 4, to: 6, scale: 3 }
+  expect span_at(dolls, Place { family: 1, path: [0] }) is none
+}
+
+test "each family's bare dolls fill the loop from end to end" (steps: List<Step>) {
+  piece = built_by(steps)
+  var reached = piece.families.map(_ => Fraction(0, 1))
+  visit_all(unfold(piece), timed => {
+    if timed.doll.paint is not none { return }
+    expect timed.span.start() == reached[timed.place.family]
+    reached[timed.place.family] = timed.span.end()
+  })
+
+  expect reached.all(end => end == Fraction(piece.loop_bars(), 1))
+}
