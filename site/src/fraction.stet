@@ -65,6 +65,10 @@ proof fn lowest_terms_are_unique(a: Int, b: Int, c: Int, d: Int) {
   }
 }
 
+pub fn Fraction.is_before(self, other: Fraction) -> Bool {
+  i128(@top) * other.bottom < i128(other.top) * @bottom
+}
+
 // This rounds, so it's for drawing and sound, and never for deciding whether two times are equal.
 pub fn Fraction.to_float(self) -> F64 { F64(@top) / F64(@bottom) }
 
@@ -80,5 +84,5 @@ test "fractions that round to the same float are still told apart" {
   third = Fraction(1, 3)
   nearly = Fraction(100_000_000_000_000_000, 300_000_000_000_000_001)
   expect third.to_float() == nearly.to_float()
-  expect third != nearly
+  expect third != nearly and nearly.is_before(third)
 }

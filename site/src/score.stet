@@ -1,0 +1,42 @@
+// Everything that's worked out from a piece, for the page to draw and to play.
+import ./hearing { Blur, Track, near_miss_ms }
+import ./piece { Piece, Place }
+import ./threads { Thread, find_threads }
+import ./timeline { Hit, Timed }
+
+pub data Score {
+  loop_bars: Int,
+  bar_ms: Int,
+  dolls: List<Timed>,
+  tracks: List<Track>,
+  threads: List<Thread>,
+  threaded: Set<Place>,
+  near_misses: List<Place>,
+  blurs: List<Blur>,
+}
+
+pub fn Score.new(piece: Piece) -> Score {
+  (loop_bars, bar_ms) = (piece.loop_bars(), piece.bar_ms)
+  dolls = timeline.unfold(piece)
+  hits = timeline.hits_of(dolls)
+  tracks = List.filled_by(piece.families.size, family => {
+    Track { hits: hits.filter(hit => hit.place.family == family), loop_bars, bar_ms }
+  })
+
+  threads = find_threads(hits)
+  threaded = Set.of(threads.flat_map(thread => thread.hits.map(hit => hit.place)))
+  near_misses = hits
+    .filter(hit => not threaded.has(hit.place) and is_near_another(tracks, hit))
+    .map(hit => hit.place)
+  blurs = tracks.flat_map(track => track.blurs())
+  Score { loop_bars, bar_ms, dolls, tracks, threads, threaded, near_misses, blurs }
+}
+
+fn is_near_another(tracks: [Track], hit: Hit) -> Bool {
+  for family, track in tracks {
+    if family == hit.place.family { continue }
+    if track.ms_to_nearest(hit.time) is some(ms) and ms.abs() < near_miss_ms { return true }
+  }
+
+  false
+}
