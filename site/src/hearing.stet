@@ -13,8 +13,8 @@ pub const near_miss_ms = 20.0
 // What one family plays. The hits are in order, and go round again after `loop_bars`.
 pub data Track { hits: List<Hit>, loop_bars: Int, bar_ms: Int }
 
-// A run of hits that are too fast to hear. `from` and `to` are in bars.
-pub data Blur { first: Place, from: F64, to: F64, shortest_gap_ms: F64 }
+// A run of hits that are too fast to hear.
+pub data Blur { first: Place, from: Fraction, to: Fraction, shortest_gap_ms: F64 }
 
 // Only the last step rounds, so different times never come out as 0 ms apart.
 fn Track.ms_between(self, from: Fraction, to: Fraction, loops: Int) -> F64 {
@@ -37,9 +37,8 @@ pub fn Track.blurs(self) -> List<Blur> {
       continue
     }
 
-    from = hit.time.to_float()
-    to = @hits.get(index + 1)?.time.to_float() else F64(@loop_bars)
-    so_far = run else Blur { first: hit.place, from, to, shortest_gap_ms: gap }
+    to = @hits.get(index + 1)?.time else Fraction(@loop_bars, 1)
+    so_far = run else Blur { first: hit.place, from: hit.time, to, shortest_gap_ms: gap }
     run = Blur { ..so_far, to, shortest_gap_ms: min(gap, so_far.shortest_gap_ms) }
   }
 

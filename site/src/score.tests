@@ -2,7 +2,9 @@ import ./fraction { Fraction }
 import ./helpers { Step, built_by, piece_of }
 
 fn blurs_in(text: Str) -> List<(F64, F64, F64)> {
-  Score(piece_of(text)).blurs.map(blur => (blur.from, blur.to, blur.shortest_gap_ms))
+  Score(piece_of(text)).blurs.map(blur => {
+    (blur.from.to_float(), blur.to.to_float(), blur.shortest_gap_ms)
+  })
 }
 
 test "twenty hits a second can be heard, and any more can't" {

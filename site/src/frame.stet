@@ -1,0 +1,46 @@
+// The stage's coordinates. Time runs from left to right, and each family has a shelf.
+import ./fraction { Fraction }
+import ./span { Span }
+
+pub const margin = 22.0
+pub const shelf_thickness = 22.0
+
+const headroom = 10.0
+
+// A doll that's partly out of view is cut short this far past the edge.
+const overscan = 160.0
+
+// `window` is the time that's in view.
+pub data Frame { width: F64, height: F64, shelves: Int, window: Span }
+
+// This subtracts before it rounds, so that it's right however closely someone looks.
+pub fn Frame.x(self, time: Fraction) -> F64 {
+  past_start = i128(time.top) * @window.scale - i128(@window.from) * time.bottom
+  @x_of_share(F64(past_start) / F64(i128(@window.to - @window.from) * time.bottom))
+}
+
+pub fn Frame.playhead_x(self, bars: F64) -> F64 {
+  @x_of_share((bars - @window.start().to_float()) / @window.length().to_float())
+}
+
+fn Frame.x_of_share(self, share: F64) -> F64 {
+  (margin + share * (@width - 2.0 * margin)).clamp(-overscan, @width + overscan)
+}
+
+pub fn Frame.shows_moment(self, time: Fraction) -> Bool {
+  not time.is_before(@window.start()) and time.is_before(@window.end())
+}
+
+pub fn Frame.shows_some_of(self, span: Span) -> Bool {
+  span.start().is_before(@window.end()) and @window.start().is_before(span.end())
+}
+
+// The top of the shelf that a family stands on.
+pub fn Frame.shelf_y(self, family: Int) -> F64 {
+  @height * F64(family + 1) / F64(@shelves) - shelf_thickness
+}
+
+// The middle of a shelf's edge, where each hit has a bead.
+pub fn Frame.bead_y(self, family: Int) -> F64 { @shelf_y(family) + shelf_thickness / 2.0 }
+
+pub fn Frame.room_above_shelf(self) -> F64 { @shelf_y(0) - headroom }
