@@ -4,7 +4,7 @@ import ./frame { Frame }
 import ./piece { Place }
 import ./timeline { Timed }
 
-const largest_scale = 6.5
+const largest_scale = 10.0
 
 // `left` and `right` bound the doll's time. An open doll is that wide, and holds its dolls in a
 // belly with walls of thickness `wall`. A bare one stands at the left, where it knocks.
@@ -80,8 +80,8 @@ fn Shelf.add(edit self, timed: Timed, left: F64, right: F64, floor: F64) -> F64 
     figure.height = min(size * 1.6, figure.width * 3.0)
   } else {
     figure.width = room
-    figure.wall = min(size * 0.07, room * 0.04)
-    figure.head_radius = min(size * 0.24, room * 0.3)
+    figure.wall = min(min(size * 0.06, 8.0), room * 0.04)
+    figure.head_radius = min(size * 0.27, room * 0.3)
     figure.belly_height = @add_insides(timed, figure) + 3.0 * figure.wall
     figure.height = figure.belly_height + 2.3 * figure.head_radius
   }

@@ -1,0 +1,14 @@
+svg {
+  display: block;
+  width: 100%;
+  border-radius: 14px;
+  background: radial-gradient(ellipse at 50% 30%, #35191a, var(--stage) 75%);
+  user-select: none;
+}
+
+text { fill: currentColor; font: italic 15px var(--font-heading); }
+.shelf { fill: color-mix(in srgb, currentColor 22%, #24100a); }
+
+.doll { cursor: pointer; }
+.doll:hover { --mark: #fff6e055; }
+.doll[aria-pressed="true"] { --mark: #fff6e0; }

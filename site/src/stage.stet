@@ -1,0 +1,55 @@
+// The shelves, and the dolls that stand on them.
+import viewport
+import ./doll_art { DollArt }
+import ./frame { Frame, shelf_thickness }
+import ./layout { Figure, lay_out }
+import ./palette { wood_of }
+import ./span { Span }
+import ./studio
+import ./words
+
+// A unit of the drawing is about a pixel, given the room that style.css leaves for the stage.
+fn stage_size(window_width: Int, window_height: Int, shelves: Int) -> (Int, Int) {
+  if window_width < 900 { return (max(window_width - 24, 280), 100 + 90 * shelves) }
+  (window_width - 368, max(window_height - 176, 380))
+}
+
+pub view Stage() {
+  live shelves = studio.piece.families.size
+  live size = stage_size(viewport.width, viewport.height, @shelves)
+  live frame = Frame {
+    width: F64(@size.0),
+    height: F64(@size.1),
+    shelves: @shelves,
+    window: Span { from: 0, to: studio.score.loop_bars },
+  }
+
+  live figures = lay_out(studio.score.dolls, @frame)
+
+  <svg id="stage" viewBox="0 0 {@frame.width} {@frame.height}" role="group" aria-label="The dolls">
+    for family in 0..@shelves { <Shelf frame={@frame} family={family}/> }
+    for figure in @figures key words.place_name(figure.place) { <StandingDoll figure={figure}/> }
+  </svg>
+}
+
+view Shelf(frame: Frame, family: Int) {
+  wood = wood_of(family)
+
+  <g style.color={wood.hex}>
+    <rect class="shelf" y={frame.shelf_y(family)} width={frame.width} height={shelf_thickness}/>
+    <text x="14" y={frame.shelf_y(family) - frame.room_above_shelf() + 10.0}>{wood.title}</text>
+  </g>
+}
+
+view StandingDoll(figure: Figure) {
+  <g
+    class="doll"
+    role="button"
+    aria-label={words.place_name(figure.place)}
+    aria-description={words.doll_kind(figure.doll)}
+    aria-pressed={figure.place == studio.chosen}
+    on.click={studio.choose(figure.place)}
+  >
+    <DollArt figure={figure}/>
+  </g>
+}
