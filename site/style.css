@@ -19,10 +19,6 @@
   padding: 12px 16px;
 }
 
-.app > header { grid-column: 1 / -1; }
-
-h1 { margin: 0; font-size: 1.55rem; color: var(--gold); }
-
 @media (width < 900px) {
   .app { grid-template-columns: minmax(0, 1fr); padding: 12px; }
 }

@@ -1,14 +1,17 @@
 import widgets/toasts
+import widgets/tooltips
 import ./bench { Bench }
 import ./doll_art { Shapes }
 import ./stage { Stage }
+import ./toolbar { Toolbar }
 
 view Page() {
   <div class="app dark">
     <Shapes/>
-    <header><h1>"Nesting Doll Rhythms"</h1></header>
+    <Toolbar/>
     <main><Stage/></main>
     <Bench/>
     <toasts.ToastList/>
+    <tooltips.Tooltips/>
   </div>
 }

@@ -74,6 +74,14 @@ pub fn Piece.doll_at(self, place: Place) -> Doll? {
   doll
 }
 
+// Returns `place` if a doll stands there, and otherwise the closest place around it that has one.
+pub fn Piece.nearest_place(self, place: Place) -> Place {
+  if place.family >= @families.size { return Place { family: @families.size - 1 } }
+  var nearest = Place { ..place, repeat: min(place.repeat, @repeats(place.family) - 1) }
+  while @doll_at(nearest) is none and nearest.parent() is some(parent) { nearest = parent }
+  nearest
+}
+
 pub fn Place.parent(self) -> Place? {
   if @path.is_empty() { return none }
   Place { ..self, path: @path[..@path.size - 1] }

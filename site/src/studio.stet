@@ -1,22 +1,77 @@
-// The piece that's being made, and the doll that's chosen.
+// The piece that's being made, its history, and the doll that's chosen.
+import router
+import storage
+import extra/undo
 import widgets/toasts
 import ./changes { Change }
+import ./notation
 import ./piece { Piece, Place }
 import ./score { Score }
 
-pub var piece = Piece.one_doll()
+live saved = storage.slot("piece", "", on.outside_change: follow_other_tab())
+
+pub var piece = saved_piece()
 pub var chosen = Place { family: 0 }
+var history = undo.History<Piece>.new()
 
 pub live score = Score(@piece)
 pub live chosen_doll = @piece.doll_at(@chosen) else panic("the chosen doll is in the piece")
+pub live can_undo = @history.can_undo()
+pub live can_redo = @history.can_redo()
+live linked_text = router.query("piece")
 
-pub fn choose(place: Place) {
-  if @piece.doll_at(place) is not none { @chosen = place }
+// A piece from a link isn't saved over the person's own until they change it.
+task open_link {
+  restart on @linked_text
+
+  text = @linked_text else return
+  linked = notation.parse(text) else return toasts.show("That link's rhythm can't be read.")
+  if linked != @piece { @history.record(@piece) }
+  show(linked)
 }
+
+fn saved_piece() -> Piece { notation.parse(@saved.value) else Piece.one_doll() }
+
+fn follow_other_tab() {
+  @history.clear()
+  if @linked_text is none { show(saved_piece()) } else { @history.record(saved_piece()) }
+}
+
+pub fn choose(place: Place) { @chosen = @piece.nearest_place(place) }
 
 // Changes the chosen doll, or says why it can't.
 pub fn make(change: Change) {
-  @piece = changes.apply(@piece, @chosen, change) catch refusal {
+  changed = changes.apply(@piece, @chosen, change) catch refusal {
     return toasts.show(refusal.reason)
   }
+
+  commit(changed)
+}
+
+// Makes this the piece, as one step to undo.
+pub fn commit(changed: Piece) {
+  if changed == @piece { return }
+  @history.record(@piece)
+  keep(changed)
+}
+
+pub fn step_back() {
+  var earlier = copy @piece
+  if @history.undo(edit earlier) { keep(earlier) }
+}
+
+pub fn step_forward() {
+  var later = copy @piece
+  if @history.redo(edit later) { keep(later) }
+}
+
+fn keep(kept: Piece) {
+  show(kept)
+  @saved.set(notation.write(kept))
+  if @linked_text is not none { router.replace("?") }
+}
+
+fn show(shown: Piece) {
+  @chosen = shown.nearest_place(@chosen)
+  @piece = shown
 }

@@ -1,0 +1,63 @@
+import test_tabs { css, open_blank_tab, open_tab }
+import ./page_helpers { open_piece, saved_in }
+
+with test_tabs
+
+test "a piece outlasts a reload" {
+  tab = open_tab("/")
+  tab.click("Open into 5")
+  tab.reload()
+  expect tab.count(css(".doll")) == 6
+}
+
+test "a change that's made twice is one step to undo and redo" {
+  tab = open_tab("/")
+  tab.click("Open into 3")
+  tab.click("Open into 3")
+  tab.click("Oak 3")
+  tab.click("Undo")
+  expect saved_in(tab) == "2400_o" and tab.is_disabled("Undo")
+  expect tab.texts(css("aside h2")) == ["Oak"]
+  tab.click("Redo")
+  expect saved_in(tab) == "2400_A_A.ooo" and tab.is_disabled("Redo")
+}
+
+test "a copied link opens the same piece for a friend" {
+  tab = open_tab("/")
+  tab.click("Open into 4")
+  tab.click("Copy link")
+  link = tab.copied() else panic("nothing was copied")
+  expect link.ends_with("/?piece=2400_A_A.oooo")
+  expect open_tab("/?piece=2400_A_A.oooo", browser: "friend").count(css(".doll")) == 5
+}
+
+test "opening a link doesn't cost someone their own piece" {
+  tab = open_tab("/")
+  tab.click("Open into 2")
+  tab.visit("/?piece=900_A_A.ooooo")
+  expect tab.count(css(".doll")) == 6 and saved_in(tab) == "2400_A_A.oo"
+  tab.click("Undo")
+  expect tab.count(css(".doll")) == 3
+}
+
+test "changes to a linked piece outlast a reload" {
+  tab = open_piece("900_A_A.ooooo")
+  tab.click("Open into 7")
+  tab.reload()
+  expect tab.count(css(".doll")) == 8
+}
+
+test "a bad link or a bad save leaves one doll" {
+  tab = open_blank_tab()
+  tab.store(:local, "piece", `"2400_A"`)
+  tab.visit("/?piece=2400_A_A.oA")
+  expect tab.is_visible("That link's rhythm can't be read.") and tab.count(css(".doll")) == 1
+}
+
+test "a second tab follows the first, and can't undo its work" {
+  (first, second) = (open_tab("/"), open_tab("/"))
+  second.click("Open into 7")
+  second.click("Oak 7")
+  first.click("Open into 2")
+  expect second.count(css(".doll")) == 3 and second.is_disabled("Undo")
+}
