@@ -6,6 +6,13 @@
 :root {
   --background: #150b0b;
   --card: #261514;
+  --popover: #33201d;
+  --secondary: #432823;
+  --accent: #57342c;
+  --muted: #33201d;
+  --border: #4a2d27;
+  --foreground: #fff6e0;
+  --muted-foreground: #cdb6a0;
   --stage: #1f0f10;
   --gold: #f6cd6b;
   --font-heading: "Iowan Old Style", "Palatino Linotype", Palatino, Georgia, serif;

@@ -1,29 +1,94 @@
 // The workbench, where the chosen doll is changed.
+import icons { Icon }
+import ./doll { max_girth }
+import ./paint_pots { PaintPots }
+import ./palette { wood_of }
+import ./piece { max_families }
 import ./studio
 import ./words
 
 pub view Bench() {
   <aside aria-label="Workbench">
-    <h2>{words.place_name(studio.chosen)}</h2>
+    <hgroup>
+      <h2>{words.place_name(studio.chosen)}</h2>
+      <p id="timing">{words.timing(studio.chosen_timed.span, studio.piece.bar_ms)}</p>
+    </hgroup>
     <Opening/>
+    <Shaping/>
+    <section>
+      <h3>"Paint her"</h3>
+      <PaintPots/>
+      <p id="echo">{words.echo(studio.score, studio.chosen_doll)}</p>
+    </section>
+    <Family/>
   </aside>
 }
 
 view Opening() {
-  inside = studio.piece.box.inside(studio.chosen_doll).size
-
   <section>
     <h3>"Open her into"</h3>
     <div class="choices">
       for count in 2..=7 {
         <button
           aria-label="Open into {count}"
-          aria-pressed={count == inside}
+          aria-pressed={count == studio.chosen_timed.inside.size}
           on.click={studio.make(:open(count))}
         >
           "{count}"
         </button>
       }
     </div>
+    <p id="sum">{words.sum_inside(studio.chosen_timed)}</p>
   </section>
+}
+
+view Shaping() {
+  doll = studio.chosen_doll
+
+  <section>
+    <h3>"Fatten or silence her"</h3>
+    <div class="choices">
+      <button
+        class="icon"
+        aria-label="Thinner"
+        disabled={doll.girth == 1}
+        on.click={studio.fatten(-1)}
+      >
+        <Icon name={icons.minus}/>
+      </button>
+      <output id="girth">{words.girth(studio.piece, studio.chosen)}</output>
+      <button
+        class="icon"
+        aria-label="Fatter"
+        disabled={doll.girth == max_girth}
+        on.click={studio.fatten(1)}
+      >
+        <Icon name={icons.plus}/>
+      </button>
+      <button aria-pressed={doll.is_silent} on.click={studio.make(:toggle_silence)}>
+        <Icon name={icons.moon}/>"Silent"
+      </button>
+    </div>
+  </section>
+}
+
+view Family() {
+  title = wood_of(studio.chosen.family).title
+  families = studio.piece.families.size
+
+  <section class="family">
+    <h3>"Enclose all of {title} in a larger doll"</h3>
+    <div class="choices">
+      <button on.click={studio.make(:enclose(2))}>"Twice as long"</button>
+      <button on.click={studio.make(:enclose(3))}>"Three times"</button>
+    </div>
+  </section>
+  <div class="choices">
+    <button disabled={families == max_families} on.click={studio.make(:add_family)}>
+      <Icon name={icons.plus}/>"Add a family"
+    </button>
+    <button class="ghost" disabled={families == 1} on.click={studio.make(:remove_family)}>
+      "Remove {title}"
+    </button>
+  </div>
 }

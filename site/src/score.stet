@@ -1,4 +1,6 @@
 // Everything that's worked out from a piece, for the page to draw and to play.
+import ./doll { Paint }
+import ./fraction { Fraction }
 import ./hearing { Blur, Track, near_miss_ms }
 import ./piece { Piece, Place }
 import ./threads { Thread, find_threads }
@@ -39,4 +41,14 @@ fn is_near_another(tracks: [Track], hit: Hit) -> Bool {
   }
 
   false
+}
+
+// How long each doll of this paint lasts.
+pub fn Score.lengths_painted(self, paint: Paint) -> List<Fraction> {
+  var lengths = List<Fraction>()
+  timeline.visit_all(@dolls, timed => if timed.doll.paint == paint {
+    lengths.push(timed.span.length())
+  })
+
+  lengths
 }

@@ -1,4 +1,3 @@
-import ./fraction { Fraction }
 import ./helpers { Step, built_by, piece_of }
 
 fn blurs_in(text: Str) -> List<(F64, F64, F64)> {

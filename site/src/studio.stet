@@ -7,6 +7,8 @@ import ./changes { Change }
 import ./notation
 import ./piece { Piece, Place }
 import ./score { Score }
+import ./timeline { timed_at }
+import ./doll { Girth }
 
 live saved = storage.slot("piece", "", on.outside_change: follow_other_tab())
 
@@ -15,7 +17,11 @@ pub var chosen = Place { family: 0 }
 var history = undo.History<Piece>.new()
 
 pub live score = Score(@piece)
-pub live chosen_doll = @piece.doll_at(@chosen) else panic("the chosen doll is in the piece")
+
+pub live chosen_timed =
+  timed_at(@score.dolls, @chosen) else panic("the chosen doll is in the piece")
+
+pub live chosen_doll = @chosen_timed.doll
 pub live can_undo = @history.can_undo()
 pub live can_redo = @history.can_redo()
 live linked_text = router.query("piece")
@@ -46,6 +52,15 @@ pub fn make(change: Change) {
   }
 
   commit(changed)
+  match change {
+    :add_family => choose(Place { family: changed.families.size - 1 })
+    :enclose(_) | :remove_family => choose(Place { family: @chosen.family })
+    else => {}
+  }
+}
+
+pub fn fatten(amount: Int) {
+  if Girth.of(@chosen_doll.girth + amount) is some(girth) { make(:set_girth(girth)) }
 }
 
 // Makes this the piece, as one step to undo.

@@ -71,8 +71,8 @@ pub fn hits_of(dolls: [Timed]) -> List<Hit> {
   hits
 }
 
-pub fn span_at(dolls: [Timed], place: Place) -> Span? {
-  var found: Span? = none
-  visit_all(dolls, timed => if timed.place == place { found = timed.span })
+pub fn timed_at(dolls: [Timed], place: Place) -> Timed? {
+  var found: Timed? = none
+  visit_all(dolls, timed => if timed.place == place { found = timed })
   found
 }

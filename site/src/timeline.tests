@@ -30,9 +30,9 @@ test "the thinnest doll that there can be is still exact" {
 
 test "a doll's span is found by its place" {
   dolls = unfold(piece_of("2400_A2o_A.o2o"))
-  expect span_at(dolls, Place { family: 0, repeat: 1, path: [1] })
+  expect timed_at(dolls, Place { family: 0, repeat: 1, path: [1] })?.span
     == Span { from: 4, to: 6, scale: 3 }
-  expect span_at(dolls, Place { family: 1, path: [0] }) is none
+  expect timed_at(dolls, Place { family: 1, path: [0] }) is none
 }
 
 test "each family's bare dolls fill the loop from end to end" (steps: List<Step>) {

@@ -1,7 +1,11 @@
 // How the page puts dolls and times into words.
 import ./doll { Doll }
 import ./palette { paint_name, wood_of }
-import ./piece { Place }
+import ./piece { Piece, Place }
+import ./score { Score }
+import ./span { Span }
+import ./timeline { Timed }
+import ./fraction { Fraction }
 
 // "Oak 2.1" is the first doll in the second doll of the Oak family's outermost.
 pub fn place_name(place: Place) -> Text {
@@ -17,4 +21,45 @@ pub fn place_name(place: Place) -> Text {
 pub fn doll_kind(doll: Doll) -> Text {
   kind = doll.paint.map(paint_name) else "bare"
   if doll.is_silent { "silent {kind} doll" } else { "{kind} doll" }
+}
+
+pub fn bars(length: Fraction) -> Text {
+  if length.top < length.bottom { return "{length.text()} of a bar" }
+  if length.top == length.bottom { "1 bar" } else { "{length.text()} bars" }
+}
+
+// A time that's more than nothing is never rounded down to 0.
+pub fn duration(ms: F64) -> Text {
+  if ms >= 1000.0 { return "{(ms / 1000.0).to_fixed(1)} s" }
+  if ms >= 100.0 { return "{ms.to_fixed(0)} ms" }
+  if ms >= 0.1 { "{ms.to_fixed(1)} ms" } else { "under 0.1 ms" }
+}
+
+pub fn timing(span: Span, bar_ms: Int) -> Text {
+  start = if span.from == 0 { "the start" } else { span.start().text() }
+  "Lasts {bars(span.length())} ({duration(span.length().to_float() * F64(bar_ms))}), from {start}."
+}
+
+pub fn sum_inside(timed: Timed) -> Text {
+  if timed.inside.is_empty() { return "The dolls inside will share her time." }
+  parts = timed.inside.map(inner => inner.span.length().text())
+  "{parts.join(" + ")} = {timed.span.length().text()}"
+}
+
+pub fn girth(piece: Piece, place: Place) -> Text {
+  doll = piece.doll_at(place) else return ""
+  if place.parent() is some(outer) and piece.doll_at(outer) is some(parent) {
+    return "{doll.girth} of {piece.box.inside(parent).sum(inner => Int(inner.girth))} shares"
+  }
+
+  doll.girth.with_noun("bar", "bars")
+}
+
+// Says how far a change inside this doll would reach.
+pub fn echo(score: Score, doll: Doll) -> Text {
+  paint = doll.paint else return "Dolls painted alike share their insides."
+  lengths = score.lengths_painted(paint)
+  if lengths.size == 1 { return "She's the only {paint_name(paint)} doll." }
+  speeds = Set.of(lengths).size.with_noun("speed", "speeds")
+  "{lengths.size} {paint_name(paint)} dolls share insides, at {speeds}."
 }
