@@ -15,6 +15,8 @@
   --muted-foreground: #cdb6a0;
   --stage: #1f0f10;
   --gold: #f6cd6b;
+  --near: #8fd3ff;
+  --blur: #ff7a8a;
   --font-heading: "Iowan Old Style", "Palatino Linotype", Palatino, Georgia, serif;
 }
 
@@ -25,6 +27,8 @@
   gap: 12px 16px;
   padding: 12px 16px;
 }
+
+.app > main { display: grid; gap: 8px; align-content: start; }
 
 @media (width < 900px) {
   .app { grid-template-columns: minmax(0, 1fr); padding: 12px; }

@@ -2,6 +2,7 @@ import widgets/toasts
 import widgets/tooltips
 import ./bench { Bench }
 import ./doll_art { Shapes }
+import ./findings { Findings }
 import ./stage { Stage }
 import ./toolbar { Toolbar }
 
@@ -9,7 +10,10 @@ view Page() {
   <div class="app dark">
     <Shapes/>
     <Toolbar/>
-    <main><Stage/></main>
+    <main>
+      <Stage/>
+      <Findings/>
+    </main>
     <Bench/>
     <toasts.ToastList/>
     <tooltips.Tooltips/>

@@ -8,6 +8,8 @@ aside {
 }
 
 section, hgroup { display: grid; gap: 6px; }
+/* The room that's kept here stops the buttons from moving as different dolls are chosen. */
+hgroup { min-height: 92px; align-content: start; gap: 2px; }
 h2 { margin: 0; font-size: 1.35rem; }
 h3 { margin: 0; font: 600 0.8rem var(--font-sans); color: var(--gold); }
 p { margin: 0; font-size: 0.82rem; color: var(--muted-foreground); overflow-wrap: anywhere; }

@@ -141,10 +141,10 @@ fn shell_outline(figure: Figure) -> Text {
   (left, right, floor, radius) = (figure.left, figure.right, figure.floor, figure.head_radius)
   middle = (left + right) / 2.0
   corner = 2.5 * figure.wall
-  side = floor - figure.belly_height + corner
+  side = floor - figure.belly_height
   neck = floor - figure.belly_height - 0.95 * radius
   ear = neck - 0.35 * radius
-  slope = neck + 0.3 * radius
+  slope = neck + 0.15 * radius
   reach = 0.6 * (middle - 1.35 * radius - left)
   [
     "M{left + corner} {floor}Q{left} {floor} {left} {floor - corner}V{side}",

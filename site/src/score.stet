@@ -43,6 +43,22 @@ fn is_near_another(tracks: [Track], hit: Hit) -> Bool {
   false
 }
 
+// The other places where the very same doll stands, so that a change to her shows there too.
+pub fn Score.echoes_of(self, piece: Piece, place: Place) -> Set<Place> {
+  var echoes = Set<Place>()
+  if place.parent() is some(parent) {
+    (paint, position) = (piece.doll_at(parent)?.paint, place.path[parent.path.size])
+    timeline.visit_all(@dolls, timed => {
+      if timed.doll.paint == paint { echoes.add(timed.place.child(position)) }
+    })
+  } else {
+    for repeat in 0..piece.repeats(place.family) { echoes.add(Place { ..place, repeat }) }
+  }
+
+  echoes.swap_remove(place)
+  echoes
+}
+
 // How long each doll of this paint lasts.
 pub fn Score.lengths_painted(self, paint: Paint) -> List<Fraction> {
   var lengths = List<Fraction>()

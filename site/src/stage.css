@@ -11,4 +11,5 @@ text { fill: currentColor; font: italic 15px var(--font-heading); }
 
 .doll { cursor: pointer; }
 .doll:hover { --mark: #fff6e055; }
+.doll.echo { --mark: #fff6e0bb; --dashes: 4 4; }
 .doll[aria-pressed="true"] { --mark: #fff6e0; }

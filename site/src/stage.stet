@@ -3,6 +3,7 @@ import viewport
 import ./doll_art { DollArt }
 import ./frame { Frame, shelf_thickness }
 import ./layout { Figure, lay_out }
+import ./marks { Marks }
 import ./palette { wood_of }
 import ./span { Span }
 import ./studio
@@ -29,6 +30,7 @@ pub view Stage() {
   <svg id="stage" viewBox="0 0 {@frame.width} {@frame.height}" role="group" aria-label="The dolls">
     for family in 0..@shelves { <Shelf frame={@frame} family={family}/> }
     for figure in @figures key words.place_name(figure.place) { <StandingDoll figure={figure}/> }
+    <Marks score={studio.score} frame={@frame}/>
   </svg>
 }
 
@@ -37,13 +39,14 @@ view Shelf(frame: Frame, family: Int) {
 
   <g style.color={wood.hex}>
     <rect class="shelf" y={frame.shelf_y(family)} width={frame.width} height={shelf_thickness}/>
-    <text x="14" y={frame.shelf_y(family) - frame.room_above_shelf() + 10.0}>{wood.title}</text>
+    <text x="32" y={frame.shelf_y(family) - frame.room_above_shelf() + 10.0}>{wood.title}</text>
   </g>
 }
 
 view StandingDoll(figure: Figure) {
   <g
     class="doll"
+    class.echo={studio.echoes.has(figure.place)}
     role="button"
     aria-label={words.place_name(figure.place)}
     aria-description={words.doll_kind(figure.doll)}

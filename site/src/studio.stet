@@ -22,6 +22,7 @@ pub live chosen_timed =
   timed_at(@score.dolls, @chosen) else panic("the chosen doll is in the piece")
 
 pub live chosen_doll = @chosen_timed.doll
+pub live echoes = @score.echoes_of(@piece, @chosen)
 pub live can_undo = @history.can_undo()
 pub live can_redo = @history.can_redo()
 live linked_text = router.query("piece")

@@ -63,3 +63,23 @@ pub fn echo(score: Score, doll: Doll) -> Text {
   speeds = Set.of(lengths).size.with_noun("speed", "speeds")
   "{lengths.size} {paint_name(paint)} dolls share insides, at {speeds}."
 }
+
+// Says how a doll's hit falls against each of the other families.
+pub fn meetings(score: Score, timed: Timed) -> Text {
+  if timed.is_hushed or not timed.inside.is_empty() { return "" }
+  var sentences = List<Text>()
+  for family, track in score.tracks {
+    if family == timed.place.family { continue }
+    ms = track.ms_to_nearest(timed.span.start()) else continue
+    title = wood_of(family).title
+    if ms == 0.0 {
+      sentences.push("Knocks exactly with {title}.")
+    } else {
+      sentences.push(
+        "{title} knocks {duration(ms.abs())} {if ms < 0.0 { "earlier" } else { "later" }}."
+      )
+    }
+  }
+
+  sentences.join(" ")
+}

@@ -1,0 +1,18 @@
+div { display: flex; flex-wrap: wrap; gap: 2px 20px; align-items: center; }
+
+p, button { display: flex; gap: 7px; align-items: center; width: auto; margin: 0; font-size: 0.85rem; }
+button { padding-block: 3px; text-decoration: underline dotted; text-underline-offset: 3px; }
+
+i { flex: none; width: 12px; height: 12px; border-radius: 50%; }
+.thread { background: currentColor; }
+.near { border: 2px solid; }
+.blur {
+  width: 22px;
+  border: 1px solid;
+  border-radius: 2px;
+  background: repeating-linear-gradient(135deg, currentColor 0 2px, #0000 2px 5px);
+}
+
+#threads { color: var(--gold); }
+#near-misses { color: var(--near); }
+#blurs { color: var(--blur); }

@@ -1,0 +1,73 @@
+// What's drawn over the dolls: a bead for each hit, the threads between beads, and the blurs.
+import ./frame { Frame, shelf_thickness }
+import ./score { Score }
+import ./threads { Thread }
+
+pub view Marks(score: Score, frame: Frame) {
+  <g class="marks">
+    <pattern
+      id="hatching"
+      width="8"
+      height="8"
+      patternUnits="userSpaceOnUse"
+      patternTransform="rotate(45)"
+    >
+      <rect width="4" height="8"/>
+    </pattern>
+    <Blurs score={score} frame={frame}/>
+    for i, thread in score.threads key i {
+      if frame.shows_moment(thread.time) { <Strand thread={thread} frame={frame}/> }
+    }
+    <Beads score={score} frame={frame}/>
+  </g>
+}
+
+view Blurs(score: Score, frame: Frame) {
+  for i, blur in score.blurs key i {
+    left = frame.x(blur.from)
+    <rect
+      class="blur"
+      x={left}
+      y={frame.shelf_y(blur.first.family)}
+      width={max(frame.x(blur.to) - left, 1.0)}
+      height={shelf_thickness}
+      fill="url(#hatching)"
+    />
+  }
+}
+
+// A thread from the top shelf to the bottom one breaks off around the middle shelf, so that it
+// never seems to pass through a bead that it doesn't join.
+view Strand(thread: Thread, frame: Frame) {
+  x = frame.x(thread.time).to_fixed(1)
+
+  for i in 1..thread.hits.size {
+    (upper, lower) = (thread.hits[i - 1].place.family, thread.hits[i].place.family)
+    middle = frame.bead_y(upper + 1)
+    gap = if lower > upper + 1 {
+      "V{middle - shelf_thickness}M{x} {middle + shelf_thickness}"
+    } else {
+      ""
+    }
+    <path class="thread" d="M{x} {frame.bead_y(upper)}{gap}V{frame.bead_y(lower)}"/>
+  }
+}
+
+view Beads(score: Score, frame: Frame) {
+  live near_misses = Set.of(score.near_misses)
+
+  for family, track in score.tracks key family {
+    for i, hit in track.hits key i {
+      if not frame.shows_moment(hit.time) { continue }
+      (is_threaded, is_near) = (score.threaded.has(hit.place), @near_misses.has(hit.place))
+      <circle
+        class="bead"
+        class.threaded={is_threaded}
+        class.near={is_near}
+        cx={frame.x(hit.time).to_fixed(1)}
+        cy={frame.bead_y(family)}
+        r={if is_threaded or is_near { 5.0 } else { 3.0 }}
+      />
+    }
+  }
+}

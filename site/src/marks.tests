@@ -1,0 +1,63 @@
+import test_tabs { BrowserTab, css }
+import ./page_helpers { open_piece }
+
+with test_tabs
+
+// At this size a loop runs from x = 22 to 1022, and three shelves have beads at y = 189, 389
+// and 589.
+fn open_wide(text: Str) -> BrowserTab {
+  tab = open_piece(text)
+  tab.resize(1412, 776)
+  tab
+}
+
+fn is_drawn(tab: BrowserTab, selector: Str) -> Bool { tab.count(css("#stage {selector}")) == 1 }
+
+test "threads run between the beads that coincide, and break around a shelf that they skip" {
+  tab = open_wide("2400_ABC_A.oo_B.ooooo_C.4oo5o")
+  expect tab.texts(css("#threads")) == ["3 threads, where hits coincide exactly"]
+  expect tab.count(css("#stage .thread")) == 4
+  for path in ["M22.0 189V389", "M22.0 389V589", "M422.0 389V589", "M522.0 189V367M522.0 411V589"] {
+    expect is_drawn(tab, ".thread[d='{path}']")
+  }
+
+  expect tab.count(css(".bead")) == 10 and tab.count(css(".bead.threaded")) == 7
+  expect is_drawn(tab, ".bead[cx='222.0'][cy='389']:not(.threaded)")
+}
+
+test "silencing a doll takes away her bead and her thread" {
+  tab = open_wide("2400_AA_A.oo")
+  tab.click("Cherry 2")
+  expect tab.texts(css("#meetings")) == ["Knocks exactly with Oak."]
+  tab.click("Silent")
+  expect tab.count(css(".bead")) == 2 and tab.count(css("#stage .thread")) == 1
+}
+
+test "hits that are under a pixel apart are ringed, and not joined" {
+  // 1/41 and 1/42 are 1/1722 of a bar apart.
+  tab = open_wide("1722_AB_A.-o4o9-o9-o9-o9-o_B.-o5o9-o9-o9-o9-o")
+  expect tab.count(css("#stage .thread")) == 0
+  expect is_drawn(tab, ".near[cx='46.4']") and is_drawn(tab, ".near[cx='45.8']")
+  tab.click("2 hits miss by under 20 ms")
+  expect tab.texts(css("#meetings")) == ["Cherry knocks 1.0 ms earlier."]
+  tab.click("2 hits miss by under 20 ms")
+  expect tab.texts(css("#meetings")) == ["Oak knocks 1.0 ms later."]
+}
+
+test "detail that's too fast is hatched, and the warning leads to it" {
+  tab = open_wide("1000_ooA_A.oBoo_B.ooooo")
+  expect tab.count(css("#blurs")) == 0
+  page_helpers.choose(tab, "Birch 2")
+  tab.click("Open into 6")
+  expect is_drawn(tab, ".blur[x='272'][width='250'][y='578']")
+  tab.click("Too fast to hear in 1 place: down to 41.7 ms apart")
+  expect tab.texts(css("aside h2")) == ["Birch 2.1"]
+}
+
+test "the dolls that a change would echo in are outlined" {
+  tab = open_wide("2400_AB_A.BoB_B.oo")
+  tab.click("Oak 1.2")
+  expect tab.count(css(".echo")) == 2
+  expect is_drawn(tab, ".echo[aria-label='Oak 3.2']")
+    and is_drawn(tab, ".echo[aria-label='Cherry 2']")
+}
