@@ -53,3 +53,7 @@ pub fn Track.ms_to_nearest(self, time: Fraction) -> F64? {
   (earlier, later) = (@ms_to_hit(time, next - 1), @ms_to_hit(time, next))
   if -earlier < later { earlier } else { later }
 }
+
+pub fn Track.count_before(self, bars: F64) -> Int {
+  @hits.partition_point(hit => hit.time.to_float() < bars)
+}

@@ -1,0 +1,46 @@
+import ./helpers { piece_of }
+
+fn times(knocks: [Knock]) -> List<Text> { knocks.map(knock => knock.time.to_fixed(3)).sorted() }
+
+test "each hit is played once a loop, however the calls fall" (steps: List<u8>) {
+  score = Score(piece_of("600_A2o_A.2oo"))
+  var transport = Transport(1.0), knocks = List<Knock>(), horizon = 1.0
+  for step in steps {
+    horizon = min(horizon + F64(step) / 100.0, 2.5)
+    knocks.append(transport.advance(score, 0.0, horizon))
+  }
+
+  knocks.append(transport.advance(score, 0.0, 2.5))
+  expect times(knocks) == ["1.000", "1.000", "1.400", "1.600", "2.000", "2.200", "2.200"]
+}
+
+test "a change of tempo goes on from the same place in the bar" {
+  var transport = Transport(0.0)
+  _ = transport.advance(Score(piece_of("1000_A_A.oo")), 0.0, 0.25)
+  expect times(transport.advance(Score(piece_of("2000_A_A.oo")), 0.2, 2.0)) == ["0.750", "1.750"]
+}
+
+test "a loop that gets shorter goes on in time" {
+  var transport = Transport(0.0)
+  _ = transport.advance(Score(piece_of("1000_4o")), 0.0, 2.5)
+  expect times(transport.advance(Score(piece_of("1000_o")), 2.4, 3.5)) == ["3.000"]
+}
+
+test "hits that were missed in a stall are skipped" {
+  var transport = Transport(0.0)
+  expect times(transport.advance(Score(piece_of("1000_A_A.oo")), 5.2, 5.6)) == ["5.500"]
+}
+
+test "the playhead is where the ear is, and not where the knocks have got to" {
+  score = Score(piece_of("1000_o"))
+  var transport = Transport(1.0)
+  _ = transport.advance(score, 0.0, 2.25)
+  expect transport.playhead(score, 0.5) is none and transport.playhead(score, 1.75) == 0.75
+}
+
+test "deeper dolls are higher, first dolls are louder, and tiny ones are soft" {
+  var transport = Transport(0.0)
+  knocks = transport.advance(Score(piece_of("600_A_A.4o5oB_B.oo")), 0.0, 0.59)
+  expect knocks.map(knock => knock.pitch.to_fixed(0)) == ["330", "330", "370", "370"]
+  expect knocks.map(knock => knock.loudness.to_fixed(2)) == ["1.00", "0.62", "0.50", "0.31"]
+}
