@@ -3,8 +3,11 @@ import widgets/tooltips
 import ./bench { Bench }
 import ./doll_art { Shapes }
 import ./findings { Findings }
+import ./speaker { Speaker, WebSpeaker }
 import ./stage { Stage }
 import ./toolbar { Toolbar }
+
+with Speaker = WebSpeaker {}
 
 view Page() {
   <div class="app dark">

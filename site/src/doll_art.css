@@ -7,6 +7,18 @@
 .hushed :is(.body, .trail, .sliver) { opacity: 0.3; }
 .hushed .painted { fill: color-mix(in srgb, currentColor 30%, var(--stage)); }
 
+/* A doll jumps at once when she knocks, and settles slowly. */
+.body, .sliver {
+  transform-box: fill-box;
+  transform-origin: 50% 100%;
+  transform: translateY(calc(var(--hop, 0) * -9%)) rotate(calc(var(--hop, 0) * 5deg));
+  transition: transform calc((1 - var(--hop, 0)) * 260ms) cubic-bezier(0.3, 0, 0.4, 1.5);
+}
+
+@media (prefers-reduced-motion: reduce) {
+  .body, .sliver { transform: none; }
+}
+
 .painted, .sliver { fill: currentColor; }
 .belly { fill: color-mix(in srgb, currentColor 13%, #140a09); }
 .trail { fill: currentColor; opacity: 0.55; }

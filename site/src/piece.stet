@@ -11,7 +11,11 @@ pub type BarMs = Int where shortest_bar <= it <= longest_bar
 // Each family's outermost doll.
 pub type Families = List<Doll> where 1 <= it.size <= max_families
 
-pub type Piece { pub readonly families: Families, pub readonly box: Paintbox, pub bar_ms: BarMs }
+pub type Piece {
+  pub readonly families: Families,
+  pub readonly box: Paintbox,
+  pub readonly bar_ms: BarMs,
+}
 
 // Where a doll stands. A family that's shorter than the loop is repeated, and `repeat` says which
 // time this is. `path` has the position of each doll on the way in from the outermost.
@@ -28,6 +32,8 @@ pub fn Piece.new(take families: Families, insides: Map<Paint, Insides>, bar_ms: 
 pub fn Piece.one_doll() -> Piece {
   Piece([Doll {}], Map(), 2400) catch _ { panic("one bare doll breaks no rule") }
 }
+
+pub fn Piece.at_tempo(self, bar_ms: BarMs) -> Piece { Piece { ..self, bar_ms } }
 
 fn paints_in_use(families: [Doll], insides: Map<Paint, Insides>) -> Map<Paint, Insides> {
   var used = Map<Paint, Insides>(), waiting: List<Doll> = copy families

@@ -6,6 +6,8 @@ import ./piece { Piece, Place }
 import ./threads { Thread, find_threads }
 import ./timeline { Hit, Timed }
 
+const ring_ms = 110.0
+
 pub data Score {
   loop_bars: Int,
   bar_ms: Int,
@@ -52,7 +54,9 @@ pub fn Score.echoes_of(self, piece: Piece, place: Place) -> Set<Place> {
       if timed.doll.paint == paint { echoes.add(timed.place.child(position)) }
     })
   } else {
-    for repeat in 0..piece.repeats(place.family) { echoes.add(Place { ..place, repeat }) }
+    for repeat in 0..piece.repeats(place.family) {
+      echoes.add(Place { family: place.family, repeat })
+    }
   }
 
   echoes.swap_remove(place)
@@ -67,4 +71,12 @@ pub fn Score.lengths_painted(self, paint: Paint) -> List<Fraction> {
   })
 
   lengths
+}
+
+// The dolls that have only just knocked, when the playhead is at `bars`.
+pub fn Score.sounding_at(self, bars: F64) -> List<Place> {
+  @tracks.filter_map(track => {
+    latest = try track.hits.get(track.count_before(bars) - 1)
+    if (bars - latest.time.to_float()) * F64(@bar_ms) < ring_ms { latest.place } else { none }
+  })
 }

@@ -9,6 +9,9 @@ svg {
 text { fill: currentColor; font: italic 15px var(--font-heading); }
 .shelf { fill: color-mix(in srgb, currentColor 22%, #24100a); }
 
+#playhead { fill: #fff6e0; opacity: 0.7; pointer-events: none; }
+
+.doll.sounding { --hop: 1; }
 .doll { cursor: pointer; }
 .doll:hover { --mark: #fff6e055; }
 .doll.echo { --mark: #fff6e0bb; --dashes: 4 4; }

@@ -5,6 +5,7 @@ import ./frame { Frame, shelf_thickness }
 import ./layout { Figure, lay_out }
 import ./marks { Marks }
 import ./palette { wood_of }
+import ./player
 import ./span { Span }
 import ./studio
 import ./words
@@ -31,7 +32,14 @@ pub view Stage() {
     for family in 0..@shelves { <Shelf frame={@frame} family={family}/> }
     for figure in @figures key words.place_name(figure.place) { <StandingDoll figure={figure}/> }
     <Marks score={studio.score} frame={@frame}/>
+    <Playhead frame={@frame}/>
   </svg>
+}
+
+view Playhead(frame: Frame) {
+  if player.playhead is some(bars) {
+    <rect id="playhead" x={frame.playhead_x(bars) - 1.0} width="2" height={frame.height}/>
+  }
 }
 
 view Shelf(frame: Frame, family: Int) {
@@ -47,6 +55,7 @@ view StandingDoll(figure: Figure) {
   <g
     class="doll"
     class.echo={studio.echoes.has(figure.place)}
+    class.sounding={player.sounding.has(figure.place)}
     role="button"
     aria-label={words.place_name(figure.place)}
     aria-description={words.doll_kind(figure.doll)}

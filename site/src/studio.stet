@@ -16,6 +16,9 @@ pub var piece = saved_piece()
 pub var chosen = Place { family: 0 }
 var history = undo.History<Piece>.new()
 
+// The piece as it was when a drag began, for as long as that lasts.
+var before_trial: Piece? = none
+
 pub live score = Score(@piece)
 
 pub live chosen_timed =
@@ -40,6 +43,7 @@ task open_link {
 fn saved_piece() -> Piece { notation.parse(@saved.value) else Piece.one_doll() }
 
 fn follow_other_tab() {
+  @before_trial = none
   @history.clear()
   if @linked_text is none { show(saved_piece()) } else { @history.record(saved_piece()) }
 }
@@ -66,24 +70,43 @@ pub fn fatten(amount: Int) {
 
 // Makes this the piece, as one step to undo.
 pub fn commit(changed: Piece) {
-  if changed == @piece { return }
-  @history.record(@piece)
-  keep(changed)
+  settle()
+  try_out(changed)
+  settle()
+}
+
+// Shows and plays a piece in the middle of a drag. The whole drag is one step, once it's settled.
+pub fn try_out(tried: Piece) {
+  if @before_trial is none { @before_trial = @piece }
+  show(tried)
+}
+
+pub fn settle() {
+  before = @before_trial.take() else return
+  if before == @piece { return }
+  @history.record(before)
+  save()
 }
 
 pub fn step_back() {
+  settle()
   var earlier = copy @piece
   if @history.undo(edit earlier) { keep(earlier) }
 }
 
 pub fn step_forward() {
+  settle()
   var later = copy @piece
   if @history.redo(edit later) { keep(later) }
 }
 
 fn keep(kept: Piece) {
   show(kept)
-  @saved.set(notation.write(kept))
+  save()
+}
+
+fn save() {
+  @saved.set(notation.write(@piece))
   if @linked_text is not none { router.replace("?") }
 }
 

@@ -3,11 +3,14 @@ import browser
 import icons { Icon }
 import widgets/toasts
 import ./notation
+import ./piece { longest_bar, shortest_bar }
+import ./player
 import ./studio
 
 pub view Toolbar() {
   <header>
     <h1>"Nesting Doll Rhythms"</h1>
+    <Transport/>
     <div class="tools">
       <button
         class="ghost icon"
@@ -30,6 +33,32 @@ pub view Toolbar() {
       <button class="ghost" on.click={copy_link()}><Icon name={icons.link}/>"Copy link"</button>
     </div>
   </header>
+}
+
+view Transport() {
+  bar_ms = studio.piece.bar_ms
+
+  <div class="transport">
+    <button class="primary" on.click={player.toggle()}>
+      if player.is_playing {
+        <Icon name={icons.square}/>"Stop"
+      } else {
+        <Icon name={icons.play}/>"Play"
+      }
+    </button>
+    <input
+      type="range"
+      aria-label="Length of a bar"
+      min={shortest_bar}
+      max={longest_bar}
+      step="100"
+      value={bar_ms}
+      on.input={studio.try_out(studio.piece.at_tempo(value))}
+      on.change={studio.settle()}
+      on.pointerup={studio.settle()}
+    />
+    <span id="tempo">"{(F64(bar_ms) / 1000.0).to_fixed(1)} s a bar"</span>
+  </div>
 }
 
 action copy_link() {

@@ -1,0 +1,59 @@
+// Plays the piece, and keeps track of what's being heard.
+import widgets/toasts
+import ./piece { Place }
+import ./speaker { Speaker }
+import ./studio
+import ./transport { Transport }
+
+// Knocks are handed to the speaker this many seconds early, so that a busy page keeps time.
+const lookahead = 0.25
+
+// The speaker gets this long to wake before the first knock.
+const lead_in = 0.1
+
+pub var is_playing = false
+
+// It's in bars from the start of the loop.
+pub var playhead: F64? = none
+
+pub live sounding: List<Place> = @playhead.map(bars => studio.score.sounding_at(bars)) else []
+
+var transport = Transport(0.0)
+
+pub fn toggle() {
+  if @is_playing {
+    Speaker.switch_off()
+    @is_playing = false
+    @playhead = none
+  } else if Speaker.switch_on() {
+    @transport = Transport(Speaker.now() + lead_in)
+    @is_playing = true
+    play_due_knocks()
+  } else {
+    toasts.show("This browser can't make sound.", kind: :error)
+  }
+}
+
+fn play_due_knocks() {
+  now = Speaker.now()
+  for knock in @transport.advance(studio.score, now, now + lookahead) { Speaker.play(knock) }
+}
+
+// This goes by a timer, since a hidden tab gets no frames.
+task keep_playing {
+  run while @is_playing
+
+  loop {
+    await sleep(30ms)
+    play_due_knocks()
+  }
+}
+
+task move_playhead {
+  run while @is_playing
+
+  loop {
+    _ = await Window.next_frame()
+    @playhead = @transport.playhead(studio.score, Speaker.now() - Speaker.latency())
+  }
+}

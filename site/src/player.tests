@@ -1,0 +1,80 @@
+import test_tabs { css, wait }
+import ./page_helpers { open_piece, saved_in }
+import ./woodblock { Knock }
+
+type Listener { started: Moment? = none }
+
+Listener is Speaker {
+  fn switch_on(edit self) -> Bool {
+    @started = Clock.now()
+    true
+  }
+
+  fn switch_off(edit self) { @started = none }
+
+  fn now(self) -> F64 {
+    F64((Clock.now() - (@started else panic("it's off"))).ms()) / 1000.0
+  }
+
+  fn latency(self) -> F64 { 0.0 }
+  fn play(self, _knock: Knock) {}
+}
+
+// The listener goes by the test's clock, which only catches up with the page's as a wait ends.
+fn listen(time: Duration) {
+  for _ in 0..time.ms() / 50 { wait(50ms) }
+}
+
+// When each knock was heard, in seconds from the first beat.
+fn heard() -> List<Text> {
+  Speaker.play.calls.map(call => (call.args.knock.time - lead_in).to_fixed(2)).sorted()
+}
+
+test "three plays against two, until it's stopped" with test_tabs, Speaker = Listener {} {
+  tab = open_piece("3000_AB_A.oo_B.ooo")
+  tab.click("Play")
+  listen(3200ms)
+  tab.click("Stop")
+  listen(5s)
+  expect heard() == ["0.00", "0.00", "1.00", "1.50", "2.00", "3.00", "3.00"]
+  expect tab.count(css("#playhead")) == 0
+}
+
+test "a change is heard without stopping, even in a hidden tab"
+    with test_tabs, Speaker = Listener {} {
+  tab = open_piece("4000_o")
+  tab.click("Play")
+  listen(1500ms)
+  tab.click("Open into 4")
+  tab.hide()
+  listen(2s)
+  expect heard() == ["0.00", "2.00", "3.00"]
+}
+
+test "a doll hops as the playhead reaches her" with test_tabs, Speaker = Listener {} {
+  tab = open_piece("4000_A_A.oooo")
+  tab.resize(1412, 776)
+  tab.click("Play")
+  listen(1150ms)
+  expect tab.attribute(css(".sounding"), "aria-label") == "Oak 2"
+  expect tab.attribute(css("#playhead"), "x")?.to_float() is some(x) and 272.0 < x < 290.0
+  listen(300ms)
+  expect tab.count(css(".sounding")) == 0
+}
+
+test "slowing down clears the warning, and can be undone" with test_tabs {
+  tab = open_piece("1000_A_A.BBB_B.ooooooo")
+  tab.type("Length of a bar", "1100")
+  expect tab.texts(css("#tempo")) == ["1.1 s a bar"] and tab.count(css("#blurs")) == 0
+  tab.click("Undo")
+  expect saved_in(tab) == "1000_A_A.BBB_B.ooooooo" and tab.count(css("#blurs")) == 1
+}
+
+test "the browser's own speaker starts, stops and starts again" with test_tabs {
+  tab = open_piece("1000_AB_A.oo_B.ooo")
+  for _ in 0..2 {
+    tab.click("Play")
+    expect test_tabs.becomes_true(60s, () => tab.count(css("#playhead")) == 1)
+    tab.click("Stop")
+  }
+}
