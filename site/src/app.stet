@@ -3,6 +3,7 @@ import widgets/tooltips
 import ./bench { Bench }
 import ./doll_art { Shapes }
 import ./findings { Findings }
+import ./keyboard
 import ./speaker { Speaker, WebSpeaker }
 import ./stage { Stage }
 import ./toolbar { Toolbar }
@@ -10,7 +11,7 @@ import ./toolbar { Toolbar }
 with Speaker = WebSpeaker {}
 
 view Page() {
-  <div class="app dark">
+  <div class="app dark" on.keydown={keyboard.press(event)}>
     <Shapes/>
     <Toolbar/>
     <main>

@@ -3,6 +3,7 @@ svg {
   width: 100%;
   border-radius: 14px;
   background: radial-gradient(ellipse at 50% 30%, #35191a, var(--stage) 75%);
+  touch-action: pan-y pinch-zoom;
   user-select: none;
 }
 
@@ -12,7 +13,8 @@ text { fill: currentColor; font: italic 15px var(--font-heading); }
 #playhead { fill: #fff6e0; opacity: 0.7; pointer-events: none; }
 
 .doll.sounding { --hop: 1; }
-.doll { cursor: pointer; }
+.doll { cursor: pointer; outline: none; }
 .doll:hover { --mark: #fff6e055; }
 .doll.echo { --mark: #fff6e0bb; --dashes: 4 4; }
 .doll[aria-pressed="true"] { --mark: #fff6e0; }
+.doll:focus-visible { --mark: var(--gold); }

@@ -1,6 +1,7 @@
 // The shelves, and the dolls that stand on them.
 import viewport
 import ./doll_art { DollArt }
+import ./dragging
 import ./frame { Frame, shelf_thickness }
 import ./layout { Figure, lay_out }
 import ./marks { Marks }
@@ -28,7 +29,17 @@ pub view Stage() {
 
   live figures = lay_out(studio.score.dolls, @frame)
 
-  <svg id="stage" viewBox="0 0 {@frame.width} {@frame.height}" role="group" aria-label="The dolls">
+  // With both a pointerdown and a pointermove, the stage follows a drag past its own edges.
+  <svg
+    id="stage"
+    viewBox="0 0 {@frame.width} {@frame.height}"
+    role="group"
+    aria-label="The dolls"
+    on.pointerdown={}
+    on.pointermove={dragging.pull(event)}
+    on.pointerup={dragging.let_go()}
+    on.pointercancel={dragging.cancel()}
+  >
     for family in 0..@shelves { <Shelf frame={@frame} family={family}/> }
     for figure in @figures key words.place_name(figure.place) { <StandingDoll figure={figure}/> }
     <Marks score={studio.score} frame={@frame}/>
@@ -52,6 +63,8 @@ view Shelf(frame: Frame, family: Int) {
 }
 
 view StandingDoll(figure: Figure) {
+  live is_chosen = figure.place == studio.chosen
+
   <g
     class="doll"
     class.echo={studio.echoes.has(figure.place)}
@@ -59,7 +72,10 @@ view StandingDoll(figure: Figure) {
     role="button"
     aria-label={words.place_name(figure.place)}
     aria-description={words.doll_kind(figure.doll)}
-    aria-pressed={figure.place == studio.chosen}
+    aria-pressed={@is_chosen}
+    tabindex={if @is_chosen { 0 } else { -1 }}
+    on.pointerdown={dragging.take_hold(figure.place, event)}
+    on.keydown.enter={studio.choose(figure.place)}
     on.click={studio.choose(figure.place)}
   >
     <DollArt figure={figure}/>

@@ -81,6 +81,15 @@ pub fn try_out(tried: Piece) {
   show(tried)
 }
 
+// A girth that would be refused is passed over, since the drag may go on to one that isn't.
+pub fn try_girth(girth: Girth) {
+  try_out(changes.apply(@piece, @chosen, :set_girth(girth))) catch _ {}
+}
+
+pub fn abandon() {
+  if @before_trial.take() is some(before) { show(before) }
+}
+
 pub fn settle() {
   before = @before_trial.take() else return
   if before == @piece { return }

@@ -55,6 +55,8 @@ view Transport() {
       value={bar_ms}
       on.input={studio.try_out(studio.piece.at_tempo(value))}
       on.change={studio.settle()}
+      on.keydown={if event.key.starts_with("Arrow") { event.stop_propagation() }}
+      on.pointercancel={studio.settle()}
       on.pointerup={studio.settle()}
     />
     <span id="tempo">"{(F64(bar_ms) / 1000.0).to_fixed(1)} s a bar"</span>

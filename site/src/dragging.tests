@@ -1,0 +1,50 @@
+import test_tabs { BrowserTab, css }
+import ./page_helpers { open_piece, saved_in }
+
+with test_tabs
+
+// Takes hold of the first of two dolls, and drags her three girths to the right.
+fn mid_drag() -> BrowserTab {
+  tab = open_piece("2400_A_A.oo")
+  tab.point_at(css("#stage"), 100.0, 550.0)
+  tab.pointer_down()
+  for x in [126.0, 152.0, 178.0] { tab.point_at(css("#stage"), x, 550.0) }
+  expect tab.texts(css("#girth")) == ["4 of 5 shares"]
+  tab
+}
+
+test "a drag stops at the fattest, may end off the stage, and is one step to undo" {
+  tab = mid_drag()
+  tab.point_at(css("#stage"), 1000.0, 550.0)
+  tab.pointer_up()
+  tab.point_at(css("#stage"), 100.0, 550.0)
+  expect saved_in(tab) == "2400_A_A.9oo" and tab.texts(css("#girth")) == ["9 of 10 shares"]
+  tab.click("Undo")
+  expect saved_in(tab) == "2400_A_A.oo"
+}
+
+test "Escape or Undo in the middle of a drag takes it back and ends it" {
+  tab = mid_drag()
+  tab.press(each("escape", "ctrl+z"))
+  tab.point_at(css("#stage"), 300.0, 550.0)
+  tab.pointer_up()
+  expect tab.texts(css("#girth")) == ["1 of 2 shares"]
+}
+
+test "a touch that's interrupted changes nothing" {
+  tab = open_piece("2400_A_A.oo")
+  tab.finger_down(css("#stage"), 100.0, 550.0)
+  tab.finger_move(css("#stage"), 204.0, 550.0)
+  expect tab.texts(css("#girth")) == ["5 of 6 shares"]
+  tab.cancel_touch()
+  expect tab.texts(css("#girth")) == ["1 of 2 shares"]
+}
+
+test "a drag goes on when the repeat that's held is squeezed out of the loop" {
+  tab = open_piece("2400_2oo")
+  tab.point_at(css("#stage"), 500.0, 550.0)
+  tab.pointer_down()
+  for x in [526.0, 552.0] { tab.point_at(css("#stage"), x, 550.0) }
+  tab.pointer_up()
+  expect saved_in(tab) == "2400_2o3o"
+}

@@ -1,0 +1,51 @@
+// The keyboard's shortcuts.
+import widgets/shortcuts { Command }
+import ./changes { Change }
+import ./doll { Count }
+import ./dragging
+import ./player
+import ./studio
+import ./walking { Direction, walk }
+
+pub type Deed = play | make(Change) | fatten(Int) | walk(Direction) | undo | redo
+
+pub const commands: List<Command<Deed>> = [
+  Command { id: Deed.play, label: "Play or stop", keys: "space" },
+  Command { id: Deed.make(:repaint(none)), label: "Close her", keys: "1" },
+  Command { id: Deed.fatten(1), label: "Fatter", keys: "f" },
+  Command { id: Deed.fatten(-1), label: "Thinner", keys: "t" },
+  Command { id: Deed.make(:toggle_silence), label: "Silence or wake", keys: "s" },
+  Command { id: Deed.make(:enclose(2)), label: "Enclose the family", keys: "e" },
+  Command { id: Deed.walk(:earlier), label: "Doll before", keys: "left" },
+  Command { id: Deed.walk(:later), label: "Doll after", keys: "right" },
+  Command { id: Deed.walk(:outward), label: "Out, or up a shelf", keys: "up" },
+  Command { id: Deed.walk(:inward), label: "In, or down a shelf", keys: "down" },
+  Command { id: Deed.undo, label: "Undo", keys: "mod+z" },
+  Command { id: Deed.redo, label: "Redo", keys: "mod+shift+z" },
+]
+
+// These are kept apart, so that the help can cover all six in one sentence.
+const openings = [2, 3, 4, 5, 6, 7].map(count => opening(count))
+
+var listener = shortcuts.Listener()
+
+fn opening(count: Count) -> Command<Deed> {
+  Command { id: Deed.make(:open(count)), label: "Open into {count}", keys: "{count}" }
+}
+
+pub fn press(event: KeyEvent) {
+  if event.key == "Escape" { return dragging.cancel() }
+  deed = @listener.press(event, commands + openings) else return
+  dragging.let_go()
+  match deed {
+    :play => if not event.repeat { player.toggle() }
+    :make(change) => if not event.repeat { studio.make(change) }
+    :fatten(amount) => studio.fatten(amount)
+    :walk(direction) => {
+      studio.choose(walk(studio.piece, studio.chosen, direction))
+      Window.focus_match(".doll[aria-pressed=true]", 0)
+    }
+    :undo => studio.step_back()
+    :redo => studio.step_forward()
+  }
+}

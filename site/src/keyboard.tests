@@ -1,0 +1,41 @@
+import test_tabs { css, open_tab }
+import ./page_helpers { open_piece, saved_in }
+
+with test_tabs
+
+test "a rhythm can be made with the keys alone" {
+  tab = open_tab("/")
+  for key in "3 down f f t right 2 down s up right 7 1 e ctrl+z ctrl+shift+z".words() {
+    tab.press(key)
+  }
+
+  expect saved_in(tab) == "2400_2C_A.2oBo_B.-oo_C.Ao"
+}
+
+test "the arrows reach every shelf and repeat, and stop at the edges" {
+  tab = open_piece("2400_A2o_A.oo")
+  var visited = List<Text>()
+  for key in "up left down right right right down down down up".words() {
+    tab.press(key)
+    visited.extend(tab.texts(css("aside h2")))
+  }
+
+  expect visited == [
+    "Oak", "Oak", "Oak 1", "Oak 2", "Oak, round 2", "Oak, round 2", "Oak 1, round 2", "Cherry",
+    "Cherry", "Oak",
+  ]
+  expect tab.is_focused(css(".doll[aria-label=Oak]"))
+}
+
+test "the tempo's slider keeps its arrows" {
+  tab = open_piece("2400_A_A.oo")
+  tab.press_in("Length of a bar", "down")
+  expect tab.texts(css("aside h2")) == ["Oak"] and saved_in(tab) == "2300_A_A.oo"
+}
+
+test "Space plays, and doesn't press the last button again" {
+  tab = open_tab("/")
+  tab.click("Fatter")
+  tab.press("space")
+  expect tab.is_visible("Stop") and saved_in(tab) == "2400_2o"
+}
