@@ -29,6 +29,7 @@
 }
 
 .app > main { display: grid; gap: 8px; align-content: start; }
+.app > main > footer { display: flex; flex-wrap: wrap; gap: 4px 20px; }
 
 @media (width < 900px) {
   .app { grid-template-columns: minmax(0, 1fr); padding: 12px; }

@@ -4,6 +4,7 @@ import ./bench { Bench }
 import ./doll_art { Shapes }
 import ./findings { Findings }
 import ./keyboard
+import ./lens { Lens }
 import ./speaker { Speaker, WebSpeaker }
 import ./stage { Stage }
 import ./toolbar { Toolbar }
@@ -16,7 +17,10 @@ view Page() {
     <Toolbar/>
     <main>
       <Stage/>
-      <Findings/>
+      <footer>
+        <Findings/>
+        <Lens/>
+      </footer>
     </main>
     <Bench/>
     <toasts.ToastList/>

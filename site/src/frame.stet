@@ -27,13 +27,7 @@ fn Frame.x_of_share(self, share: F64) -> F64 {
   (margin + share * (@width - 2.0 * margin)).clamp(-overscan, @width + overscan)
 }
 
-pub fn Frame.shows_moment(self, time: Fraction) -> Bool {
-  not time.is_before(@window.start()) and time.is_before(@window.end())
-}
-
-pub fn Frame.shows_some_of(self, span: Span) -> Bool {
-  span.start().is_before(@window.end()) and @window.start().is_before(span.end())
-}
+pub fn Frame.shows_moment(self, time: Fraction) -> Bool { 0.0 <= @x(time) <= @width }
 
 // The top of the shelf that a family stands on.
 pub fn Frame.shelf_y(self, family: Int) -> F64 {

@@ -3,11 +3,20 @@ import widgets/shortcuts { Command }
 import ./changes { Change }
 import ./doll { Count }
 import ./dragging
+import ./lens
 import ./player
 import ./studio
 import ./walking { Direction, walk }
 
-pub type Deed = play | make(Change) | fatten(Int) | walk(Direction) | undo | redo
+pub type Deed =
+  | play
+  | make(Change)
+  | fatten(Int)
+  | walk(Direction)
+  | look_closer
+  | show_all
+  | undo
+  | redo
 
 pub const commands: List<Command<Deed>> = [
   Command { id: Deed.play, label: "Play or stop", keys: "space" },
@@ -20,6 +29,8 @@ pub const commands: List<Command<Deed>> = [
   Command { id: Deed.walk(:later), label: "Doll after", keys: "right" },
   Command { id: Deed.walk(:outward), label: "Out, or up a shelf", keys: "up" },
   Command { id: Deed.walk(:inward), label: "In, or down a shelf", keys: "down" },
+  Command { id: Deed.look_closer, label: "Look closer", keys: "l" },
+  Command { id: Deed.show_all, label: "Show all", keys: "a" },
   Command { id: Deed.undo, label: "Undo", keys: "mod+z" },
   Command { id: Deed.redo, label: "Redo", keys: "mod+shift+z" },
 ]
@@ -45,6 +56,8 @@ pub fn press(event: KeyEvent) {
       studio.choose(walk(studio.piece, studio.chosen, direction))
       Window.focus_match(".doll[aria-pressed=true]", 0)
     }
+    :look_closer => lens.look_closer()
+    :show_all => lens.show_all()
     :undo => studio.step_back()
     :redo => studio.step_forward()
   }

@@ -2,6 +2,7 @@
 import ./doll { Doll }
 import ./frame { Frame }
 import ./piece { Place }
+import ./span { Span }
 import ./timeline { Timed }
 
 const largest_scale = 10.0
@@ -47,9 +48,13 @@ fn lay_out_family(dolls: [Timed], family: Int, frame: Frame, scale: F64) -> List
 type Shelf { frame: Frame, scale: F64, figures: List<Figure> = [] }
 
 // In a close look, the dolls around the one that fills the view are left out, to give it room.
+pub fn is_around_view(timed: Timed, window: Span) -> Bool {
+  timed.inside.any(inner => inner.span.covers(window))
+}
+
 fn Shelf.add_outermost(edit self, timed: Timed) {
-  if not @frame.shows_some_of(timed.span) { return }
-  if timed.inside.count(inner => @frame.shows_some_of(inner.span)) == 1 {
+  if not @frame.window.overlaps(timed.span) { return }
+  if is_around_view(timed, @frame.window) {
     for inner in timed.inside { @add_outermost(inner) }
   } else {
     (left, right) = @edges(timed)

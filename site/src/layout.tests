@@ -1,6 +1,5 @@
 import ./fraction { Fraction }
 import ./helpers { Step, built_by, piece_of }
-import ./span { Span }
 import ./timeline
 
 fn frame_of(window: Span, shelves: Int) -> Frame {

@@ -22,6 +22,14 @@ pub fn Span.length(self) -> Fraction {
   Fraction(@to - @from, @scale)
 }
 
+pub fn Span.overlaps(self, other: Span) -> Bool {
+  @start().is_before(other.end()) and other.start().is_before(@end())
+}
+
+pub fn Span.covers(self, other: Span) -> Bool {
+  not other.start().is_before(@start()) and not @end().is_before(other.end())
+}
+
 // The parts' lengths, over one denominator, add up to exactly the whole's.
 pub spec fn add_up_to(parts: [Span], whole: Span) -> Bool {
   first = parts.first() else return false

@@ -7,7 +7,7 @@ import ./layout { Figure, lay_out }
 import ./marks { Marks }
 import ./palette { wood_of }
 import ./player
-import ./span { Span }
+import ./lens
 import ./studio
 import ./words
 
@@ -24,7 +24,7 @@ pub view Stage() {
     width: F64(@size.0),
     height: F64(@size.1),
     shelves: @shelves,
-    window: Span { from: 0, to: studio.score.loop_bars },
+    window: lens.window,
   }
 
   live figures = lay_out(studio.score.dolls, @frame)

@@ -1,0 +1,55 @@
+// A close look, which stretches one doll's time across the whole stage.
+import icons { Icon }
+import ./layout { is_around_view }
+import ./piece { Place }
+import ./span { Span }
+import ./studio
+import ./timeline { timed_at }
+import ./words
+
+var subject: Place? = none
+
+live close_span = if @subject is some(place) {
+  timed_at(studio.score.dolls, place)?.span
+} else {
+  none
+}
+
+// The time that's in view.
+pub live window = @close_span else Span { from: 0, to: studio.score.loop_bars }
+
+live can_look_closer = studio.chosen_timed.span.length().is_before(@window.length())
+
+live is_choice_in_sight =
+  @window.overlaps(studio.chosen_timed.span) and not is_around_view(studio.chosen_timed, @window)
+
+// A close look ends if its doll has gone, or if the chosen one isn't drawn in it.
+task lose_subject {
+  run while @subject is not none and (@close_span is none or not @is_choice_in_sight)
+
+  show_all()
+}
+
+pub fn look_closer() {
+  if @can_look_closer { @subject = studio.chosen }
+}
+
+pub fn show_all() { @subject = none }
+
+pub view Lens() {
+  <div class="row">
+    <span id="in-view" class="muted">
+      if @subject is none {
+        "A loop of {words.bars(@window.length())}"
+      } else {
+        "From {@window.start().text()} to {@window.end().text()}"
+      }
+    </span>
+    if @subject is not none {
+      <button class="small" on.click={show_all()}><Icon name={icons.zoom_out}/>"Show all"</button>
+    }
+    <button class="small" disabled={not @can_look_closer} on.click={look_closer()}>
+      <Icon name={icons.zoom_in}/>"Look closer"
+    </button>
+  </div>
+}

@@ -1,0 +1,42 @@
+import test_tabs { BrowserTab, css }
+import ./page_helpers { choose, open_piece }
+
+with test_tabs
+
+fn looking_closely() -> BrowserTab {
+  tab = open_piece("2400_AB_A.oBo_B.oo")
+  tab.resize(1412, 776)
+  expect tab.is_disabled("Look closer")
+  choose(tab, "Oak 2")
+  tab.click("Look closer")
+  expect tab.texts(css("#in-view")) == ["From 1/3 to 2/3"]
+  tab
+}
+
+test "a close look stretches every shelf, and the threads too" {
+  tab = looking_closely()
+  expect tab.count(css(".bead[cx='22.0']")) == 1 and tab.count(css(".bead[cx='1022.0']")) == 1
+  expect tab.attribute(css("#stage .thread"), "d") == "M522.0 289V589"
+  tab.click("Show all")
+  expect tab.count(css("#stage .thread")) == 2
+}
+
+test "a close look ends when the choice walks out of it, and doesn't come back" {
+  tab = looking_closely()
+  tab.press("right")
+  tab.press("left")
+  expect tab.texts(css("#in-view")) == ["A loop of 1 bar"]
+}
+
+test "a close look ends when its doll has gone" {
+  tab = looking_closely()
+  tab.press("up")
+  tab.press("1")
+  expect tab.texts(css("#in-view")) == ["A loop of 1 bar"]
+}
+
+test "a close look ends when the family is enclosed, to show the larger doll" {
+  tab = looking_closely()
+  tab.click("Twice as long")
+  expect tab.texts(css("#in-view")) == ["A loop of 2 bars"]
+}
