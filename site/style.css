@@ -28,9 +28,12 @@
   padding: 12px 16px;
 }
 
-.app > main { display: grid; gap: 8px; align-content: start; }
+#hint { margin: 0; font: italic 1.05rem / 1.3 var(--font-heading); color: var(--muted-foreground); }
+
+.app > main { display: grid; grid-template: "hint" "stage" / minmax(0, 1fr); gap: 8px; align-content: start; }
 .app > main > footer { display: flex; flex-wrap: wrap; gap: 4px 20px; }
 
 @media (width < 900px) {
   .app { grid-template-columns: minmax(0, 1fr); padding: 12px; }
+  #hint { min-height: 2.6em; font-size: 0.95rem; }
 }

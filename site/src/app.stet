@@ -1,13 +1,19 @@
+import site
 import widgets/toasts
 import widgets/tooltips
 import ./bench { Bench }
 import ./doll_art { Shapes }
 import ./findings { Findings }
+import ./guide { Welcome }
+import ./hints { hint_for }
+import ./studio
 import ./keyboard
 import ./lens { Lens }
 import ./speaker { Speaker, WebSpeaker }
 import ./stage { Stage }
 import ./toolbar { Toolbar }
+
+const config = site.Config { base: "./" }
 
 with Speaker = WebSpeaker {}
 
@@ -16,7 +22,9 @@ view Page() {
     <Shapes/>
     <Toolbar/>
     <main>
+      <p id="hint">{hint_for(studio.piece)}</p>
       <Stage/>
+      <Welcome/>
       <footer>
         <Findings/>
         <Lens/>

@@ -11,3 +11,14 @@ test "the page begins with one doll, which opens into dolls that open in turn" {
   tab.click("Open into 7")
   expect tab.count(css(".doll")) == 11 and tab.is_visible("Oak 2.7")
 }
+
+test "the page fits a phone" {
+  tab = open_tab(each("/", "/?piece=600_ABC_A.ooDoo_B.oooDooo_C.DDD_D.ooo"))
+  tab.resize(360, 740)
+  expect not tab.overflows_horizontally(css("html"))
+}
+
+test "random use breaks nothing" {
+  set_time_limit(3m)
+  open_tab("/?piece=2400_AB_A.oBo_B.oo").run_random_steps(60)
+}

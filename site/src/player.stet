@@ -21,17 +21,24 @@ pub live sounding: List<Place> = @playhead.map(bars => studio.score.sounding_at(
 var transport = Transport(0.0)
 
 pub fn toggle() {
-  if @is_playing {
-    Speaker.switch_off()
-    @is_playing = false
-    @playhead = none
-  } else if Speaker.switch_on() {
-    @transport = Transport(Speaker.now() + lead_in)
-    @is_playing = true
-    play_due_knocks()
-  } else {
-    toasts.show("This browser can't make sound.", kind: :error)
+  if @is_playing { stop() } else { play_from_start() }
+}
+
+pub fn play_from_start() {
+  stop()
+  if not Speaker.switch_on() {
+    return toasts.show("This browser can't make sound.", kind: :error)
   }
+
+  @transport = Transport(Speaker.now() + lead_in)
+  @is_playing = true
+  play_due_knocks()
+}
+
+fn stop() {
+  Speaker.switch_off()
+  @is_playing = false
+  @playhead = none
 }
 
 fn play_due_knocks() {

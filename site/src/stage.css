@@ -1,5 +1,5 @@
 svg {
-  display: block;
+  grid-area: stage;
   width: 100%;
   border-radius: 14px;
   background: radial-gradient(ellipse at 50% 30%, #35191a, var(--stage) 75%);

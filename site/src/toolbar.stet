@@ -2,6 +2,7 @@
 import browser
 import icons { Icon }
 import widgets/toasts
+import ./guide { ExampleMenu, Help }
 import ./notation
 import ./piece { longest_bar, shortest_bar }
 import ./player
@@ -12,6 +13,7 @@ pub view Toolbar() {
     <h1>"Nesting Doll Rhythms"</h1>
     <Transport/>
     <div class="tools">
+      <ExampleMenu/>
       <button
         class="ghost icon"
         aria-label="Undo"
@@ -31,6 +33,7 @@ pub view Toolbar() {
         <Icon name={icons.redo_2}/>
       </button>
       <button class="ghost" on.click={copy_link()}><Icon name={icons.link}/>"Copy link"</button>
+      <Help/>
     </div>
   </header>
 }

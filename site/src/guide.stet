@@ -1,0 +1,76 @@
+// What helps a newcomer: the welcome beside the first doll, the examples and the help.
+import icons { Icon }
+import widgets/dialog
+import widgets/menus
+import widgets/shortcuts
+import ./examples { Example }
+import ./keyboard
+import ./piece { Piece, Place }
+import ./player
+import ./studio
+
+fn hear(example: Example) {
+  studio.commit(example.piece())
+  studio.choose(Place { family: 0 })
+  player.play_from_start()
+}
+
+fn open_and_listen() {
+  studio.make(:open(3))
+  player.play_from_start()
+}
+
+pub view Welcome() {
+  if studio.piece.families != Piece.one_doll().families { return }
+
+  <section class="welcome">
+    <h2>"This doll lasts one bar."</h2>
+    <p>
+      "Open her, and smaller dolls share her time. Each of them opens too, into rhythms within rhythms."
+    </p>
+    <button class="primary" on.click={open_and_listen()}>"Open her and listen"</button>
+    <div>
+      "Or hear"
+      for example in [Example.clave, Example.tresillo, Example.ball] {
+        <button class="link" on.click={hear(example)}>{example.title}</button>
+      }
+    </div>
+  </section>
+}
+
+pub view ExampleMenu() {
+  <menus.Menu class="ghost">
+    view label() { <Icon name={icons.music}/>"Examples" }
+    for example in Example.all {
+      <menus.MenuItem on.click={hear(example)}>{example.title}</menus.MenuItem>
+    }
+    <menus.MenuItem on.click={studio.commit(Piece.one_doll())}>
+      "Start again with one doll"
+    </menus.MenuItem>
+  </menus.Menu>
+}
+
+pub view Help() {
+  var is_open = false
+
+  <button class="ghost icon" aria-label="Help" data-tip="Help" on.click={@is_open = true}>
+    <Icon name={icons.circle_question_mark}/>
+  </button>
+  if @is_open {
+    <dialog.Dialog class="help" aria-label="How it works" on.close={@is_open = false}>
+      <h2>"How it works"</h2>
+      <p>
+        "Time runs from left to right. Each bare doll knocks as her time begins, at the bead on the shelf below her. Click a doll to choose her, and drag her sideways to fatten or thin her."
+      </p>
+      <p>
+        "Opening a doll paints her. Dolls painted alike share their insides, and dashes outline everywhere that a change will echo."
+      </p>
+      <p>
+        "A gold thread joins hits that fall at exactly the same fraction of the bar. A blue ring is a hit that only nearly does. Hatching marks hits under 50 ms apart, which blur into a buzz."
+      </p>
+      <p>"The keys " <kbd>"2"</kbd> " to " <kbd>"7"</kbd> " open the chosen doll."</p>
+      <shortcuts.Sheet commands={keyboard.commands}/>
+      <footer><button on.click={@is_open = false}>"Close"</button></footer>
+    </dialog.Dialog>
+  }
+}
