@@ -12,7 +12,7 @@ pub view Bench() {
     <hgroup>
       <h2>{words.place_name(studio.chosen)}</h2>
       <p id="timing">{words.timing(studio.chosen_timed.span, studio.piece.bar_ms)}</p>
-      <p id="meetings">{words.meetings(studio.score, studio.chosen_timed)}</p>
+      <p id="sound">{words.sound(studio.score, studio.chosen_timed)}</p>
     </hgroup>
     <Opening/>
     <Shaping/>

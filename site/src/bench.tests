@@ -41,6 +41,17 @@ test "a paint that would put a doll inside herself is crossed out, and says why"
   expect tab.attribute("Oak 1.1", "aria-description") == "bare doll"
 }
 
+test "the bench says what's heard of a doll, and why not" {
+  tab = open_piece("2400_A_A.o-BB-o_B.ooo")
+  expect tab.texts(css("#sound")) == ["She holds 4 hits."]
+  tab.click("Oak 1")
+  expect tab.texts(css("#sound")) == ["She knocks once."]
+  tab.click("Oak 2.1")
+  expect tab.texts(css("#sound")) == ["She's hushed by a silent doll around her."]
+  tab.click("Oak 4")
+  expect tab.texts(css("#sound")) == ["She's silent, but keeps her time."]
+}
+
 test "bare wood closes a doll" {
   tab = open_piece("2400_A_A.oB_B.oo")
   tab.click("Bare wood")

@@ -15,8 +15,12 @@
   transition: transform calc((1 - var(--hop, 0)) * 260ms) cubic-bezier(0.3, 0, 0.4, 1.5);
 }
 
+.body { animation: emerge 320ms cubic-bezier(0.2, 0.9, 0.4, 1.25); }
+
+@keyframes emerge { from { scale: 0.4; } }
+
 @media (prefers-reduced-motion: reduce) {
-  .body, .sliver { transform: none; }
+  .body, .sliver { transform: none; animation: none; }
 }
 
 .painted, .sliver { fill: currentColor; }

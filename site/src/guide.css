@@ -1,13 +1,13 @@
 /* The welcome lies over the stage, in the time that the first doll has to herself. */
 .welcome {
   grid-area: stage;
-  place-self: end;
+  place-self: center end;
   display: grid;
   gap: 16px;
   justify-items: start;
   width: 56%;
   padding: 0 7% 0 0;
-  margin-bottom: min(17vh, 15%);
+  margin-top: 8%;
 }
 
 .welcome h2 { margin: 0; font-size: clamp(1.2rem, 3vw, 2.6rem); line-height: 1.1; }
@@ -15,6 +15,8 @@
 .welcome .primary { height: 44px; padding-inline: 22px; border-radius: 22px; font-size: 1rem; }
 .welcome div { display: flex; flex-wrap: wrap; gap: 4px 12px; align-items: baseline; }
 
+.keys { display: grid; grid-template-columns: repeat(auto-fit, minmax(15rem, 1fr)); gap: 0 2rem; }
+.help p { color: var(--foreground); }
 .help { width: min(42rem, 100vw - 2rem); max-width: none; }
 
 @media (width < 900px) {

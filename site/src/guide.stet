@@ -69,7 +69,7 @@ pub view Help() {
         "A gold thread joins hits that fall at exactly the same fraction of the bar. A blue ring is a hit that only nearly does. Hatching marks hits under 50 ms apart, which blur into a buzz."
       </p>
       <p>"The keys " <kbd>"2"</kbd> " to " <kbd>"7"</kbd> " open the chosen doll."</p>
-      <shortcuts.Sheet commands={keyboard.commands}/>
+      <shortcuts.Sheet class="keys" commands={keyboard.commands}/>
       <footer><button on.click={@is_open = false}>"Close"</button></footer>
     </dialog.Dialog>
   }

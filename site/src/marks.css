@@ -1,6 +1,7 @@
 .marks { pointer-events: none; }
 
 .thread { fill: none; stroke: var(--gold); stroke-width: 1.5; stroke-opacity: 0.85; }
+.plucked { stroke: #fff3c4; stroke-width: 4; stroke-opacity: 1; }
 
 .bead { fill: #e9d8bb; }
 .threaded { fill: var(--gold); stroke: #5c3a06; }

@@ -1,5 +1,6 @@
 // What's drawn over the dolls: a bead for each hit, the threads between beads, and the blurs.
 import ./frame { Frame, shelf_thickness }
+import ./player
 import ./score { Score }
 import ./threads { Thread }
 
@@ -39,6 +40,8 @@ view Blurs(score: Score, frame: Frame) {
 // A thread from the top shelf to the bottom one breaks off around the middle shelf, so that it
 // never seems to pass through a bead that it doesn't join.
 view Strand(thread: Thread, frame: Frame) {
+  live is_plucked = thread.hits.all(hit => player.sounding.has(hit.place))
+
   x = frame.x(thread.time).to_fixed(1)
 
   for i in 1..thread.hits.size {
@@ -49,7 +52,11 @@ view Strand(thread: Thread, frame: Frame) {
     } else {
       ""
     }
-    <path class="thread" d="M{x} {frame.bead_y(upper)}{gap}V{frame.bead_y(lower)}"/>
+    <path
+      class="thread"
+      class.plucked={@is_plucked}
+      d="M{x} {frame.bead_y(upper)}{gap}V{frame.bead_y(lower)}"
+    />
   }
 }
 

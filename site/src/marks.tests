@@ -28,7 +28,7 @@ test "threads run between the beads that coincide, and break around a shelf that
 test "silencing a doll takes away her bead and her thread" {
   tab = open_wide("2400_AA_A.oo")
   tab.click("Cherry 2")
-  expect tab.texts(css("#meetings")) == ["Knocks exactly with Oak."]
+  expect tab.texts(css("#sound")) == ["Knocks exactly with Oak."]
   tab.click("Silent")
   expect tab.count(css(".bead")) == 2 and tab.count(css("#stage .thread")) == 1
 }
@@ -39,9 +39,9 @@ test "hits that are under a pixel apart are ringed, and not joined" {
   expect tab.count(css("#stage .thread")) == 0
   expect is_drawn(tab, ".near[cx='46.4']") and is_drawn(tab, ".near[cx='45.8']")
   tab.click("2 hits miss by under 20 ms")
-  expect tab.texts(css("#meetings")) == ["Cherry knocks 1.0 ms earlier."]
+  expect tab.texts(css("#sound")) == ["Cherry knocks 1.0 ms earlier."]
   tab.click("2 hits miss by under 20 ms")
-  expect tab.texts(css("#meetings")) == ["Oak knocks 1.0 ms later."]
+  expect tab.texts(css("#sound")) == ["Oak knocks 1.0 ms later."]
 }
 
 test "detail that's too fast is hatched, and the warning leads to it" {

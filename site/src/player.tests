@@ -51,12 +51,13 @@ test "a change is heard without stopping, even in a hidden tab"
   expect heard() == ["0.00", "2.00", "3.00"]
 }
 
-test "a doll hops as the playhead reaches her" with test_tabs, Speaker = Listener {} {
-  tab = open_piece("4000_A_A.oooo")
+test "dolls hop and their thread shines as they knock" with test_tabs, Speaker = Listener {} {
+  tab = open_piece("4000_AB_A.oooo_B.o3o")
   tab.resize(1412, 776)
   tab.click("Play")
   listen(1150ms)
-  expect tab.attribute(css(".sounding"), "aria-label") == "Oak 2"
+  expect tab.count(css(".sounding")) == 2 and tab.count(css(".sounding[aria-label$=' 2']")) == 2
+  expect tab.attribute(css(".plucked"), "d") == "M272.0 289V589"
   expect tab.attribute(css("#playhead"), "x")?.to_float() is some(x) and 272.0 < x < 290.0
   listen(300ms)
   expect tab.count(css(".sounding")) == 0

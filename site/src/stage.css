@@ -17,4 +17,7 @@ text { fill: currentColor; font: italic 15px var(--font-heading); }
 .doll:hover { --mark: #fff6e055; }
 .doll.echo { --mark: #fff6e0bb; --dashes: 4 4; }
 .doll[aria-pressed="true"] { --mark: #fff6e0; }
+
+/* The first doll needs no outline, since there's no other to choose. */
+.alone .doll { --mark: #0000; }
 .doll:focus-visible { --mark: var(--gold); }

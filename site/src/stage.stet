@@ -32,6 +32,7 @@ pub view Stage() {
   // With both a pointerdown and a pointermove, the stage follows a drag past its own edges.
   <svg
     id="stage"
+    class.alone={@figures.size == 1}
     viewBox="0 0 {@frame.width} {@frame.height}"
     role="group"
     aria-label="The dolls"
@@ -58,7 +59,13 @@ view Shelf(frame: Frame, family: Int) {
 
   <g style.color={wood.hex}>
     <rect class="shelf" y={frame.shelf_y(family)} width={frame.width} height={shelf_thickness}/>
-    <text x="32" y={frame.shelf_y(family) - frame.room_above_shelf() + 10.0}>{wood.title}</text>
+    <text
+      text-anchor="end"
+      x={frame.width - 14.0}
+      y={frame.shelf_y(family) - frame.room_above_shelf() + 10.0}
+    >
+      {wood.title}
+    </text>
   </g>
 }
 

@@ -64,9 +64,16 @@ pub fn echo(score: Score, doll: Doll) -> Text {
   "{lengths.size} {paint_name(paint)} dolls share insides, at {speeds}."
 }
 
+// Says what's heard of a doll.
+pub fn sound(score: Score, timed: Timed) -> Text {
+  if timed.doll.is_silent { return "She's silent, but keeps her time." }
+  if timed.is_hushed { return "She's hushed by a silent doll around her." }
+  if timed.inside.is_empty() { return meetings(score, timed) }
+  "She holds {timeline.hits_of(timed.inside).size.with_noun("hit", "hits")}."
+}
+
 // Says how a doll's hit falls against each of the other families.
-pub fn meetings(score: Score, timed: Timed) -> Text {
-  if timed.is_hushed or not timed.inside.is_empty() { return "" }
+fn meetings(score: Score, timed: Timed) -> Text {
   var sentences = List<Text>()
   for family, track in score.tracks {
     if family == timed.place.family { continue }
@@ -81,5 +88,5 @@ pub fn meetings(score: Score, timed: Timed) -> Text {
     }
   }
 
-  sentences.join(" ")
+  if sentences.is_empty() { "She knocks once." } else { sentences.join(" ") }
 }
