@@ -2,8 +2,8 @@
 
 @palette { color: #e9b44c; gray: warm }
 
-/* The colors are those of lacquered wood. */
-:root {
+/* The page is always dark, in the colors of lacquered wood. */
+:root:has(.dark) {
   --background: #150b0b;
   --card: #261514;
   --popover: #33201d;

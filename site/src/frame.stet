@@ -23,6 +23,10 @@ pub fn Frame.playhead_x(self, bars: F64) -> F64 {
   @x_of_share((bars - @window.start().to_float()) / @window.length().to_float())
 }
 
+pub fn Frame.pixels(self, length: Fraction) -> F64 {
+  length.to_float() / @window.length().to_float() * (@width - 2.0 * margin)
+}
+
 fn Frame.x_of_share(self, share: F64) -> F64 {
   (margin + share * (@width - 2.0 * margin)).clamp(-overscan, @width + overscan)
 }

@@ -1,11 +1,11 @@
 .marks { pointer-events: none; }
 
-.thread { fill: none; stroke: var(--gold); stroke-width: 1.5; stroke-opacity: 0.85; }
+.thread { fill: none; stroke: var(--gold); stroke-opacity: 0.85; }
 .plucked { stroke: #fff3c4; stroke-width: 4; stroke-opacity: 1; }
 
 .bead { fill: #e9d8bb; }
-.threaded { fill: var(--gold); stroke: #5c3a06; }
-.near { fill: none; stroke: var(--near); stroke-width: 2; }
+.threaded { fill: var(--gold); }
+.near { fill: none; stroke: var(--near); }
 
 pattern rect { fill: var(--blur); opacity: 0.6; }
 .blur { stroke: var(--blur); stroke-width: 2; }

@@ -3,6 +3,7 @@ import ./frame { Frame, shelf_thickness }
 import ./player
 import ./score { Score }
 import ./threads { Thread }
+import ./timeline { Hit }
 
 pub view Marks(score: Score, frame: Frame) {
   <g class="marks">
@@ -22,6 +23,9 @@ pub view Marks(score: Score, frame: Frame) {
     <Beads score={score} frame={frame}/>
   </g>
 }
+
+// Marks shrink where hits are crowded, so that they don't hide the dolls or the hatching.
+fn fineness(hit: Hit, frame: Frame) -> F64 { (frame.pixels(hit.length) / 14.0).clamp(0.3, 1.0) }
 
 view Blurs(score: Score, frame: Frame) {
   for i, blur in score.blurs key i {
@@ -54,6 +58,7 @@ view Strand(thread: Thread, frame: Frame) {
     }
     <path
       class="thread"
+      stroke-width={1.5 * fineness(thread.hits[i], frame)}
       class.plucked={@is_plucked}
       d="M{x} {frame.bead_y(upper)}{gap}V{frame.bead_y(lower)}"
     />
@@ -69,11 +74,12 @@ view Beads(score: Score, frame: Frame) {
       (is_threaded, is_near) = (score.threaded.has(hit.place), @near_misses.has(hit.place))
       <circle
         class="bead"
+        stroke-width={2.0 * fineness(hit, frame)}
         class.threaded={is_threaded}
         class.near={is_near}
         cx={frame.x(hit.time).to_fixed(1)}
         cy={frame.bead_y(family)}
-        r={if is_threaded or is_near { 5.0 } else { 3.0 }}
+        r={fineness(hit, frame) * if is_threaded or is_near { 5.0 } else { 3.0 }}
       />
     }
   }
