@@ -40,3 +40,19 @@ test "a close look ends when the family is enclosed, to show the larger doll" {
   tab.click("Twice as long")
   expect tab.texts(css("#in-view")) == ["A loop of 2 bars"]
 }
+
+test "the thinnest doll can be reached and seen, but not opened" {
+  var text = "2400_A"
+  for i in 0..8 {
+    text.add("_{Char("ABCDEFGH"[i])}.9o{Char("BCDEFGHo"[i])}9o9o9o9o9o")
+  }
+
+  tab = open_piece(text)
+  tab.resize(1412, 776)
+  for key in "down right ".repeat(8).words() { tab.press(key) }
+  tab.press("l")
+  expect tab.has_text(css("#timing"), "Lasts 1/83733937890625 of a bar (under 0.1 ms)")
+  expect tab.count(css(".bead")) == 2 and tab.count(css(".bead[cx='1022.0']")) == 1
+  tab.press("2")
+  expect tab.has_text(css(".toast"), "Dolls nest only eight deep.")
+}

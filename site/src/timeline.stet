@@ -37,6 +37,12 @@ fn unfold_doll(box: Paintbox, doll: Doll, place: Place, span: Span, is_in_silenc
   claim result.span == span and result.doll == doll
   claim result.inside.map(inner => inner.doll) == box.inside(doll)
 
+  // Each inner doll's share of the time is her girth, out of all her sisters' and her own.
+  claim every inner in result.inside {
+    inner.span.to - inner.span.from == (span.to - span.from) * inner.doll.girth
+      and inner.span.scale == span.scale * box.inside(doll).sum(sister => Int(sister.girth))
+  }
+
   is_hushed = is_in_silence or doll.is_silent
   dolls = box.inside(doll)
   if dolls.is_empty() { return Timed { doll, place, span, is_hushed, inside: [] } }
