@@ -35,10 +35,22 @@ proof fn no_factor_is_left(top: Int, bottom: Int, common: Int, factor: Int) {
   claim if factor > 1 { top / common % factor != 0 or bottom / common % factor != 0 }
 
   if factor > 1 and top / common % factor == 0 and bottom / common % factor == 0 {
-    division_is_unique(top, common * factor, top / common / factor, 0)
-    division_is_unique(bottom, common * factor, bottom / common / factor, 0)
+    // The product would divide the top.
+    product_divides(top, common, factor)
+
+    // It would divide the bottom too.
+    product_divides(bottom, common, factor)
+
+    // But it's too large to divide `common`.
     division_is_unique(common, common * factor, 0, common)
   }
+}
+
+proof fn product_divides(n: Int, a: Int, b: Int) {
+  require n >= 0, a > 0, b > 0, n % a == 0, n / a % b == 0
+  claim n % (a * b) == 0
+
+  division_is_unique(n, a * b, n / a / b, 0)
 }
 
 pub spec fn have_same_value(a: Fraction, b: Fraction) -> Bool {

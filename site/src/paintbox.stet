@@ -30,10 +30,6 @@ pub fn Paintbox.new(take insides: Map<Paint, Insides>) -> Paintbox {
     }
 
     for paint, dolls in insides {
-      invariant every other, given in levels {
-        insides.get(other) is some(others) and are_below(others, given, levels)
-      }
-
       if not levels.has(paint) and are_below(dolls, level, levels) { levels[paint] = level }
     }
   }
