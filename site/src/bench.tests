@@ -32,6 +32,11 @@ test "a change inside one doll echoes in another that's painted alike, until she
   expect saved_in(tab) == "2400_A_A.2BC_B.o-o_C.o-oo"
 }
 
+test "dolls of the same length count as one speed" {
+  tab = open_piece("2400_BA_A.2BBB_B.oo")
+  expect tab.texts(css("#echo")) == ["4 cobalt dolls share insides, at 3 speeds."]
+}
+
 test "a paint that would put a doll inside herself is crossed out, and says why" {
   tab = open_piece("2400_A_A.BC_B.oo_C.oo")
   tab.click("Oak 1.1")
@@ -44,6 +49,7 @@ test "a paint that would put a doll inside herself is crossed out, and says why"
 test "the bench says what's heard of a doll, and why not" {
   tab = open_piece("2400_A_A.o-BB-o_B.ooo")
   expect tab.texts(css("#sound")) == ["She holds 4 hits."]
+  expect tab.count(css(".hushed")) == 5
   tab.click("Oak 1")
   expect tab.texts(css("#sound")) == ["She knocks once."]
   tab.click("Oak 2.1")

@@ -54,6 +54,11 @@ test "detail that's too fast is hatched, and the warning leads to it" {
   expect tab.texts(css("aside h2")) == ["Birch 2.1"]
 }
 
+test "the warning counts every family's blurs, and gives the worst gap" {
+  tab = open_wide("800_AB_A.o9o9oo9o9o2-o_B.o9o9o-o")
+  expect tab.texts(css("#blurs")) == ["Too fast to hear in 3 places: down to 20.0 ms apart"]
+}
+
 test "the dolls that a change would echo in are outlined" {
   tab = open_wide("2400_AB_A.BoB_B.oo")
   tab.click("Oak 1.2")

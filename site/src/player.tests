@@ -16,7 +16,7 @@ Listener is Speaker {
     F64((Clock.now() - (@started else panic("it's off"))).ms()) / 1000.0
   }
 
-  fn latency(self) -> F64 { 0.0 }
+  fn latency(self) -> F64 { 0.2 }
   fn play(self, _knock: Knock) {}
 }
 
@@ -55,7 +55,9 @@ test "dolls hop and their thread shines as they knock" with test_tabs, Speaker =
   tab = open_piece("4000_AB_A.oooo_B.o3o")
   tab.resize(1412, 776)
   tab.click("Play")
-  listen(1150ms)
+
+  // After the lead-in and the latency, this is 50 ms past the second beat.
+  listen(1350ms)
   expect tab.count(css(".sounding")) == 2 and tab.count(css(".sounding[aria-label$=' 2']")) == 2
   expect tab.attribute(css(".plucked"), "d") == "M272.0 289V589"
   expect tab.attribute(css("#playhead"), "x")?.to_float() is some(x) and 272.0 < x < 290.0

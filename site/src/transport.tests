@@ -38,6 +38,13 @@ test "the playhead is where the ear is, and not where the knocks have got to" {
   expect transport.playhead(score, 0.5) is none and transport.playhead(score, 1.75) == 0.75
 }
 
+test "each family has its own pitch and side" {
+  var transport = Transport(0.0)
+  knocks = transport.advance(Score(piece_of("1000_AAA_A.oo")), 0.0, 0.1)
+  expect knocks.map(knock => (knock.pitch, knock.pan))
+    == [(330.0, 0.0), (495.0, -0.5), (990.0, 0.5)]
+}
+
 test "deeper dolls are higher, first dolls are louder, and tiny ones are soft" {
   var transport = Transport(0.0)
   knocks = transport.advance(Score(piece_of("600_A_A.4o5oB_B.oo")), 0.0, 0.59)
