@@ -39,3 +39,7 @@ h2 { font-family: var(--font-heading); }
   .app { grid-template-columns: minmax(0, 1fr); padding: 12px; }
   #hint { min-height: 2.6em; font-size: 0.95rem; }
 }
+
+@media (width >= 900px) {
+  .toasts { --toasts-inset: 108px 364px auto auto; }
+}
