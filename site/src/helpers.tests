@@ -1,3 +1,4 @@
+import random
 import ./changes { Change }
 import ./doll { Count }
 import ./notation
@@ -28,3 +29,36 @@ pub fn built_by(steps: [Step]) -> Piece {
 
   piece
 }
+
+// Where `built_by` makes small pieces, these are often deep, and have silences, shared paints and
+// families that repeat. Half have only thin dolls, whose hits often coincide.
+pub fn random_piece(seed: u32) -> Piece {
+  var dice = random.new(seed)
+  for _ in 0..1000 {
+    (paints, fattest) = (1 + dice.below(8), if dice.below(2) == 0 { 2 } else { 9 })
+    var text = "{500 + 100 * dice.below(20)}_"
+    for _ in 0..min(1 + dice.below(4), 3) {
+      text.add(random_doll(edit dice, dice.below(3), paints, fattest))
+    }
+
+    for paint in 0..paints {
+      text.add("_{letter(paint)}.")
+      for _ in 0..2 + dice.below(1 + dice.below(6)) {
+        text.add(random_doll(edit dice, paint + 1 + dice.below(3).pow(3), paints, fattest))
+      }
+    }
+
+    // It's refused if it has too many dolls.
+    if notation.parse(text) is some(piece) { return piece }
+  }
+
+  panic("every piece was refused")
+}
+
+// She's bare if `paint` isn't one of the piece's.
+fn random_doll(edit dice: random.Rng, paint: Int, paints: Int, fattest: Int) -> Text {
+  silence = if dice.below(8) == 0 { "-" } else { "" }
+  "{1 + dice.below(fattest)}{silence}{if paint < paints { letter(paint) } else { 'o' }}"
+}
+
+fn letter(paint: Int) -> Char { Char("ABCDEFGH"[paint]) }

@@ -1,4 +1,5 @@
-import ./helpers { Step, built_by, hits_in, piece_of }
+import ./helpers { Step, built_by, hits_in, piece_of, random_piece }
+import ./model
 
 fn times(text: Str) -> List<Text> { hits_in(text).map(hit => hit.time.text()) }
 
@@ -9,6 +10,11 @@ test "a fat doll takes a larger share, and a shared paint is heard at each size"
 test "a silent doll keeps its time, and hushes all that's inside it" {
   expect times("2400_A_A.-o-BB_B.oo") == ["2/3", "5/6"]
   expect times("2400_-A_A.oo").is_empty()
+}
+
+test "silence reaches all the way in" {
+  expect times("2400_-A_A.oB_B.oo").is_empty()
+  expect times("2400_A_A.-Bo_B.oC_C.oD_D.oE_E.oF_F.oG_G.oH_H.oo") == ["1/2"]
 }
 
 test "each family repeats to the end of the loop" {
@@ -45,4 +51,13 @@ test "each family's bare dolls fill the loop from end to end" (steps: List<Step>
   })
 
   expect reached.all(end => end == Fraction(piece.loop_bars(), 1))
+}
+
+test "the hits are the plain model's" (seed: u32) {
+  piece = random_piece(seed)
+  (hits, expected) = (hits_of(unfold(piece)), model.hits(piece))
+  expect hits.map(hit => hit.place) == expected.map(hit => hit.place)
+  for i, hit in hits {
+    expect expected[i].starts_at(hit.time) and expected[i].lasts(hit.length)
+  }
 }

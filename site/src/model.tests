@@ -1,0 +1,65 @@
+// A slow, plain account of what a piece plays, for tests to compare the real one with. It calls
+// none of the code that it checks, and works from the smallest dolls outward, where that works in.
+import ./doll { Doll }
+import ./fraction { Fraction }
+import ./piece { Piece, Place }
+
+// A hit at `start / scale` bars, which lasts for `length / scale`. Neither is in lowest terms.
+pub data PlainHit { place: Place, start: i128, length: i128, scale: i128 }
+
+pub fn PlainHit.starts_at(self, time: Fraction) -> Bool {
+  @start * time.bottom == @scale * time.top
+}
+
+pub fn PlainHit.lasts(self, length: Fraction) -> Bool {
+  @length * length.bottom == @scale * length.top
+}
+
+pub fn loop_bars(piece: Piece) -> Int {
+  var bars = 1
+  while piece.families.any(doll => bars % doll.girth != 0) { bars += 1 }
+  bars
+}
+
+// Family by family, and each family's in order of time.
+pub fn hits(piece: Piece) -> List<PlainHit> {
+  var found = List<PlainHit>()
+  for family, doll in piece.families {
+    for repeat in 0..loop_bars(piece) / doll.girth {
+      for hit in in_one_bar(piece, doll) {
+        found.push(moved(hit, Place { ..hit.place, family, repeat }, repeat * doll.girth, doll, 1))
+      }
+    }
+  }
+
+  found
+}
+
+// What a doll would play if she lasted one bar.
+fn in_one_bar(piece: Piece, doll: Doll) -> List<PlainHit> {
+  if doll.is_silent { return [] }
+  paint =
+    doll.paint else return [PlainHit { place: Place { family: 0 }, start: 0, length: 1, scale: 1 }]
+  sisters = piece.box.insides[paint]
+  var found = List<PlainHit>()
+  for position, inner in sisters {
+    for hit in in_one_bar(piece, inner) {
+      place = Place { family: 0, path: [position] + hit.place.path }
+      found.push(moved(hit, place, shares(sisters[..position]), inner, shares(sisters)))
+    }
+  }
+
+  found
+}
+
+fn shares(dolls: [Doll]) -> Int { dolls.sum(doll => Int(doll.girth)) }
+
+// Where a hit in `doll` falls, if `earlier` shares come before her and `per_bar` make a bar.
+fn moved(hit: PlainHit, place: Place, earlier: Int, doll: Doll, per_bar: Int) -> PlainHit {
+  PlainHit {
+    place,
+    start: hit.scale * earlier + hit.start * doll.girth,
+    length: hit.length * doll.girth,
+    scale: hit.scale * per_bar,
+  }
+}
