@@ -22,7 +22,7 @@ pub view Findings() {
         on.click={choose_next(score.near_misses)}
       >
         <i class="near"></i>
-        "{score.near_misses.size.with_noun("hit misses", "hits miss")} by under {near_miss_ms.to_fixed(0)} ms"
+        "{score.near_misses.size.with_noun("hit misses", "hits miss")} by under {near_miss_ms} ms"
       </button>
     }
     if score.blurs.map(blur => blur.shortest_gap_ms).min() is some(gap) {

@@ -5,10 +5,10 @@ import ./piece { Place }
 import ./timeline { Hit }
 
 // At more than twenty a second, knocks fuse into a buzz.
-pub const blur_ms = 50.0
+pub const blur_ms = 50
 
 // Two different knocks that are closer than this are heard as one.
-pub const near_miss_ms = 20.0
+pub const near_miss_ms = 20
 
 // What one family plays. The hits are in order, and go round again after `loop_bars`.
 pub data Track { hits: List<Hit>, loop_bars: Int, bar_ms: Int }
@@ -16,42 +16,59 @@ pub data Track { hits: List<Hit>, loop_bars: Int, bar_ms: Int }
 // A run of hits that are too fast to hear.
 pub data Blur { first: Place, from: Fraction, to: Fraction, shortest_gap_ms: F64 }
 
-// Only the last step rounds, so different times never come out as 0 ms apart.
-fn Track.ms_between(self, from: Fraction, to: Fraction, loops: Int) -> F64 {
+// It's `top / bottom` ms from one time to another. As a float, exactly 50 ms can come out as less.
+data Gap { top: i128, bottom: i128 }
+
+fn Gap.is_under(self, ms: Int) -> Bool { @top.abs() < @bottom * ms }
+
+// Only this step rounds, so different times never come out as 0 ms apart.
+fn Gap.ms(self) -> F64 { F64(@top) / F64(@bottom) }
+
+fn Track.gap_between(self, from: Fraction, to: Fraction, loops: Int) -> Gap {
   top = (i128(to.top) + i128(loops * @loop_bars) * to.bottom) * from.bottom
     - i128(from.top) * to.bottom
-  F64(top * @bar_ms) / F64(i128(from.bottom) * to.bottom)
+  Gap { top: top * @bar_ms, bottom: i128(from.bottom) * to.bottom }
 }
 
 // An index that's past either end counts on into the next loop, or back into the last.
-fn Track.ms_to_hit(self, from: Fraction, index: Int) -> F64 {
-  @ms_between(from, @hits[index.floor_mod(@hits.size)].time, index.floor_div(@hits.size))
+fn Track.gap_to_hit(self, from: Fraction, index: Int) -> Gap {
+  @gap_between(from, @hits[index.floor_mod(@hits.size)].time, index.floor_div(@hits.size))
 }
 
 pub fn Track.blurs(self) -> List<Blur> {
   var blurs = List<Blur>(), run: Blur? = none
   for index, hit in @hits {
-    gap = @ms_to_hit(hit.time, index + 1)
-    if gap >= blur_ms {
+    gap = @gap_to_hit(hit.time, index + 1)
+    if not gap.is_under(blur_ms) {
       if run.take() is some(ended) { blurs.push(ended) }
       continue
     }
 
     to = @hits.get(index + 1)?.time else Fraction(@loop_bars, 1)
-    so_far = run else Blur { first: hit.place, from: hit.time, to, shortest_gap_ms: gap }
-    run = Blur { ..so_far, to, shortest_gap_ms: min(gap, so_far.shortest_gap_ms) }
+    so_far = run else Blur { first: hit.place, from: hit.time, to, shortest_gap_ms: gap.ms() }
+    run = Blur { ..so_far, to, shortest_gap_ms: min(gap.ms(), so_far.shortest_gap_ms) }
   }
 
   if run is some(ended) { blurs.push(ended) }
   blurs
 }
 
-// How far it is from `time` to the closest hit, which is negative if that comes earlier.
-pub fn Track.ms_to_nearest(self, time: Fraction) -> F64? {
+// The gaps from `time` back to the last hit before it, and on to the next.
+fn Track.gaps_around(self, time: Fraction) -> (Gap, Gap)? {
   if @hits.is_empty() { return none }
   next = @hits.partition_point(hit => hit.time.is_before(time))
-  (earlier, later) = (@ms_to_hit(time, next - 1), @ms_to_hit(time, next))
-  if -earlier < later { earlier } else { later }
+  (@gap_to_hit(time, next - 1), @gap_to_hit(time, next))
+}
+
+pub fn Track.has_hit_near(self, time: Fraction) -> Bool {
+  (earlier, later) = @gaps_around(time) else return false
+  earlier.is_under(near_miss_ms) or later.is_under(near_miss_ms)
+}
+
+// How far it is from `time` to the closest hit, which is negative if that comes earlier.
+pub fn Track.ms_to_nearest(self, time: Fraction) -> F64? {
+  (earlier, later) = try @gaps_around(time)
+  if -earlier.ms() < later.ms() { earlier.ms() } else { later.ms() }
 }
 
 pub fn Track.count_before(self, bars: F64) -> Int {

@@ -15,6 +15,16 @@ pub fn PlainHit.lasts(self, length: Fraction) -> Bool {
   @length * length.bottom == @scale * length.top
 }
 
+pub fn PlainHit.coincides_with(self, other: PlainHit) -> Bool {
+  @start * other.scale == other.start * @scale
+}
+
+// Whether it's under `ms` from `other`, once that has been put off by `bars`.
+pub fn PlainHit.is_within(self, ms: Int, other: PlainHit, bars: Int, bar_ms: Int) -> Bool {
+  apart = (other.start + other.scale * bars) * @scale - @start * other.scale
+  apart.abs() * bar_ms < @scale * other.scale * ms
+}
+
 pub fn loop_bars(piece: Piece) -> Int {
   var bars = 1
   while piece.families.any(doll => bars % doll.girth != 0) { bars += 1 }

@@ -1,7 +1,7 @@
 // Everything that's worked out from a piece, for the page to draw and to play.
 import ./doll { Paint }
 import ./fraction { Fraction }
-import ./hearing { Blur, Track, near_miss_ms }
+import ./hearing { Blur, Track }
 import ./piece { Piece, Place }
 import ./threads { Thread, find_threads }
 import ./timeline { Hit, Timed }
@@ -39,7 +39,7 @@ pub fn Score.new(piece: Piece) -> Score {
 fn is_near_another(tracks: [Track], hit: Hit) -> Bool {
   for family, track in tracks {
     if family == hit.place.family { continue }
-    if track.ms_to_nearest(hit.time) is some(ms) and ms.abs() < near_miss_ms { return true }
+    if track.has_hit_near(hit.time) { return true }
   }
 
   false

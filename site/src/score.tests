@@ -1,4 +1,5 @@
-import ./helpers { Step, built_by, piece_of }
+import ./helpers { Step, built_by, piece_of, random_piece }
+import ./model
 
 fn blurs_in(text: Str) -> List<(F64, F64, F64)> {
   Score(piece_of(text)).blurs.map(blur => {
@@ -44,5 +45,61 @@ test "a hit has a thread exactly when another family's is 0 ms away" (steps: Lis
   for hit in score.tracks.flat_map(track => track.hits) {
     together = score.tracks.count(track => track.ms_to_nearest(hit.time) == 0.0)
     expect score.threaded.has(hit.place) == (together > 1)
+  }
+}
+
+// The insides of a doll of paint A, whose only hit is six levels down.
+fn one_deep_hit(girth: Int) -> Text {
+  var text = ""
+  for i in 0..6 {
+    text.add("_{Char("ABCDEF"[i])}.9-o9-o9-o9-o9-o{girth}-o{Char("BCDEFo"[i])}")
+  }
+
+  text
+}
+
+test "hits that are exactly 50 ms apart don't blur, though floats say that they do" {
+  insides = one_deep_hit(each(1..10))
+  expect blurs_in("1000_X_X.WWWW_W.AAAAA{insides}").is_empty()
+  expect blurs_in("999_X_X.WWWW_W.AAAAA{insides}").size == 1
+}
+
+test "hits that are exactly 20 ms apart aren't a near miss, though floats say that they are" {
+  // The two hits are 1/25 of a bar apart.
+  dolls = "WX_W.A9-o9-o6-o_X.-oA9-o9-o5-o{one_deep_hit(each(1..10))}"
+  expect Score(piece_of("500_{dolls}")).near_misses.is_empty()
+}
+
+test "the threads and the near misses are the plain model's" (seed: u32) {
+  piece = random_piece(seed)
+  (score, hits, bars) = (Score(piece), model.hits(piece), model.loop_bars(piece))
+  var threaded = Set<Place>(), near_misses = List<Place>()
+  for hit in hits {
+    others = hits.filter(other => other.place.family != hit.place.family)
+    if others.any(other => hit.coincides_with(other)) {
+      threaded.add(hit.place)
+    } else if [-bars, 0, bars].any(
+      off => others.any(other => hit.is_within(20, other, off, piece.bar_ms))
+    ) {
+      near_misses.push(hit.place)
+    }
+  }
+
+  expect score.threaded == threaded
+  expect score.near_misses == near_misses
+}
+
+test "a hit is in a blur just if the plain model has the next within 50 ms" (seed: u32) {
+  piece = random_piece(seed)
+  score = Score(piece)
+  for family, track in score.tracks {
+    plain = model.hits(piece).filter(hit => hit.place.family == family)
+    blurs = score.blurs.filter(blur => blur.first.family == family)
+    for i, hit in track.hits {
+      off = if i + 1 == plain.size { model.loop_bars(piece) } else { 0 }
+      is_fast = plain[i].is_within(50, plain[(i + 1) % plain.size], off, piece.bar_ms)
+      expect is_fast
+        == blurs.any(blur => not hit.time.is_before(blur.from) and hit.time.is_before(blur.to))
+    }
   }
 }
