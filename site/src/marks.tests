@@ -1,4 +1,7 @@
 import test_tabs { BrowserTab, css }
+import ./helpers { random_piece }
+import ./model
+import ./notation
 import ./page_helpers { open_piece }
 
 with test_tabs
@@ -23,6 +26,45 @@ test "threads run between the beads that coincide, and break around a shelf that
 
   expect tab.count(css(".bead")) == 10 and tab.count(css(".bead.threaded")) == 7
   expect is_drawn(tab, ".bead[cx='222.0'][cy='389']:not(.threaded)")
+}
+
+test "a family that repeats has threads in every round" {
+  tab = open_wide("2400_o2A_A.oo")
+  expect tab.count(css("#stage .thread")) == 2
+  expect is_drawn(tab, ".thread[d='M22.0 289V589']")
+    and is_drawn(tab, ".thread[d='M522.0 289V589']")
+}
+
+// Deep dolls' marks may fall on the same tenth of a pixel, so a selector may be listed twice.
+fn expect_drawn(tab: BrowserTab, kind: Str, selectors: [Text]) {
+  expect tab.count(css("#stage {kind}")) == selectors.size
+  for selector in Set.of(selectors) {
+    expect tab.count(css("#stage {kind}{selector}")) == selectors.count(other => other == selector)
+  }
+}
+
+test "the beads and threads that are drawn are the plain model's" {
+  set_time_limit(2m)
+  piece = random_piece(u32(each(0..30)))
+  (hits, bars) = (model.hits(piece), model.loop_bars(piece))
+  heights =
+    List.filled_by(piece.families.size, shelf => 600 * (shelf + 1) / piece.families.size - 11)
+  var beads = List<Text>(), threads = List<Text>()
+  for hit in hits {
+    x = (22.0 + F64(hit.start) / F64(hit.scale * bars) * 1000.0).to_fixed(1)
+    y = heights[hit.place.family]
+    together = hits.filter(other => hit.coincides_with(other)).map(other => other.place.family)
+    beads.push(
+      "[cx='{x}'][cy='{y}']{if together.size > 1 { ".threaded" } else { ":not(.threaded)" }}"
+    )
+    if together.first_where(family => family > hit.place.family) is some(below) {
+      threads.push("[d^='M{x} {y}V'][d$='V{heights[below]}']")
+    }
+  }
+
+  tab = open_wide(notation.write(piece))
+  expect_drawn(tab, ".bead", beads)
+  expect_drawn(tab, ".thread", threads)
 }
 
 test "silencing a doll takes away her bead and her thread" {
