@@ -1,4 +1,5 @@
-import ./helpers { Step, built_by, piece_of }
+import ./helpers { Step, built_by, piece_of, random_piece }
+import ./model
 import ./notation
 
 // The pieces here are written without their tempo.
@@ -33,6 +34,19 @@ test "a doll is repainted, closed or given a paint of its own" {
   expect after("A_A.BB_B.2oo", [1], :give_own_paint) == "A_A.BC_B.2oo_C.2oo"
 }
 
+test "a change leaves the rest of a doll alone" {
+  expect after("A_A.3-oB_B.oo", [0], :open(2)) == "A_A.3-CB_B.oo_C.oo"
+  expect after("A_A.3-oB_B.oo", [0], :repaint(1)) == "A_A.3-BB_B.oo"
+  expect after("A_A.3-BB_B.oo", [0], :repaint(none)) == "A_A.3-oB_B.oo"
+  expect after("A_A.3-BB_B.oo", [0], :give_own_paint) == "A_A.3-CB_B.oo_C.oo"
+  expect after("A_A.3-BB_B.oo", [0], :set_girth(5)) == "A_A.5-BB_B.oo"
+  expect after("A_A.3-BB_B.oo", [0], :toggle_silence) == "A_A.3BB_B.oo"
+}
+
+test "a silent doll that's enclosed stays silent, and her new sisters knock" {
+  expect after("3-A_A.oo", [], :enclose(3)) == "9B_A.oo_B.-Aoo"
+}
+
 test "a doll can't take the paint of one around it, even by way of another family" {
   expect after("A_A.oB_B.oo", [1, 0], :repaint(each(0, 1))) fails Refusal.contains_itself
   expect after("AB_A.oo_B.Ao", [0], :repaint(1)) fails Refusal.contains_itself
@@ -63,4 +77,54 @@ test "the paints run out after 24" {
 test "whatever can be built can be saved and read back" (steps: List<Step>) {
   piece = built_by(steps)
   expect notation.parse(notation.write(piece)) == piece
+}
+
+// Goes as far in as `turns` lead.
+fn place_in(piece: Piece, family: u8, turns: [u8]) -> Place {
+  var place = Place { family: family % piece.families.size }
+  for turn in turns {
+    inside = piece.box.inside(standing_at(piece, place))
+    if not inside.is_empty() { place = place.child(turn % inside.size) }
+  }
+
+  place
+}
+
+fn standing_at(piece: Piece, place: Place) -> Doll {
+  piece.doll_at(place) else panic("no doll stands there")
+}
+
+test "a change does what it says to the chosen doll" (
+  seed: u32,
+  family: u8,
+  turns: List<u8>,
+  change: Change,
+) {
+  if change is :add_family | :remove_family | :enclose(_) { return }
+  piece = random_piece(seed)
+  place = place_in(piece, family, turns)
+  changed = apply(piece, place, change) catch _ { return }
+  (was, now) = (standing_at(piece, place), standing_at(changed, place))
+  (held, holds) = (piece.box.inside(was), changed.box.inside(now))
+  expect now.girth == if change is :set_girth(girth) { girth } else { was.girth }
+  expect (now.is_silent != was.is_silent) == (change is :toggle_silence)
+  match change {
+    :open(count) => expect holds == (held + [Doll {}; 7])[..count]
+    :repaint(paint) => expect now.paint == paint and holds == piece.box.inside(Doll { paint })
+    :give_own_paint => expect holds == held and piece.box.inside(now).is_empty()
+    else => expect holds == held and now.paint == was.paint
+  }
+}
+
+test "what's enclosed knocks at the times that it did" (seed: u32, count: Count) {
+  piece = random_piece(seed)
+  enclosed = apply(piece, Place { family: 0 }, :enclose(count)) catch _ { return }
+  was = first_round(piece)
+  now = first_round(enclosed).filter(hit => hit.place.path[0] == 0)
+  expect now.size == was.size
+  for i, hit in now { expect hit.coincides_with(was[i]) }
+}
+
+fn first_round(piece: Piece) -> List<model.PlainHit> {
+  model.hits(piece).filter(hit => hit.place.family == 0 and hit.place.repeat == 0)
 }
