@@ -17,6 +17,12 @@ type Draft { families: Families, insides: Map<Paint, Insides> }
 
 // Changes the doll at `place`, or its family.
 pub fn apply(piece: Piece, place: Place, change: Change) -> Piece {
+  // A change does what's asked, and leaves every other doll and the tempo as they were.
+  claim if succeeds { result.bar_ms == piece.bar_ms }
+  claim if succeeds { are_families_as_asked(piece, result, place, change) }
+  claim if succeeds { are_insides_as_asked(piece, result, place, change) }
+  claim if succeeds { is_fresh_paint_as_asked(piece, result, place, change) }
+
   doll = piece.doll_at(place) else panic("a change is made to a doll of the piece")
   var draft = Draft { families: piece.families, insides: piece.box.insides }
   match change {
@@ -41,6 +47,87 @@ pub fn apply(piece: Piece, place: Place, change: Change) -> Piece {
   }
 
   Piece(draft.families, draft.insides, piece.bar_ms)
+}
+
+spec fn is_doll_as_asked(piece: Piece, was: Doll, now: Doll, change: Change) -> Bool {
+  has_fresh_paint = now.paint is some(fresh)
+    and not piece.box.insides.has(fresh)
+    and now == Doll { ..was, paint: fresh }
+  match change {
+    :open(_) => if was.paint is none { has_fresh_paint } else { now == was }
+    :set_girth(girth) => now == Doll { ..was, girth }
+    :toggle_silence => now == Doll { ..was, is_silent: not was.is_silent }
+    :repaint(paint) => now == Doll { ..was, paint }
+    :give_own_paint => if was.paint is none { now == was } else { has_fresh_paint }
+    :enclose(_) | :add_family | :remove_family => now == was
+  }
+}
+
+spec fn are_families_as_asked(was: Piece, now: Piece, place: Place, change: Change) -> Bool {
+  outermost = was.families.get(place.family) else return false
+  if change is :add_family { return now.families == was.families + [Doll {}] }
+  if change is :remove_family { return now.families == was.families.without(place.family) }
+
+  changed = now.families.get(place.family) else return false
+  if now.families != was.families.with_item_at(place.family, changed) { return false }
+  if change is :enclose(count) {
+    return is_enclosed(outermost, changed, now.box.inside(changed), count)
+  }
+
+  if place.path.is_empty() {
+    is_doll_as_asked(was, outermost, changed, change)
+  } else {
+    changed == outermost
+  }
+}
+
+// The old doll has one share in `count`, of `count` times as many bars, so she keeps her speed.
+spec fn is_enclosed(inner: Doll, outer: Doll, inside: [Doll], count: Count) -> Bool {
+  outer.girth == inner.girth * count
+    and not outer.is_silent
+    and inside.size == count
+    and inside[0] == Doll { ..inner, girth: 1 }
+    and every position in 1..count { inside[position] == Doll {} }
+}
+
+// It's about the paints that are worn both before and after.
+spec fn are_insides_as_asked(was: Piece, now: Piece, place: Place, change: Change) -> Bool {
+  every paint, held in was.box.insides {
+    if now.box.insides.get(paint) is some(holds) {
+      size = if change is :open(count) and was.doll_at(place)?.paint == paint {
+        count
+      } else {
+        held.size
+      }
+
+      holds.size == size and every position, doll in holds {
+        before = held.get(position) else Doll {}
+        if stands_in(was, place, paint, position) {
+          is_doll_as_asked(was, before, doll, change)
+        } else {
+          doll == before
+        }
+      }
+    }
+  }
+}
+
+spec fn is_fresh_paint_as_asked(was: Piece, now: Piece, place: Place, change: Change) -> Bool {
+  every paint, holds in now.box.insides {
+    was.box.insides.has(paint) or match change {
+      :open(count) => holds.size == count and holds.all(doll => doll == Doll {})
+      :give_own_paint => was.doll_at(place) is some(doll) and holds == was.box.inside(doll)
+      :enclose(_) => now.families.get(place.family)?.paint == paint
+      else => false
+    }
+  }
+}
+
+// Whether `place` is at this position inside a doll of this paint.
+spec fn stands_in(piece: Piece, place: Place, paint: Paint, position: Int) -> Bool {
+  place.parent() is some(parent)
+    and piece.doll_at(parent)?.paint == paint
+    and place.path.last() == position
 }
 
 // Says why the change would be refused, if it would.

@@ -23,6 +23,15 @@ pub data Place { family: Int, repeat: Int = 0, path: List<Int> = [] }
 
 // Paints that no doll wears are forgotten, which frees them to be used again.
 pub fn Piece.new(take families: Families, insides: Map<Paint, Insides>, bar_ms: BarMs) -> Piece {
+  claim if succeeds { result.families == families and result.bar_ms == bar_ms }
+  claim if succeeds {
+    every paint, dolls in result.box.insides { insides.get(paint) == dolls }
+  }
+
+  claim if succeeds {
+    every doll in families { is_described(doll, result.box.insides) }
+  }
+
   box = Paintbox(paints_in_use(families, insides))
   piece = Piece { families, box, bar_ms }
   if piece.is_crowded() { fail Refusal.too_many_dolls }
@@ -35,9 +44,25 @@ pub fn Piece.one_doll() -> Piece {
 
 pub fn Piece.at_tempo(self, bar_ms: BarMs) -> Piece { Piece { ..self, bar_ms } }
 
+spec fn is_described(doll: Doll, insides: Map<Paint, Insides>) -> Bool {
+  if doll.paint is some(paint) { insides.has(paint) }
+}
+
 fn paints_in_use(families: [Doll], insides: Map<Paint, Insides>) -> Map<Paint, Insides> {
+  claim if succeeds {
+    every paint, dolls in result { insides.get(paint) == dolls }
+  }
+
+  claim if succeeds {
+    every doll in families { is_described(doll, result) }
+  }
+
   var used = Map<Paint, Insides>(), waiting: List<Doll> = copy families
   while waiting.pop() is some(doll) {
+    invariant every outermost in families {
+      is_described(outermost, used) or waiting.has(outermost)
+    }
+
     if doll.paint is some(paint) and not used.has(paint) {
       dolls = insides.get(paint) else fail Refusal.unknown_paint
       used[paint] = dolls
@@ -74,10 +99,25 @@ pub fn Piece.loop_bars(self) -> Int {
 pub fn Piece.repeats(self, family: Int) -> Int { @loop_bars() / @families[family].girth }
 
 pub fn Piece.doll_at(self, place: Place) -> Doll? {
+  claim if result is not none {
+    result == doll_along(@box, @families[place.family], place.path)
+  }
+
   var doll = try @families.get(place.family)
   if not 0 <= place.repeat < @repeats(place.family) { return none }
-  for position in place.path { doll = try @box.inside(doll).get(position) }
+  for depth, position in place.path {
+    invariant doll_along(@box, @families[place.family], place.path[..depth]) == doll
+
+    doll = try @box.inside(doll).get(position)
+  }
+
   doll
+}
+
+spec fn doll_along(box: Paintbox, outermost: Doll, path: [Int]) -> Doll? {
+  position = path.last() else return outermost
+  parent = try doll_along(box, outermost, path[..path.size - 1])
+  box.inside(parent).get(position)
 }
 
 // Returns `place` if a doll stands there, and otherwise the closest place around it that has one.
