@@ -41,6 +41,8 @@ pub fn Paintbox.new(take insides: Map<Paint, Insides>) -> Paintbox {
 
 // The dolls that are directly inside this one.
 pub fn Paintbox.inside(self, doll: Doll) -> [Doll] {
+  claim every inner in result { level_of(self, inner) < level_of(self, doll) }
+
   paint = doll.paint else return []
   @insides.get(paint) else return []
 }
@@ -55,7 +57,9 @@ pub proof fn no_doll_contains_itself(box: Paintbox, chain: [Doll]) {
   prove every i in 1..chain.size { level_of(box, chain[i]) < level_of(box, chain[0]) }
 }
 
-spec fn level_of(box: Paintbox, doll: Doll) -> Int {
+pub spec fn level_of(box: Paintbox, doll: Doll) -> Int {
+  claim result >= 0
+
   paint = doll.paint else return 0
   box.levels.get(paint) else 0
 }

@@ -1,5 +1,5 @@
 // A whole piece of music: up to three families of dolls, which share one paintbox.
-import ./doll { Doll, Insides, Paint, Refusal, max_dolls }
+import ./doll { Doll, Girth, Insides, Paint, Refusal, max_dolls }
 import ./paintbox { Paintbox }
 
 pub const max_families = 3
@@ -91,9 +91,26 @@ fn Piece.is_crowded(self) -> Bool {
 
 // How many bars pass before the families all start together again.
 pub fn Piece.loop_bars(self) -> Int {
+  claim result > 0 and every doll in @families { result % doll.girth == 0 }
+
   var bars = 1
-  for doll in @families { bars = bars / bars.gcd(doll.girth) * doll.girth }
+  for family, doll in @families {
+    invariant bars > 0 and every earlier in @families[..family] { bars % earlier.girth == 0 }
+
+    bars = common_multiple(bars, doll.girth)
+  }
+
   bars
+}
+
+fn common_multiple(bars: Int, girth: Girth) -> Int {
+  require bars > 0
+  claim 0 < result <= bars * girth and result % girth == 0
+  claim every factor: Girth {
+    if bars % factor == 0 { result % factor == 0 }
+  }
+
+  bars / bars.gcd(girth) * girth
 }
 
 pub fn Piece.repeats(self, family: Int) -> Int { @loop_bars() / @families[family].girth }

@@ -3,8 +3,9 @@ import ./doll { Paint }
 import ./fraction { Fraction }
 import ./hearing { Blur, Track }
 import ./piece { Piece, Place }
-import ./threads { Thread, find_threads }
-import ./timeline { Hit, Timed }
+import ./rhythm { beats_of }
+import ./threads { Thread, are_threads_of, find_threads }
+import ./timeline { Hit, Timed, are_hits_for }
 
 const ring_ms = 110.0
 
@@ -12,6 +13,7 @@ pub data Score {
   loop_bars: Int,
   bar_ms: Int,
   dolls: List<Timed>,
+  hits: List<Hit>,
   tracks: List<Track>,
   threads: List<Thread>,
   threaded: Set<Place>,
@@ -20,6 +22,26 @@ pub data Score {
 }
 
 pub fn Score.new(piece: Piece) -> Score {
+  // The hits are just those that the dolls describe, in a loop that each family fills exactly.
+  claim result.loop_bars > 0 and every doll in piece.families { result.loop_bars % doll.girth == 0 }
+  claim are_hits_for(result.hits, beats_of(piece, result.loop_bars))
+
+  // The dolls that are drawn, the tracks that are played and the threads all have those hits.
+  claim are_hits_for(result.hits, timeline.heard_in_all(result.dolls))
+  claim result.tracks.size == piece.families.size and result.bar_ms == piece.bar_ms
+  claim every family, track in result.tracks {
+    track.hits == result.hits.filter(hit => hit.place.family == family)
+      and track.loop_bars == result.loop_bars
+      and track.bar_ms == piece.bar_ms
+  }
+
+  claim are_threads_of(result.threads, result.hits)
+  claim every place: Place {
+    result.threaded.has(place) == any thread in result.threads {
+      any hit in thread.hits { hit.place == place }
+    }
+  }
+
   (loop_bars, bar_ms) = (piece.loop_bars(), piece.bar_ms)
   dolls = timeline.unfold(piece)
   hits = timeline.hits_of(dolls)
@@ -33,7 +55,7 @@ pub fn Score.new(piece: Piece) -> Score {
     .filter(hit => not threaded.has(hit.place) and is_near_another(tracks, hit))
     .map(hit => hit.place)
   blurs = tracks.flat_map(track => track.blurs())
-  Score { loop_bars, bar_ms, dolls, tracks, threads, threaded, near_misses, blurs }
+  Score { loop_bars, bar_ms, dolls, hits, tracks, threads, threaded, near_misses, blurs }
 }
 
 fn is_near_another(tracks: [Track], hit: Hit) -> Bool {

@@ -54,6 +54,10 @@ pub fn Span.divide(self, weights: [Int]) -> List<Span> {
     part.to - part.from == (@to - @from) * weights[i] and part.scale == @scale * weights.sum()
   }
 
+  claim every i, part in result {
+    part.from == @from * weights.sum() + (@to - @from) * weights[..i].sum()
+  }
+
   total = weights.sum()
   var parts = List<Span>(), from = @from * total
   for at, weight in weights {

@@ -7,15 +7,24 @@ pub type Thread { pub readonly time: Fraction, pub readonly hits: List<Hit> }
   claim every hit in @hits { have_same_value(hit.time, @time) }
   claim @hits.size >= 2
 
-pub fn find_threads(hits: [Hit]) -> List<Thread> {
-  // A thread has all the hits of its moment, and no two hits coincide without a thread.
-  claim every thread in result { thread.hits == hits.filter(hit => hit.time == thread.time) }
-  claim every later in 0..hits.size {
-    every earlier in 0..later {
-      if have_same_value(hits[earlier].time, hits[later].time) {
-        any thread in result { thread.time == hits[later].time }
+// A thread has all the hits of its moment, and no two hits coincide without a thread.
+pub spec fn are_threads_of(threads: [Thread], hits: [Hit]) -> Bool {
+  (every thread in threads { thread.hits == hits.filter(hit => hit.time == thread.time) })
+    and every later in 0..hits.size {
+      every earlier in 0..later {
+        if have_same_value(hits[earlier].time, hits[later].time) {
+          any thread in threads { thread.time == hits[later].time }
+        }
       }
     }
+}
+
+pub fn find_threads(hits: [Hit]) -> List<Thread> {
+  claim are_threads_of(result, hits)
+
+  // No moment is counted twice.
+  claim every later in 0..result.size {
+    every earlier in 0..later { result[earlier].time != result[later].time }
   }
 
   var threads = List<Thread>()
