@@ -5,6 +5,7 @@ pub const color_count = 12
 pub const paint_count = 2 * color_count
 
 pub const max_girth = 9
+pub const max_inside = 7
 
 // These two keep a piece small enough to draw, and every fraction in it small enough for an Int.
 pub const max_nesting = 8
@@ -12,7 +13,7 @@ pub const max_dolls = 1500
 
 pub type Paint = Int where 0 <= it < paint_count
 pub type Girth = Int where 1 <= it <= max_girth
-pub type Count = Int where 2 <= it <= 7
+pub type Count = Int where 2 <= it <= max_inside
 
 // A doll's paint says what's inside it. One of bare wood is solid, and knocks once.
 //
@@ -20,7 +21,7 @@ pub type Count = Int where 2 <= it <= 7
 // girth is the number of bars that it lasts.
 pub data Doll { paint: Paint? = none, girth: Girth = 1, is_silent: Bool = false }
 
-pub type Insides = List<Doll> where 2 <= it.size <= 7
+pub type Insides = List<Doll> where 2 <= it.size <= max_inside
 
 // Why a change to the dolls can't be made.
 pub table Refusal | reason: Str {

@@ -14,6 +14,8 @@ spec fn are_coprime(a: Int, b: Int) -> Bool {
 pub fn Fraction.new(top: Int, bottom: Int) -> Fraction {
   require top >= 0, bottom > 0
   claim result.top * bottom == top * result.bottom
+  claim result.top <= top and result.bottom <= bottom
+  claim never panics
 
   common = top.gcd(bottom)
   prove every factor: Int {
@@ -78,6 +80,9 @@ proof fn lowest_terms_are_unique(a: Int, b: Int, c: Int, d: Int) {
 }
 
 pub fn Fraction.is_before(self, other: Fraction) -> Bool {
+  claim result == (@top * other.bottom < other.top * @bottom)
+  claim never panics
+
   i128(@top) * other.bottom < i128(other.top) * @bottom
 }
 

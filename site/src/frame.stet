@@ -15,6 +15,8 @@ pub data Frame { width: F64, height: F64, shelves: Int, window: Span }
 
 // This subtracts before it rounds, so that it's right however closely someone looks.
 pub fn Frame.x(self, time: Fraction) -> F64 {
+  claim never panics
+
   past_start = i128(time.top) * @window.scale - i128(@window.from) * time.bottom
   @x_of_share(F64(past_start) / F64(i128(@window.to - @window.from) * time.bottom))
 }

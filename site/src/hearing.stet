@@ -1,7 +1,8 @@
 // Where the ear and the arithmetic disagree: hits that are too fast to tell apart, and hits that
 // sound together though they aren't.
+import ./bounds { is_in_bounds }
 import ./fraction { Fraction }
-import ./piece { Place }
+import ./piece { BarMs, LoopBars, Place }
 import ./timeline { Hit }
 
 // At more than twenty a second, knocks fuse into a buzz.
@@ -11,7 +12,7 @@ pub const blur_ms = 50
 pub const near_miss_ms = 20
 
 // What one family plays. The hits are in order, and go round again after `loop_bars`.
-pub data Track { hits: List<Hit>, loop_bars: Int, bar_ms: Int }
+pub data Track { hits: List<Hit>, loop_bars: LoopBars, bar_ms: BarMs }
 
 // A run of hits that are too fast to hear.
 pub data Blur { first: Place, from: Fraction, to: Fraction, shortest_gap_ms: F64 }
@@ -36,6 +37,8 @@ fn Track.gap_to_hit(self, from: Fraction, index: Int) -> Gap {
 }
 
 pub fn Track.blurs(self) -> List<Blur> {
+  claim never panics
+
   var blurs = List<Blur>(), run: Blur? = none
   for index, hit in @hits {
     gap = @gap_to_hit(hit.time, index + 1)
@@ -61,12 +64,18 @@ fn Track.gaps_around(self, time: Fraction) -> (Gap, Gap)? {
 }
 
 pub fn Track.has_hit_near(self, time: Fraction) -> Bool {
+  proved require is_in_bounds(time)
+  claim never panics
+
   (earlier, later) = @gaps_around(time) else return false
   earlier.is_under(near_miss_ms) or later.is_under(near_miss_ms)
 }
 
 // How far it is from `time` to the closest hit, which is negative if that comes earlier.
 pub fn Track.ms_to_nearest(self, time: Fraction) -> F64? {
+  proved require is_in_bounds(time)
+  claim never panics
+
   (earlier, later) = try @gaps_around(time)
   if -earlier.ms() < later.ms() { earlier.ms() } else { later.ms() }
 }

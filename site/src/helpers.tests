@@ -9,6 +9,14 @@ pub fn piece_of(text: Str) -> Piece { notation.parse(text) else panic("can't rea
 
 pub fn hits_in(text: Str) -> List<Hit> { timeline.hits_of(timeline.unfold(piece_of(text))) }
 
+// Its last doll is eight deep, at the end of 180 bars. Within 1,500 dolls, a time's top can't get
+// much larger than hers, which is too large for a float to hold exactly.
+pub fn deep_and_late() -> Text {
+  var text = "8000_9A5o4o"
+  for i in 0..8 { text.add("_{letter(i)}.9o9o9o9o9o9o7{Char("BCDEFGHo"[i])}") }
+  text
+}
+
 // A step opens some doll and then changes it. `turns` choose the way in to that doll.
 pub data Step { family: u8, turns: List<u8>, count: Count, change: Change }
 

@@ -1,4 +1,5 @@
 import test_tabs { BrowserTab, css }
+import ./helpers { deep_and_late }
 import ./page_helpers { choose, open_piece }
 
 with test_tabs
@@ -55,4 +56,17 @@ test "the thinnest doll can be reached and seen, but not opened" {
   expect tab.count(css(".bead")) == 2 and tab.count(css(".bead[cx='1022.0']")) == 1
   tab.press("2")
   expect tab.has_text(css(".toast"), "Dolls nest only eight deep.")
+}
+
+// The other tests of large numbers run as native code, and this runs the page's JavaScript.
+test "a deep doll at the end of a long loop can be seen, at her exact time" {
+  set_time_limit(2m)
+  tab = open_piece(deep_and_late())
+  tab.resize(1412, 776)
+  tab.click("Oak 7.7.7.7.7.7.7.7, round 20")
+  tab.click("Look closer")
+  expect tab.texts(css("#in-view")) == ["From 34507316287627371/191707312997281 to 180"]
+  expect tab.count(css(".bead")) == 1 and tab.count(css(".bead.near[cx='22.0']")) == 1
+  expect tab.texts(css("#sound"))
+    == ["Cherry knocks under 0.1 ms later. Birch knocks under 0.1 ms later."]
 }

@@ -10,6 +10,7 @@ pub type Paintbox { pub readonly insides: Map<Paint, Insides>, levels: Map<Paint
   claim every paint, dolls in @insides {
     @levels.get(paint) is some(level) and are_below(dolls, level, @levels)
   }
+  claim every _, level in @levels { level <= max_nesting }
 
 fn are_below(dolls: [Doll], level: Int, levels: Map<Paint, Level>) -> Bool {
   dolls.all(doll => {
@@ -58,7 +59,7 @@ pub proof fn no_doll_contains_itself(box: Paintbox, chain: [Doll]) {
 }
 
 pub spec fn level_of(box: Paintbox, doll: Doll) -> Int {
-  claim result >= 0
+  claim 0 <= result <= max_nesting
 
   paint = doll.paint else return 0
   box.levels.get(paint) else 0

@@ -1,5 +1,6 @@
 // A whole piece of music: up to three families of dolls, which share one paintbox.
-import ./doll { Doll, Girth, Insides, Paint, Refusal, max_dolls }
+import ./bounds { max_loop_bars }
+import ./doll { Doll, Girth, Insides, Paint, Refusal, max_dolls, max_girth }
 import ./paintbox { Paintbox }
 
 pub const max_families = 3
@@ -7,6 +8,7 @@ pub const shortest_bar = 500
 pub const longest_bar = 8000
 
 pub type BarMs = Int where shortest_bar <= it <= longest_bar
+pub type LoopBars = Int where 1 <= it <= max_loop_bars
 
 // Each family's outermost doll.
 pub type Families = List<Doll> where 1 <= it.size <= max_families
@@ -90,12 +92,14 @@ fn Piece.is_crowded(self) -> Bool {
 }
 
 // How many bars pass before the families all start together again.
-pub fn Piece.loop_bars(self) -> Int {
-  claim result > 0 and every doll in @families { result % doll.girth == 0 }
+pub fn Piece.loop_bars(self) -> LoopBars {
+  claim never panics
+  claim every doll in @families { result % doll.girth == 0 }
 
   var bars = 1
   for family, doll in @families {
-    invariant bars > 0 and every earlier in @families[..family] { bars % earlier.girth == 0 }
+    invariant 0 < bars <= Int(max_girth).power(family)
+    invariant every earlier in @families[..family] { bars % earlier.girth == 0 }
 
     bars = common_multiple(bars, doll.girth)
   }
@@ -113,7 +117,11 @@ fn common_multiple(bars: Int, girth: Girth) -> Int {
   bars / bars.gcd(girth) * girth
 }
 
-pub fn Piece.repeats(self, family: Int) -> Int { @loop_bars() / @families[family].girth }
+pub fn Piece.repeats(self, family: Int) -> Int {
+  require 0 <= family < @families.size
+
+  @loop_bars() / @families[family].girth
+}
 
 pub fn Piece.doll_at(self, place: Place) -> Doll? {
   claim if result is not none {

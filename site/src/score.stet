@@ -22,6 +22,9 @@ pub data Score {
 }
 
 pub fn Score.new(piece: Piece) -> Score {
+  // No piece has numbers that are large enough to overflow.
+  claim never panics except ["deep recursion"]
+
   // The hits are just those that the dolls describe, in a loop that each family fills exactly.
   claim result.loop_bars > 0 and every doll in piece.families { result.loop_bars % doll.girth == 0 }
   claim are_hits_for(result.hits, beats_of(piece, result.loop_bars))

@@ -48,8 +48,11 @@ pub spec fn follow_on(parts: [Span], whole: Span) -> Bool {
 // Gives each weight its share of the span.
 pub fn Span.divide(self, weights: [Int]) -> List<Span> {
   require weights.size > 0, weights.all(weight => weight > 0)
+  proved require max(@to, @scale) * weights.sum() <= Int.max_value()
+  claim never panics
   claim add_up_to(result, self) and follow_on(result, self)
   claim result.size == weights.size
+  claim every part in result { part.to <= @to * weights.sum() }
   claim every i, part in result {
     part.to - part.from == (@to - @from) * weights[i] and part.scale == @scale * weights.sum()
   }
@@ -64,6 +67,8 @@ pub fn Span.divide(self, weights: [Int]) -> List<Span> {
     invariant from == @from * total + (@to - @from) * weights[..at].sum()
     invariant parts.sum(part => part.to - part.from) == from - @from * total
 
+    prove weights[..at].sum() + weight <= total
+    prove from + (@to - @from) * weight <= @to * total
     to = from + (@to - @from) * weight
     parts.push(Span { from, to, scale: @scale * total })
     from = to

@@ -1,7 +1,8 @@
 // Sets the dolls out in time, and finds when each one knocks.
-import ./doll { Doll }
+import ./bounds { is_in_bounds, max_bottom, max_loop_bars, max_shares, max_top }
+import ./doll { Doll, max_nesting }
 import ./fraction { Fraction }
-import ./paintbox { Paintbox }
+import ./paintbox { Paintbox, level_of }
 import ./piece { Piece, Place }
 import ./rhythm {
   Beat, beats_of, beats_of_doll, beats_of_family, beats_of_first, round_of, share_of,
@@ -21,9 +22,15 @@ pub type Timed {
   claim @inside.is_empty() or follow_on(@inside.map(inner => inner.span), @span)
   // Silence reaches all the way in, and no further out.
   claim every inner in @inside { inner.is_hushed == (@is_hushed or inner.doll.is_silent) }
+  claim @place.path.size <= max_nesting and @span.to <= max_top and @span.scale <= max_bottom
 
 // A bare doll knocks as its time begins.
-pub data Hit { place: Place, time: Fraction, length: Fraction }
+pub type Hit {
+  pub readonly place: Place,
+  pub readonly time: Fraction,
+  pub readonly length: Fraction,
+}
+  claim is_in_bounds(@time)
 
 // The hits are these beats, one for one and in the same order.
 pub spec fn are_hits_for(hits: [Hit], beats: [Beat]) -> Bool {
@@ -60,6 +67,7 @@ pub spec fn heard_in_all(dolls: [Timed]) -> [Beat] { dolls.flat_map(timed => hea
 // Returns the outermost dolls of one whole loop, family by family.
 pub fn unfold(piece: Piece) -> List<Timed> {
   claim heard_in_all(result) == beats_of(piece, piece.loop_bars())
+  claim never panics except ["deep recursion"]
 
   var outermost = List<Timed>()
   spec bars = piece.loop_bars()
@@ -83,6 +91,9 @@ pub fn unfold(piece: Piece) -> List<Timed> {
 }
 
 fn unfold_doll(box: Paintbox, doll: Doll, place: Place, span: Span, is_in_silence: Bool) -> Timed {
+  proved require place.path.size + level_of(box, doll) <= max_nesting
+  proved require is_in_reach(span, place.path.size)
+  claim never panics except ["deep recursion"]
   claim result.span == span and result.doll == doll
   claim result.is_hushed == (is_in_silence or doll.is_silent)
   claim result.inside.map(inner => inner.doll) == box.inside(doll)
@@ -100,6 +111,7 @@ fn unfold_doll(box: Paintbox, doll: Doll, place: Place, span: Span, is_in_silenc
   dolls = box.inside(doll)
   if dolls.is_empty() { return Timed { doll, place, span, is_hushed, inside: [] } }
 
+  proof one_level_deeper(span, place.path.size, rhythm.girth_of(dolls))
   parts = span.divide(dolls.map(inner => Int(inner.girth)))
   var inside = List<Timed>()
   for position, inner in dolls {
@@ -110,11 +122,23 @@ fn unfold_doll(box: Paintbox, doll: Doll, place: Place, span: Span, is_in_silenc
     prove dolls.map(sister => Int(sister.girth))[..position]
       == dolls[..position].map(sister => Int(sister.girth))
     prove beat_at(inner_place, parts[position]) == share_of(beat_at(place, span), dolls, position)
+    prove is_in_reach(parts[position], place.path.size + 1)
     inside.push(unfold_doll(box, inner, inner_place, parts[position], is_hushed))
   }
 
   prove inside.map(inner => inner.span) == parts
   Timed { doll, place, span, is_hushed, inside }
+}
+
+// The span is inside the longest loop, and is cut no finer than this many levels could cut it.
+spec fn is_in_reach(span: Span, depth: Int) -> Bool {
+  span.to <= max_loop_bars * span.scale and span.scale <= Int(max_shares).power(depth)
+}
+
+proof fn one_level_deeper(span: Span, depth: Int, shares: Int) {
+  require 0 <= depth < max_nesting, is_in_reach(span, depth), 0 < shares <= max_shares
+  claim span.scale * shares <= Int(max_shares).power(depth + 1) <= max_bottom
+  claim span.to * shares <= max_loop_bars * span.scale * shares
 }
 
 // Visits each doll before those that are inside it.

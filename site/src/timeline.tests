@@ -1,4 +1,4 @@
-import ./helpers { Step, built_by, hits_in, piece_of, random_piece }
+import ./helpers { Step, built_by, deep_and_late, hits_in, piece_of, random_piece }
 import ./model
 
 fn times(text: Str) -> List<Text> { hits_in(text).map(hit => hit.time.text()) }
@@ -32,6 +32,11 @@ test "the thinnest doll that there can be is still exact" {
   // That's 55 to the power of 8.
   expect last.length.text() == "1/83733937890625"
   expect last.time.text() == "83733937890624/83733937890625"
+}
+
+test "a deep doll at the end of a long loop is still exact" {
+  last = hits_in(deep_and_late()).last_where(hit => hit.place.family == 0)
+  expect last?.time.text() == "34507316287627371/191707312997281"
 }
 
 test "a doll's span is found by its place" {
