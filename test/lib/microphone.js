@@ -1,0 +1,41 @@
+// Runs in the page, and gives it an AudioContext that renders to memory in place of a loudspeaker.
+// The nodes are the browser's own. The clock waits for the page, so a busy machine hears the same.
+{
+  const step = 0.05;
+  const sleep = (ms) => new Promise((resolve) => setTimeout(resolve, ms));
+
+  const press = async (label) => {
+    const find = () => [...document.querySelectorAll("button")].find((b) => b.textContent === label);
+    while (!find()) await sleep(20);
+
+    // The page opens its link in a task, just after it first draws.
+    await sleep(50);
+    find().click();
+  };
+
+  // Presses Play, and later Stop, and returns the left and right channels.
+  window.record = async ({ rate, seconds, stopAt }) => {
+    const context = new OfflineAudioContext(2, Math.round(rate * seconds), rate);
+    let closedAt = seconds;
+    context.outputLatency = 0;
+    context.close = async () => void (closedAt = context.currentTime);
+    window.AudioContext = function () {
+      return context;
+    };
+
+    await press("Play");
+    const steps = Math.round(stopAt / step);
+    for (let count = 1; count <= steps; count++) {
+      context.suspend(count * step).then(async () => {
+        // That's long enough for the player's timer to come round.
+        await sleep(35);
+        if (count === steps) await press("Stop");
+        context.resume();
+      });
+    }
+
+    // A real context makes no more sound once it's closed.
+    const sound = await context.startRendering();
+    return [0, 1].map((side) => [...sound.getChannelData(side).fill(0, closedAt * rate)]);
+  };
+}
