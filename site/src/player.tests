@@ -65,6 +65,14 @@ test "dolls hop and their thread shines as they knock" with test_tabs, Speaker =
   expect tab.count(css(".sounding")) == 0
 }
 
+test "a browser that has no sound says so, and doesn't play" with test_tabs, Speaker = Listener {} {
+  tab = open_piece("2400_o")
+  Speaker.switch_on.answer_next(false)
+  tab.click("Play")
+  expect tab.is_visible("This browser can't make sound.") and tab.is_visible("Play")
+  expect heard().is_empty()
+}
+
 test "slowing down clears the warning, and can be undone" with test_tabs {
   tab = open_piece("1000_A_A.BBB_B.ooooooo")
   tab.type("Length of a bar", "1100")

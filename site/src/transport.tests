@@ -1,4 +1,5 @@
-import ./helpers { piece_of }
+import ./helpers { piece_of, random_piece }
+import ./model
 
 fn times(knocks: [Knock]) -> List<Text> { knocks.map(knock => knock.time.to_fixed(3)).sorted() }
 
@@ -12,6 +13,27 @@ test "each hit is played once a loop, however the calls fall" (steps: List<u8>) 
 
   knocks.append(transport.advance(score, 0.0, 2.5))
   expect times(knocks) == ["1.000", "1.000", "1.400", "1.600", "2.000", "2.200", "2.200"]
+}
+
+test "two loops play each of the plain model's hits twice, on time" (seed: u32, step: u8) {
+  piece = random_piece(seed)
+  (score, bar) = (Score(piece), F64(piece.bar_ms) / 1000.0)
+  length = F64(model.loop_bars(piece)) * bar
+  once = model.hits(piece).map(hit => F64(hit.start) / F64(hit.scale) * bar)
+
+  // No hit falls this far into a loop, so rounding can't decide whether the last one is due.
+  end = 2.0 * length + 0.000_123_456_7
+  due = [0.0, length, 2.0 * length].flat_map(start => once.map(time => start + time))
+  var transport = Transport(0.0), played = List<F64>(), horizon = 0.0
+  while horizon < end {
+    now = horizon
+    horizon = min(now + 0.03 + F64(step) / 100.0, end)
+    played.append(transport.advance(score, now, horizon).map(knock => knock.time))
+  }
+
+  expected = due.filter(time => time < end).sorted()
+  expect played.size == expected.size
+  for i, time in played.sorted() { expect (time - expected[i]).abs() < 0.000_001 }
 }
 
 test "a change of tempo goes on from the same place in the bar" {
