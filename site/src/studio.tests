@@ -40,6 +40,24 @@ test "opening a link doesn't cost someone their own piece" {
   expect tab.count(css(".doll")) == 3
 }
 
+test "Undo brings back someone's own piece, after a change to a linked one has replaced it" {
+  tab = open_tab("/")
+  tab.click("Open into 2")
+  tab.visit("/?piece=900_A_A.ooooo")
+  tab.click("Open into 3")
+  expect saved_in(tab) == "900_A_A.ooo"
+  for _ in 0..2 { tab.click("Undo") }
+  expect saved_in(tab) == "2400_A_A.oo"
+}
+
+test "a tab keeps its linked piece while another saves, and Undo leads to the latest save" {
+  (own, linked) = (open_tab("/"), open_piece("900_A_A.ooooo"))
+  own.click("Open into 2")
+  expect linked.count(css(".doll")) == 6
+  linked.click("Undo")
+  expect linked.count(css(".doll")) == 3 and saved_in(own) == "2400_A_A.oo"
+}
+
 test "changes to a linked piece outlast a reload" {
   tab = open_piece("900_A_A.ooooo")
   tab.click("Open into 7")
