@@ -116,6 +116,22 @@ test "a change does what it says to the chosen doll" (
   }
 }
 
+// The claims on `apply` would all hold if it refused everything.
+test "a change that adds no doll is never refused" (
+  seed: u32,
+  family: u8,
+  turns: List<u8>,
+  girth: Girth,
+) {
+  piece = random_piece(seed)
+  place = place_in(piece, family, turns)
+  var harmless: List<Change> = [:toggle_silence, :repaint(none), :give_own_paint]
+  if not place.path.is_empty() { harmless.push(:set_girth(girth)) }
+  if standing_at(piece, place).paint is not none { harmless.push(:open(2)) }
+  if piece.families.size > 1 { harmless.push(:remove_family) }
+  for change in harmless { expect refusal_of(piece, place, change) is none }
+}
+
 test "what's enclosed knocks at the times that it did" (seed: u32, count: Count) {
   piece = random_piece(seed)
   enclosed = apply(piece, Place { family: 0 }, :enclose(count)) catch _ { return }

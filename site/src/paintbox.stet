@@ -42,6 +42,12 @@ pub fn Paintbox.new(take insides: Map<Paint, Insides>) -> Paintbox {
 
 // The dolls that are directly inside this one.
 pub fn Paintbox.inside(self, doll: Doll) -> [Doll] {
+  claim if doll.paint is some(paint) and @insides.get(paint) is some(dolls) {
+    result == dolls
+  } else {
+    result.is_empty()
+  }
+
   claim every inner in result { level_of(self, inner) < level_of(self, doll) }
 
   paint = doll.paint else return []

@@ -154,6 +154,14 @@ pub fn Piece.nearest_place(self, place: Place) -> Place {
 }
 
 pub fn Place.parent(self) -> Place? {
+  claim (result is none) == @path.is_empty()
+  claim if result is some(parent) {
+    parent.family == @family
+      and parent.repeat == @repeat
+      and parent.path.size + 1 == @path.size
+      and parent.path.is_prefix_of(@path)
+  }
+
   if @path.is_empty() { return none }
   Place { ..self, path: @path[..@path.size - 1] }
 }

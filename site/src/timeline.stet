@@ -95,6 +95,7 @@ fn unfold_doll(box: Paintbox, doll: Doll, place: Place, span: Span, is_in_silenc
   proved require is_in_reach(span, place.path.size)
   claim never panics except ["deep recursion"]
   claim result.span == span and result.doll == doll
+  claim result.place == place
   claim result.is_hushed == (is_in_silence or doll.is_silent)
   claim result.inside.map(inner => inner.doll) == box.inside(doll)
 
