@@ -52,6 +52,7 @@ proof fn product_divides(n: Int, a: Int, b: Int) {
   require n >= 0, a > 0, b > 0, n % a == 0, n / a % b == 0
   claim n % (a * b) == 0
 
+  // The quotient is `n / a / b`, with nothing left over.
   division_is_unique(n, a * b, n / a / b, 0)
 }
 

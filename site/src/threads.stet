@@ -30,6 +30,11 @@ pub fn find_threads(hits: [Hit]) -> List<Thread> {
   var threads = List<Thread>()
   moments = by_time(hits)
   for time, together in moments {
+    invariant every thread in threads { not _rest.has(thread.time) }
+    invariant every later in 0..threads.size {
+      every earlier in 0..later { threads[earlier].time != threads[later].time }
+    }
+
     invariant every moment, group in moments {
       if not _rest.has(moment) and group.size >= 2 {
         any thread in threads { thread.time == moment }

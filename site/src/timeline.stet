@@ -22,6 +22,7 @@ pub type Timed {
   claim @inside.is_empty() or follow_on(@inside.map(inner => inner.span), @span)
   // Silence reaches all the way in, and no further out.
   claim every inner in @inside { inner.is_hushed == (@is_hushed or inner.doll.is_silent) }
+  // No doll is too deep, or has numbers that are too large to work with.
   claim @place.path.size <= max_nesting and @span.to <= max_top and @span.scale <= max_bottom
 
 // A bare doll knocks as its time begins.
@@ -120,6 +121,8 @@ fn unfold_doll(box: Paintbox, doll: Doll, place: Place, span: Span, is_in_silenc
       == if is_hushed { [] } else { beats_of_first(box, doll, beat_at(place, span), position) }
 
     inner_place = place.child(position)
+
+    // Her part is the share that rhythm.stet gives her, and its numbers are still small enough.
     prove dolls.map(sister => Int(sister.girth))[..position]
       == dolls[..position].map(sister => Int(sister.girth))
     prove beat_at(inner_place, parts[position]) == share_of(beat_at(place, span), dolls, position)
@@ -159,6 +162,7 @@ pub fn hits_of(dolls: [Timed]) -> List<Hit> {
   hits
 }
 
+// `earlier` is the beats that `hits` already has, which only the proof needs.
 fn add_hits(edit hits: List<Hit>, dolls: [Timed], earlier: ProofOnly<List<Beat>>) {
   proved require are_hits_for(hits, earlier)
   claim are_hits_for(hits, earlier + heard_in_all(dolls))
