@@ -8,6 +8,7 @@ It's written in Stet, whose pages are experimental, and it has only been tried i
 
     stet run --watch    # serves it at http://127.0.0.1:8080
     stet test           # runs the tests, some of them in Chromium
+    stet test --scripts # also listens to the built page, which needs node
     stet prove          # proves the claims
     stet release        # writes the site to site/dist
 
@@ -35,39 +36,67 @@ aside to make room for their parents' walls.
 
 The piece is saved in the browser, and *Copy link* shares it. A piece from a link replaces your
 saved one only when you change it, and Undo brings yours back until you leave the page.
+Undo keeps 1,000 steps, and forgets them if another tab saves a piece.
 
 There's room for 1,500 dolls in a loop, nested eight deep, in 24 paints. A doll has at most nine
 shares, or nine bars if she's outermost.
 
 ## The rules, and what's proved
 
-The proofs are about calls that return. That the limits above keep the arithmetic from overflowing
-isn't proved, and is tested on dolls that are nested eight deep.
-
 **The dolls inside add up to exactly their parent's duration.** It's proved that whenever a doll is
 set out in time, those inside her start with her, follow one another with no gap or overlap, add up
 to her length as fractions, and each have the share that their girth gives them (span.stet,
-timeline.stet). Repeating the outermost dolls to fill the loop is only tested.
+timeline.stet).
 
 **No doll can contain itself.** It's proved that opening a doll, to any depth, never leads to
-another of the same paint. That's a claim on the paintbox's type, so it covers pieces from links
-and from storage too (paintbox.stet). That harmless paints aren't refused is only tested.
+another of the same paint, and that dolls nest at most eight deep. That rests on the paintbox's
+type, so it covers pieces from links and from storage too (paintbox.stet). That harmless paints
+aren't refused is only tested.
 
-**Threads join only hits that truly coincide.** It's proved that all the hits on a thread have
-exactly the same time as fractions, and that any two hits with the same time share a thread
-(fraction.stet, threads.stet). Listing the hits from the dolls, and drawing the threads, are only
-tested.
+**The hits are those that the dolls describe.** rhythm.stet says plainly what a piece should play:
+each family repeats to fill the loop, each bare doll knocks as her time begins, and nothing is
+heard from a silent doll, however far inside her. It's proved that a score has just those hits, at
+exactly those times, and that each family's track has just that family's (timeline.stet,
+score.stet). That the loop is the shortest that would do is only tested. The proof stops at the
+score, so playing it is only tested too.
 
-The rest is only tested: the changes and Undo, saving and links, the warnings and near misses, the
-drawing, and when each knock is sent to the speaker. No test listens to the browser's own output.
+**Threads join only hits that truly coincide.** It's proved that a score's threads are made from
+those same hits, that all the hits on a thread have exactly the same time as fractions, and that
+any two hits with the same time share just one thread (fraction.stet, threads.stet, score.stet).
+Drawing the threads is only tested.
+
+**A change leaves the rest alone.** It's proved that a change which isn't refused alters only what
+was asked, so a repainted doll keeps her girth and her silence, and an enclosed one keeps her
+silence and her speed. The tempo, the other families and the other dolls in each paint that remains
+are as they were (changes.stet). That doesn't say which paints remain, which changes are refused,
+or that a button asks for the right one. Those are only tested.
+
+**The limits keep the fractions from overflowing.** It's proved that working out a score never
+overflows or panics, for any piece, apart from running out of stack or memory. Nor does comparing
+two times, or finding where a time falls on the stage (bounds.stet, score.stet, fraction.stet,
+frame.stet). In the rest of the page, a sum or an index that can't be proved safe is checked as it
+runs. So is a change that would leave no family or four, which the buttons don't offer. The proofs
+about changes are about calls that return.
+
+### What's only tested
+
+- **Against a plain model** (model.tests), on generated pieces: the loop's length, the warnings and
+  near misses, where each bead and thread is drawn, and when each knock is sent to the speaker.
+- **By listening.** test/listen.mjs plays the built page in Chromium, with its sound rendered to
+  memory. It measures each knock's time, pitch, side and accent, and checks that Stop is followed by
+  silence and that three families together don't clip. No test hears a real loudspeaker, or times
+  the sound on a busy page.
+- **Mostly by examples:** the limit of 1,500 dolls, Undo, saving and links, the keys, dragging, the
+  close look, and drawing the dolls.
 
 ## The code
 
-It's all in site/src, with each file's tests and styles beside it.
+The page is all in site/src, with each file's tests and styles beside it.
 
 | Part | Files |
 |-|-|
 | The rules | fraction, span, doll, paintbox, piece, changes, timeline, threads |
+| What the proofs go by | rhythm, bounds |
 | What's worked out from a piece | score, hearing, notation, frame, layout, walking, words, hints |
 | Sound | woodblock, transport, speaker, player |
 | State and input | studio, dragging, keyboard, lens |
