@@ -9,3 +9,10 @@ pub fn saved_in(tab: BrowserTab) -> Text { (tab.stored(:local, "piece") else "")
 pub fn choose(tab: BrowserTab, name: Str) {
   tab.click(css(".doll[aria-label='{name}'] use[href='#face']"))
 }
+
+// The piece that's on the stage, which may not be the one that's saved.
+pub fn shown_in(tab: BrowserTab) -> Text {
+  tab.click("Copy link")
+  link = tab.copied() else panic("nothing was copied")
+  link.cut('=').1 else panic("the link has no piece")
+}
