@@ -1,8 +1,23 @@
 // Nothing that someone has made should be lost, unless they change it themselves.
+import random
 import test_tabs { BrowserTab, open_tab, role }
-import ./page_helpers { shown_in }
+import ./examples { Example }
+import ./page_helpers { saved_in, shown_in }
+import ./speaker { Speaker }
+import ./woodblock { Knock }
 
-with test_tabs
+with test_tabs, Speaker = Mute {}
+
+// An example plays when it's picked, and the real speaker would move these tests to Chromium.
+type Mute {}
+
+Mute is Speaker {
+  fn switch_on(self) -> Bool { false }
+  fn switch_off(self) {}
+  fn now(self) -> F64 { 0.0 }
+  fn latency(self) -> F64 { 0.0 }
+  fn play(self, _knock: Knock) {}
+}
 
 const friends_piece = "900_A_A.ooooo"
 
@@ -37,4 +52,42 @@ test "a piece that gave way to a friend's can be had back once that tab has clos
   linked.type("Length of a bar", "1100")
   linked.close()
   expect pieces_offered(own) == ["2400_A_A.ooooooo"]
+}
+
+type Deed = change | undo | redo | example | start_again | open_link | reload
+
+fn carry_out(tab: BrowserTab, deed: Deed, count: Int) {
+  match deed {
+    :change => tab.click("Open into {count}")
+    :undo => tab.press("ctrl+z")
+    :redo => tab.press("ctrl+shift+z")
+    :example => pick(tab, Example.hemiola.title)
+    :start_again => pick(tab, "Start again with one doll")
+    :open_link => tab.visit("/?piece={friends_piece}")
+    :reload => tab.reload()
+  }
+}
+
+test "whatever is done in two tabs, a saved piece is either worked on or can be had back" {
+  set_time_limit(2m)
+  var dice = random.new(u32(each(0..12)))
+  tabs = [open_tab("/"), open_tab("/")]
+  not_their_own = ["", "2400_o", friends_piece, Example.hemiola.text]
+
+  // A change leads from one piece to another, and Undo and Redo go the same way or back.
+  var changes = Set<(Text, Text)>(), owed = Set<Text>()
+  for _ in 0..30 {
+    tab = tabs[dice.below(2)]
+    deed = if dice.below(3) == 0 { Deed.change } else { Deed.all[dice.below(Deed.all.size)] }
+    (shown, before) = (shown_in(tab), saved_in(tab))
+    carry_out(tab, deed, 2 + dice.below(6))
+    after = saved_in(tab)
+    if deed is :change { changes.add((shown, after)) }
+    is_worked_on = changes.has((before, after)) or changes.has((after, before))
+    if after != before and not is_worked_on and not not_their_own.has(before) { owed.add(before) }
+  }
+
+  for tab in tabs { tab.close() }
+  offered = pieces_offered(open_tab("/"))
+  for piece in owed { expect offered.has(piece) }
 }
