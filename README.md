@@ -35,8 +35,9 @@ heard as a buzz. The beads on the shelves mark the true times, since the dolls s
 aside to make room for their parents' walls.
 
 The piece is saved in the browser, and *Copy link* shares it. A piece from a link replaces your
-saved one only when you change it, and Undo brings yours back until you leave the page.
-Undo keeps 1,000 steps, and forgets them if another tab saves a piece.
+saved one only when you change it, or go back to it by Redo. Whenever your piece gives way to a
+link, an example or a fresh start, a copy is kept for good at the foot of the *Examples* menu.
+Undo keeps 1,000 steps, and forgets them when you leave the page or another tab saves a piece.
 
 There's room for 1,500 dolls in a loop, nested eight deep, in 24 paints. A doll has at most nine
 shares, or nine bars if she's outermost.
@@ -99,7 +100,7 @@ The page is all in site/src, with each file's tests and styles beside it.
 | What the proofs go by | rhythm, bounds |
 | What's worked out from a piece | score, hearing, notation, frame, layout, walking, words, hints |
 | Sound | woodblock, transport, speaker, player |
-| State and input | studio, dragging, keyboard, lens |
+| State and input | studio, cupboard, dragging, keyboard, lens |
 | Views | app, toolbar, stage, doll_art, marks, findings, bench, paint_pots, guide |
 | Data | palette, examples |
 

@@ -3,15 +3,16 @@ import icons { Icon }
 import widgets/dialog
 import widgets/menus
 import widgets/shortcuts
+import ./cupboard
 import ./examples { Example }
 import ./keyboard
-import ./piece { Piece, Place }
+import ./piece { Piece }
 import ./player
 import ./studio
+import ./words
 
 fn hear(example: Example) {
-  studio.commit(example.piece())
-  studio.choose(Place { family: 0 })
+  studio.switch_to(example.piece())
   player.play_from_start()
 }
 
@@ -44,9 +45,15 @@ pub view ExampleMenu() {
     for example in Example.all {
       <menus.MenuItem on.click={hear(example)}>{example.title}</menus.MenuItem>
     }
-    <menus.MenuItem on.click={studio.commit(Piece.one_doll())}>
+    <menus.MenuItem on.click={studio.switch_to(Piece.one_doll())}>
       "Start again with one doll"
     </menus.MenuItem>
+    if not cupboard.pieces.is_empty() { <hr/> }
+    for index, earlier in reverse cupboard.pieces key index {
+      <menus.MenuItem on.click={studio.switch_to(earlier)}>
+        "Your piece {index + 1}: {words.summary(earlier)}"
+      </menus.MenuItem>
+    }
   </menus.Menu>
 }
 

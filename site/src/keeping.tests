@@ -54,6 +54,23 @@ test "a piece that gave way to a friend's can be had back once that tab has clos
   expect pieces_offered(own) == ["2400_A_A.ooooooo"]
 }
 
+test "the menu offers each of their pieces once, newest first, and no ready-made one" {
+  tab = open_tab("/")
+  pick(tab, "Son clave")
+  pick(tab, "Three against two")
+  expect not tab.is_visible("A copy of your piece is kept under Examples.")
+  tab.click("Add a family")
+  for _ in 0..3 {
+    pick(tab, "Start again with one doll")
+    tab.click("Open into 7")
+  }
+
+  expect tab.is_visible("A copy of your piece is kept under Examples.")
+  tab.click("Examples")
+  expect tab.texts(role(:menuitem))[Example.all.size + 1..]
+    == ["Your piece 2: 1 family, 1 paint", "Your piece 1: 3 families, 2 paints"]
+}
+
 type Deed = change | undo | redo | example | start_again | open_link | reload
 
 fn carry_out(tab: BrowserTab, deed: Deed, count: Int) {

@@ -4,8 +4,9 @@ import storage
 import extra/undo
 import widgets/toasts
 import ./changes { Change }
+import ./cupboard
 import ./notation
-import ./piece { Piece, Place }
+import ./piece { BarMs, Piece, Place }
 import ./score { Score }
 import ./timeline { timed_at }
 import ./doll { Girth }
@@ -68,18 +69,28 @@ pub fn fatten(amount: Int) {
   if Girth.of(@chosen_doll.girth + amount) is some(girth) { make(:set_girth(girth)) }
 }
 
+// Goes on to a piece that isn't made from this one.
+pub fn switch_to(other: Piece) {
+  settle()
+  cupboard.put_away(saved_piece())
+  commit(other)
+  choose(Place { family: 0 })
+}
+
 // Makes this the piece, as one step to undo.
-pub fn commit(changed: Piece) {
+fn commit(changed: Piece) {
   settle()
   try_out(changed)
   settle()
 }
 
 // Shows and plays a piece in the middle of a drag. The whole drag is one step, once it's settled.
-pub fn try_out(tried: Piece) {
+fn try_out(tried: Piece) {
   if @before_trial is none { @before_trial = @piece }
   show(tried)
 }
+
+pub fn try_tempo(bar_ms: BarMs) { try_out(@piece.at_tempo(bar_ms)) }
 
 // A girth that would be refused is passed over, since the drag may go on to one that isn't.
 pub fn try_girth(girth: Girth) {
@@ -115,8 +126,12 @@ fn keep(kept: Piece) {
 }
 
 fn save() {
+  if @linked_text is not none {
+    cupboard.put_away(saved_piece())
+    router.replace("?")
+  }
+
   @saved.set(notation.write(@piece))
-  if @linked_text is not none { router.replace("?") }
 }
 
 fn show(shown: Piece) {

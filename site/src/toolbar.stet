@@ -56,7 +56,7 @@ view Transport() {
       max={longest_bar}
       step="100"
       value={bar_ms}
-      on.input={studio.try_out(studio.piece.at_tempo(value))}
+      on.input={studio.try_tempo(value)}
       on.change={studio.settle()}
       on.keydown={if event.key.starts_with("Arrow") { event.stop_propagation() }}
       on.pointercancel={studio.settle()}

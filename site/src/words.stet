@@ -23,6 +23,11 @@ pub fn doll_kind(doll: Doll) -> Text {
   if doll.is_silent { "silent {kind} doll" } else { "{kind} doll" }
 }
 
+pub fn summary(piece: Piece) -> Text {
+  families = piece.families.size.with_noun("family", "families")
+  "{families}, {piece.box.insides.size.with_noun("paint", "paints")}"
+}
+
 pub fn bars(length: Fraction) -> Text {
   if length.top < length.bottom { return "{length.text()} of a bar" }
   if length.top == length.bottom { "1 bar" } else { "{length.text()} bars" }
