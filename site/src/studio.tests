@@ -79,3 +79,10 @@ test "a second tab follows the first, and can't undo its work" {
   first.click("Open into 2")
   expect second.count(css(".doll")) == 3 and second.is_disabled("Undo")
 }
+
+test "a tab whose link couldn't be read follows the others, and doesn't save over their work" {
+  (own, linked) = (open_tab("/"), open_piece("2400_A"))
+  own.click("Open into 5")
+  linked.click("Fatter")
+  expect saved_in(own) == "2400_2A_A.ooooo"
+}
