@@ -71,7 +71,7 @@ test "the menu offers each of their pieces once, newest first, and no ready-made
     == ["Your piece 2: 1 family, 1 paint", "Your piece 1: 3 families, 2 paints"]
 }
 
-type Deed = change | undo | redo | example | start_again | open_link | reload
+type Deed = change | undo | redo | example | start_again | open_link | open_bad_link | reload
 
 fn carry_out(tab: BrowserTab, deed: Deed, count: Int) {
   match deed {
@@ -81,6 +81,7 @@ fn carry_out(tab: BrowserTab, deed: Deed, count: Int) {
     :example => pick(tab, Example.hemiola.title)
     :start_again => pick(tab, "Start again with one doll")
     :open_link => tab.visit("/?piece={friends_piece}")
+    :open_bad_link => tab.visit("/?piece=900_A")
     :reload => tab.reload()
   }
 }
@@ -97,6 +98,9 @@ test "whatever is done in two tabs, a saved piece is either worked on or can be 
     tab = tabs[dice.below(2)]
     deed = if dice.below(3) == 0 { Deed.change } else { Deed.all[dice.below(Deed.all.size)] }
     (shown, before) = (shown_in(tab), saved_in(tab))
+
+    // Only a friend's link may show anything but the latest save.
+    if not tab.address().ends_with(friends_piece) and before != "" { expect shown == before }
     carry_out(tab, deed, 2 + dice.below(6))
     after = saved_in(tab)
     if deed is :change { changes.add((shown, after)) }
