@@ -30,13 +30,14 @@ pub live echoes = @score.echoes_of(@piece, @chosen)
 pub live can_undo = @history.can_undo()
 pub live can_redo = @history.can_redo()
 live linked_text = router.query("piece")
+live linked_piece = notation.parse(@linked_text else "")
 
 // A piece from a link isn't saved over the person's own until they change it.
 task open_link {
   restart on @linked_text
 
-  text = @linked_text else return
-  linked = notation.parse(text) else return toasts.show("That link's rhythm can't be read.")
+  if @linked_text is none { return }
+  linked = @linked_piece else return toasts.show("That link's rhythm can't be read.")
   if linked != @piece { @history.record(@piece) }
   show(linked)
 }
@@ -46,7 +47,7 @@ fn saved_piece() -> Piece { notation.parse(@saved.value) else Piece.one_doll() }
 fn follow_other_tab() {
   @before_trial = none
   @history.clear()
-  if @linked_text is none { show(saved_piece()) } else { @history.record(saved_piece()) }
+  if @linked_piece is none { show(saved_piece()) } else { @history.record(saved_piece()) }
 }
 
 pub fn choose(place: Place) { @chosen = @piece.nearest_place(place) }
@@ -126,12 +127,9 @@ fn keep(kept: Piece) {
 }
 
 fn save() {
-  if @linked_text is not none {
-    cupboard.put_away(saved_piece())
-    router.replace("?")
-  }
-
+  if @linked_piece is not none { cupboard.put_away(saved_piece()) }
   @saved.set(notation.write(@piece))
+  if @linked_text is not none { router.replace("?") }
 }
 
 fn show(shown: Piece) {
