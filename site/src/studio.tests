@@ -86,3 +86,12 @@ test "a tab whose link couldn't be read follows the others, and doesn't save ove
   linked.click("Fatter")
   expect saved_in(own) == "2400_2A_A.ooooo"
 }
+
+test "a save that this version can't read is reported, and isn't wiped out by the next" {
+  tab = open_blank_tab()
+  tab.store(:local, "piece", `"9000_A_A.ooo"`)
+  tab.visit("/")
+  tab.click("Fatter")
+  expect tab.stored(:local, "piece.unread") == `"9000_A_A.ooo"`
+  expect tab.is_visible("Your saved rhythm can't be read.")
+}
