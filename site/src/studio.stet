@@ -1,4 +1,5 @@
 // The piece that's being made, its history, and the doll that's chosen.
+import json
 import router
 import storage
 import extra/undo
@@ -11,7 +12,7 @@ import ./score { Score }
 import ./timeline { timed_at }
 import ./doll { Girth }
 
-live saved = storage.slot("piece", "", on.outside_change: follow_other_tab())
+live saved = storage.slot("piece", "", from_text: read_save, on.outside_change: follow_other_tab())
 
 pub var piece = saved_piece()
 pub var chosen = Place { family: 0 }
@@ -40,6 +41,18 @@ task open_link {
   linked = @linked_piece else return toasts.show("That link's rhythm can't be read.")
   if linked != @piece { @history.record(@piece) }
   show(linked)
+}
+
+task report_unreadable_save {
+  run while @saved.is_unreadable
+
+  toasts.show("Your saved rhythm can't be read.", kind: :error)
+}
+
+// Before it saves over a text that this refuses, the slot copies that to "piece.unread".
+fn read_save(stored: Str) -> Text? {
+  text = try json.try_decode<Text>(stored)
+  if notation.parse(text) is none { none } else { text }
 }
 
 fn saved_piece() -> Piece { notation.parse(@saved.value) else Piece.one_doll() }
