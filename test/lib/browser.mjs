@@ -9,16 +9,27 @@ import { delimiter, extname, join } from "node:path";
 
 const contentTypes = { ".html": "text/html", ".js": "text/javascript", ".css": "text/css" };
 
-// Calls `use` with a tab, in which `preload` runs before each page's own scripts.
+// Calls `use` with a tab, in which `preload` runs before each page's own scripts. It's also given
+// a function that kills the browser, starts it again, and returns a new tab.
 export async function withTab(site, preload, use) {
   const server = await serve(site);
   const profile = await mkdtemp(join(tmpdir(), "dolls-"));
-  const chromium = launch(profile);
-  const closed = once(chromium, "close");
+  let chromium, closed;
+  const start = () => {
+    chromium = launch(profile);
+    closed = once(chromium, "close");
+    return openTab(connect(chromium), server.address().port, preload);
+  };
+  const crash = async () => {
+    // This kills its whole process group, or its storage process would live to finish writing.
+    process.kill(-chromium.pid, "SIGKILL");
+    await closed;
+    return start();
+  };
   try {
-    await use(await openTab(connect(chromium), server.address().port, preload));
+    await use(await start(), crash);
   } finally {
-    chromium.kill();
+    chromium?.kill();
     await closed;
     await rm(profile, { recursive: true, force: true, maxRetries: 10 });
   }
@@ -49,6 +60,7 @@ function launch(profile) {
   if (process.getuid?.() === 0) flags.push("--no-sandbox");
   return spawn(program, [...flags, `--user-data-dir=${profile}`], {
     stdio: ["ignore", "ignore", "ignore", "pipe", "pipe"],
+    detached: true,
     timeout: 180_000,
   });
 }

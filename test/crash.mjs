@@ -1,0 +1,38 @@
+#!/usr/bin/env node
+// Kills the browser in the middle of someone's work, which should all be there when it starts again.
+import assert from "node:assert/strict";
+import { setTimeout as sleep } from "node:timers/promises";
+import { withTab } from "./lib/browser.mjs";
+
+const controls = `[...document.querySelectorAll("button, .doll")]`;
+const labels = `${controls}.map((control) => control.ariaLabel ?? control.textContent)`;
+
+await withTab(process.env.SITE, "", async (tab, crash) => {
+  await tab.visit("/");
+  for (const label of ["Open into 5", "Examples", "Start again with one doll", "Open into 7"]) {
+    await press(tab, label);
+  }
+
+  // Chromium holds local storage back for five seconds at first, and for longer after that.
+  await sleep(3000);
+  const reopened = await crash();
+  await reopened.visit("/");
+  await find(reopened, "Oak 7");
+  await press(reopened, "Examples");
+  await find(reopened, "Your piece 1: 1 family, 1 paint");
+});
+
+// Waits for a button or a doll, and returns its position among them.
+async function find(tab, label) {
+  for (let tries = 0; tries < 200; tries++) {
+    const position = (await tab.run(labels)).indexOf(label);
+    if (position >= 0) return position;
+    await sleep(100);
+  }
+
+  assert.fail(`The page has no "${label}".`);
+}
+
+async function press(tab, label) {
+  await tab.run(`${controls}[${await find(tab, label)}].click()`);
+}
