@@ -8,7 +8,7 @@ It's written in Stet, whose pages are experimental, and it has only been tried i
 
     stet run --watch    # serves it at http://127.0.0.1:8080
     stet test           # runs the tests, some of them in Chromium
-    stet test --scripts # also listens to the built page, which needs node
+    stet test --scripts # also listens to the built page and kills its browser, and needs node
     stet prove          # proves the claims
     stet release        # writes the site to site/dist
 
@@ -87,6 +87,8 @@ about changes are about calls that return.
   memory. It measures each knock's time, pitch, side and accent, and checks that Stop is followed by
   silence and that three families together don't clip. No test hears a real loudspeaker, or times
   the sound on a busy page.
+- **That work isn't lost.** keeping.tests tries generated sessions in two tabs, and test/crash.mjs
+  kills the browser three seconds after a change.
 - **Mostly by examples:** the limit of 1,500 dolls, Undo, saving and links, the keys, dragging, the
   close look, and drawing the dolls.
 

@@ -5,7 +5,7 @@ import ./examples { Example }
 import ./notation
 import ./piece { Piece }
 
-live texts = storage.slot("earlier-pieces", List<Text>())
+live texts = storage.slot("earlier-pieces", List<Text>(), area: :unsent)
 
 // The oldest is first. None is ever taken out, since Undo can't be relied on to put it back.
 pub live pieces = @texts.value.filter_map(text => notation.parse(text))

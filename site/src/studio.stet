@@ -12,7 +12,17 @@ import ./score { Score }
 import ./timeline { timed_at }
 import ./doll { Girth }
 
-live saved = storage.slot("piece", "", from_text: read_save, on.outside_change: follow_other_tab())
+// Only the area `:unsent` outlasts a browser that's killed.
+live saved = storage.slot(
+  "piece",
+  "",
+  from_text: read_save,
+  area: :unsent,
+  on.outside_change: follow_other_tab(),
+)
+
+// This is where earlier versions of the page saved. It stands in until the first save by this one.
+live old_save = storage.slot("piece", "")
 
 pub var piece = saved_piece()
 pub var chosen = Place { family: 0 }
@@ -55,7 +65,9 @@ fn read_save(stored: Str) -> Text? {
   if notation.parse(text) is none { none } else { text }
 }
 
-fn saved_piece() -> Piece { notation.parse(@saved.value) else Piece.one_doll() }
+fn saved_piece() -> Piece {
+  notation.parse(@saved.found else @old_save.value) else Piece.one_doll()
+}
 
 fn follow_other_tab() {
   @before_trial = none

@@ -10,6 +10,16 @@ test "a piece outlasts a reload" {
   expect tab.count(css(".doll")) == 6
 }
 
+test "a piece that an earlier version saved is opened, until there's a newer one" {
+  tab = open_blank_tab()
+  tab.store(:local, "piece", `"900_A_A.ooooo"`)
+  tab.visit("/")
+  expect tab.count(css(".doll")) == 6
+  tab.click("Bare wood")
+  tab.reload()
+  expect tab.count(css(".doll")) == 1 and saved_in(tab) == "900_o"
+}
+
 test "a change that's made twice is one step to undo and redo" {
   tab = open_tab("/")
   tab.click("Open into 3")
@@ -66,8 +76,8 @@ test "changes to a linked piece outlast a reload" {
 }
 
 test "a bad link or a bad save leaves one doll" {
-  tab = open_blank_tab()
-  tab.store(:local, "piece", `"2400_A"`)
+  tab = open_tab("/")
+  tab.store(:unsent, "piece", `"2400_A"`)
   tab.visit("/?piece=2400_A_A.oA")
   expect tab.is_visible("That link's rhythm can't be read.") and tab.count(css(".doll")) == 1
 }
@@ -88,10 +98,10 @@ test "a tab whose link couldn't be read follows the others, and doesn't save ove
 }
 
 test "a save that this version can't read is reported, and isn't wiped out by the next" {
-  tab = open_blank_tab()
-  tab.store(:local, "piece", `"9000_A_A.ooo"`)
-  tab.visit("/")
+  tab = open_tab("/")
+  tab.store(:unsent, "piece", `"9000_A_A.ooo"`)
+  tab.reload()
   tab.click("Fatter")
-  expect tab.stored(:local, "piece.unread") == `"9000_A_A.ooo"`
+  expect tab.stored(:unsent, "piece.unread") == `"9000_A_A.ooo"`
   expect tab.is_visible("Your saved rhythm can't be read.")
 }
