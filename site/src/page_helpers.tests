@@ -3,7 +3,9 @@ import test_tabs { BrowserTab, css, open_tab }
 pub fn open_piece(text: Str) -> BrowserTab { open_tab("/?piece={text}") }
 
 // The piece that the page has saved, without JSON's quotes.
-pub fn saved_in(tab: BrowserTab) -> Text { (tab.stored(:unsent, "piece") else "").replace("\"", "") }
+pub fn saved_in(tab: BrowserTab) -> Text {
+  (tab.stored(:unsent, "piece") else "").replace("\"", "")
+}
 
 // An open doll has others in her middle, so this clicks her face.
 pub fn choose(tab: BrowserTab, name: Str) {
