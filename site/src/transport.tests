@@ -73,3 +73,10 @@ test "deeper dolls are higher, first dolls are louder, and tiny ones are soft" {
   expect knocks.map(knock => knock.pitch.to_fixed(0)) == ["330", "330", "370", "370"]
   expect knocks.map(knock => knock.loudness.to_fixed(2)) == ["1.00", "0.62", "0.50", "0.31"]
 }
+
+test "a tiny doll whose sisters are all silent is as loud as any other" {
+  score = Score(piece_of("1000_A_A.B9-o9-o_B.C9-o9-o_C.D9-o9-o_D.o9-o9-o"))
+  var transport = Transport(0.0)
+  expect score.blurs.is_empty()
+  expect transport.advance(score, 0.0, 0.5).map(knock => knock.loudness) == [1.0]
+}
