@@ -80,3 +80,19 @@ test "a tiny doll whose sisters are all silent is as loud as any other" {
   expect score.blurs.is_empty()
   expect transport.advance(score, 0.0, 0.5).map(knock => knock.loudness) == [1.0]
 }
+
+test "every hit is either warned of or loud enough to hear" (seed: u32) {
+  score = Score(random_piece(seed))
+  var transport = Transport(0.0)
+  knocks = transport.advance(score, 0.0, F64(score.loop_bars + 1) * bar_seconds(score))
+  for i, hit in score.hits {
+    expect knocks[i].time == hit.time.to_float() * bar_seconds(score)
+    is_warned_of = score.blurs.any(blur => {
+      blur.first.family == hit.place.family
+        and not hit.time.is_before(blur.from)
+        and hit.time.is_before(blur.to)
+    })
+
+    if not is_warned_of { expect knocks[i].loudness > 1.0 / 3.0 }
+  }
+}
