@@ -83,6 +83,7 @@ about changes are about calls that return.
 
 - **Against a plain model** (model.tests), on generated pieces: the loop's length, the warnings and
   near misses, where each bead and thread is drawn, and when each knock is sent to the speaker.
+  On those pieces, each hit that has no warning is also loud enough to hear.
 - **By listening.** test/listen.mjs plays the built page in Chromium, with its sound rendered to
   memory. It measures each knock's time, pitch, side and accent, and checks that Stop is followed by
   silence and that three families together don't clip. No test hears a real loudspeaker, or times

@@ -36,6 +36,8 @@ fn Track.gap_to_hit(self, from: Fraction, index: Int) -> Gap {
   @gap_between(from, @hits[index.floor_mod(@hits.size)].time, index.floor_div(@hits.size))
 }
 
+pub fn Track.ms_to_next(self, index: Int) -> F64 { @gap_to_hit(@hits[index].time, index + 1).ms() }
+
 pub fn Track.blurs(self) -> List<Blur> {
   claim never panics
 

@@ -44,9 +44,10 @@ fn bar_seconds(score: Score) -> F64 { F64(score.bar_ms) / 1000.0 }
 fn knocks_between(score: Score, from: F64, to: F64, loop_start: F64) -> List<Knock> {
   var knocks = List<Knock>()
   for track in score.tracks {
-    for hit in track.hits[track.count_before(from)..track.count_before(to)] {
+    for index in track.count_before(from)..track.count_before(to) {
+      hit = track.hits[index]
       time = loop_start + hit.time.to_float() * bar_seconds(score)
-      knocks.push(knock_for(hit, time, bar_seconds(score)))
+      knocks.push(knock_for(hit, time, track.ms_to_next(index)))
     }
   }
 

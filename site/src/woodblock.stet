@@ -45,13 +45,13 @@ pub fn samples(rate: F64) -> List<F32> {
   wave
 }
 
-pub fn knock_for(hit: Hit, time: F64, bar_seconds: F64) -> Knock {
+pub fn knock_for(hit: Hit, time: F64, ms_to_next: F64) -> Knock {
   (family, path) = (hit.place.family, hit.place.path)
   pitch = family_pitches[family] * F64(2.0).pow(F64(semitones_by_depth[path.size]) / 12.0)
 
-  // The first doll in a parent has the accent. Tiny dolls are soft, or a crowd of them would roar.
+  // The first doll in a parent has the accent. Crowded knocks are soft, or they would roar.
   accent = if (path.last() else 0) == 0 { 1.0 } else { 0.62 }
-  heft = min(hit.length.to_float() * bar_seconds / 0.12, 1.0).sqrt()
+  heft = min(ms_to_next / 120.0, 1.0).sqrt()
   Knock { time, pitch, loudness: accent * heft, pan: family_pans[family] }
 }
 
