@@ -36,6 +36,7 @@ await withTab(process.env.SITE, microphone, async (tab) => {
     assert(knocks[i].peak > 0.1, `Knock ${i + 1} is faint. ${heard}`);
   });
   assert(knocks[4].peak > 1.3 * knocks[1].peak, `The first beat has no accent. ${heard}`);
+  assert(knocks[0].peak > 1.3 * knocks[1].peak, `The very first beat has no accent. ${heard}`);
 
   // Three families knock together, first slowly and then as a buzz.
   for (const piece of ["500_AAA_A.oo", "500_AAA_A.BBBBBBB_B.CCCCCCC_C.ooooooo"]) {
