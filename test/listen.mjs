@@ -38,6 +38,16 @@ await withTab(process.env.SITE, microphone, async (tab) => {
   assert(knocks[4].peak > 1.3 * knocks[1].peak, `The first beat has no accent. ${heard}`);
   assert(knocks[0].peak > 1.3 * knocks[1].peak, `The very first beat has no accent. ${heard}`);
 
+  // Every knock is as loud the first time round as the second.
+  for (const dolls of ["oo", "ooo", "-o9o"]) {
+    const peaks = knocksIn(await record(`1000_A_A.${dolls}`, 2.05)).map(({ peak }) => peak);
+    const perLoop = dolls.match(/(?<!-)o/g).length;
+    assert.equal(peaks.length, 2 * perLoop, `${dolls} peaks at ${peaks}.`);
+    peaks.slice(perLoop).forEach((second, i) => {
+      assert(Math.abs(peaks[i] / second - 1) < 0.03, `The loops of ${dolls} differ: ${peaks}.`);
+    });
+  }
+
   // Three families knock together, first slowly and then as a buzz.
   for (const piece of ["500_AAA_A.oo", "500_AAA_A.BBBBBBB_B.CCCCCCC_C.ooooooo"]) {
     const peak = peakOf((await record(piece, 0.8)).flat());
