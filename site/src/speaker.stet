@@ -56,9 +56,11 @@ fn wire_up(context: AudioContext) -> Wiring {
   block = AudioBuffer(length: samples.size, sample_rate: context.sample_rate)
   block.copy_to_channel(samples, 0)
 
-  // The limiter keeps three families that knock together from clipping.
+  // The limiter keeps three families that knock together from clipping. It starts out turned down,
+  // so its release has to be over before the first knock.
   mixer = GainNode(context, gain: 0.55)
-  limiter = DynamicsCompressorNode(context, threshold: -6, knee: 4, ratio: 16, attack: 0.001)
+  limiter =
+    DynamicsCompressorNode(context, threshold: -6, knee: 4, ratio: 16, attack: 0.001, release: 0.05)
   mixer.connect(limiter)
   limiter.connect(context.destination)
   Wiring { context, block, mixer }
