@@ -13,9 +13,10 @@ const firstBeat = 0.106;
 const microphone = readFileSync(new URL("lib/microphone.js", import.meta.url), "utf8");
 
 await withTab(process.env.SITE, microphone, async (tab) => {
-  const record = async (piece, stopAt) => {
+  const record = async (piece, stopAt, { hasLatency = true } = {}) => {
     await tab.visit(`/?piece=${piece}`);
-    return tab.run(`record(${JSON.stringify({ rate, seconds: stopAt + 0.4, stopAt })})`);
+    const options = { rate, seconds: stopAt + 0.4, stopAt, hasLatency };
+    return tab.run(`record(${JSON.stringify(options)})`);
   };
 
   // The families take turns. Stop comes when the knock at 2.5 s has already been handed over.
@@ -53,6 +54,10 @@ await withTab(process.env.SITE, microphone, async (tab) => {
     const peak = peakOf((await record(piece, 0.8)).flat());
     assert(0.1 < peak && peak < 1, `${piece} peaks at ${peak}.`);
   }
+
+  // Some browsers don't say how far the ear is behind the speaker's clock.
+  await record("1000_o", 1.0, { hasLatency: false });
+  assert(await tab.run("window.sawPlayhead"), "There's no playhead without outputLatency.");
 });
 
 // A knock begins at the first sound after 50 ms of quiet.

@@ -14,10 +14,10 @@
   };
 
   // Presses Play, and later Stop, and returns the left and right channels.
-  window.record = async ({ rate, seconds, stopAt }) => {
+  window.record = async ({ rate, seconds, stopAt, hasLatency }) => {
     const context = new OfflineAudioContext(2, Math.round(rate * seconds), rate);
     let closedAt = seconds;
-    context.outputLatency = 0;
+    if (hasLatency) context.outputLatency = 0;
     context.close = async () => void (closedAt = context.currentTime);
     window.AudioContext = function () {
       return context;
@@ -29,6 +29,7 @@
       context.suspend(count * step).then(async () => {
         // That's long enough for the player's timer to come round.
         await sleep(35);
+        window.sawPlayhead ||= document.querySelector("#playhead") !== null;
         if (count === steps) await press("Stop");
         context.resume();
       });
