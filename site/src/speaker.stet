@@ -23,11 +23,15 @@ pub WebSpeaker is Speaker {
   fn switch_on(self) -> Bool { connect() }
   fn switch_off(self) { disconnect() }
   fn now(self) -> F64 { open_context()?.current_time else 0.0 }
-  fn latency(self) -> F64 { open_context()?.output_latency else 0.0 }
+  fn latency(self) -> F64 { open_context().map(latency_of) else 0.0 }
   fn play(self, knock: Knock) { schedule(knock) }
 }
 
 fn open_context() -> AudioContext? { @wiring?.context }
+
+fn latency_of(context: AudioContext) -> F64 {
+  if context.supports("outputLatency") { context.output_latency } else { 0.0 }
+}
 
 fn connect() -> Bool {
   if window.supports("AudioContext") { @wiring = wire_up(AudioContext()) }
