@@ -39,3 +39,13 @@ test "Space plays, and doesn't press the last button again" {
   tab.press("space")
   expect tab.is_visible("Stop") and saved_in(tab) == "2400_2o"
 }
+
+// A doll of paint A comes to 400 dolls, so she can go round at most three times in a loop.
+const crowd = "A.BBBBBBB_B.CCCCCCC_C.ooooooo"
+
+test "the keys get past a length that's refused, as a drag does" {
+  set_time_limit(2m)
+  tab = open_piece("2400_4o4A_{crowd}")
+  tab.press("f")
+  expect tab.texts(css("#girth")) == ["6 bars"]
+}
