@@ -1,4 +1,5 @@
 import test_tabs { css, open_tab }
+import ./notation
 import ./page_helpers { open_piece, saved_in }
 
 with test_tabs
@@ -48,4 +49,18 @@ test "the keys get past a length that's refused, as a drag does" {
   tab = open_piece("2400_4o4A_{crowd}")
   tab.press("f")
   expect tab.texts(css("#girth")) == ["6 bars"]
+}
+
+test "the keys step through every length that a piece may have, up and then down" {
+  set_time_limit(2m)
+  others = "{each(1..=9)}A_{crowd}"
+  allowed =
+    [1, 2, 3, 4, 5, 6, 7, 8, 9].filter(bars => notation.parse("2400_{bars}o{others}") is not none)
+  tab = open_piece("2400_o{others}")
+  for (key, lengths) in [("f", allowed), ("t", allowed.reversed())] {
+    for bars in lengths[1..] {
+      tab.press(key)
+      expect tab.texts(css("#girth")) == [bars.with_noun("bar", "bars")]
+    }
+  }
 }
