@@ -19,7 +19,7 @@ plays and stops even when a button has the focus, so press a button with Enter.
 
 - **Open** her into two to seven dolls. That paints her. Only bare dolls knock.
 - **Fatten** her, by the buttons or by dragging sideways, to give her more of her parent's time.
-  Fattening an outermost doll adds a bar.
+  Fattening an outermost doll adds a bar, and passes over any length that would need too many dolls.
 - **Silence** her, and all that's inside her. She keeps her time.
 - **Paint** her like another doll, and they share their insides. *Fresh paint* gives her a copy of
   her own, and bare wood closes her. A paint that no doll wears is forgotten.

@@ -49,6 +49,8 @@ test "the keys get past a length that's refused, as a drag does" {
   tab = open_piece("2400_4o4A_{crowd}")
   tab.press("f")
   expect tab.texts(css("#girth")) == ["6 bars"]
+  for _ in 0..2 { tab.press("f") }
+  expect tab.texts(css("#girth")) == ["8 bars"] and tab.has_text(css(".toast"), "1,500 dolls")
 }
 
 test "the keys step through every length that a piece may have, up and then down" {

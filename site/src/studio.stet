@@ -91,8 +91,14 @@ pub fn make(change: Change) {
   }
 }
 
-pub fn fatten(amount: Int) {
-  if Girth.of(@chosen_doll.girth + amount) is some(girth) { make(:set_girth(girth)) }
+// This passes over girths that would be refused, as a drag does, unless there's none beyond them.
+pub fn fatten(step: Int) {
+  var girth = Girth.of(@chosen_doll.girth + step) else return
+  while changes.refusal_of(@piece, @chosen, :set_girth(girth)) is not none {
+    girth = Girth.of(girth + step) else break
+  }
+
+  make(:set_girth(girth))
 }
 
 // Goes on to a piece that isn't made from this one.
