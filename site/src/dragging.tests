@@ -48,3 +48,11 @@ test "a drag goes on when the repeat that's held is squeezed out of the loop" {
   tab.pointer_up()
   expect saved_in(tab) == "2400_2o3o"
 }
+
+test "a drag doesn't go on to fatten a family that's added in the middle of it" {
+  tab = mid_drag()
+  tab.press_in("Add a family", "enter")
+  tab.point_at(css("#stage"), 180.0, 550.0)
+  tab.pointer_up()
+  expect saved_in(tab) == "2400_Ao_A.4oo"
+}
