@@ -56,3 +56,14 @@ test "a drag doesn't go on to fatten a family that's added in the middle of it" 
   tab.pointer_up()
   expect saved_in(tab) == "2400_Ao_A.4oo"
 }
+
+test "whatever is pressed in the middle of a drag, a tremble afterward changes nothing" {
+  tab = mid_drag()
+  target =
+    each("Oak", "Oak 2", "Open into 3", "Thinner", "Silent", "Twice as long", "Look closer", "Undo")
+  tab.press_in(target, "enter")
+  bench = tab.texts(css("aside"))
+  tab.point_at(css("#stage"), 180.0, 550.0)
+  tab.pointer_up()
+  expect tab.texts(css("aside")) == bench
+}
