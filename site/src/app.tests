@@ -18,6 +18,13 @@ test "the page fits a phone" {
   expect not tab.overflows_horizontally(css("html"))
 }
 
+test "the longest warning fits a phone" {
+  tab = open_tab("/?piece=500_A_A.B9o_B.C9o_C.D9o_D.o9o")
+  tab.resize(360, 740)
+  expect tab.has_text(css("#blurs"), "under 0.1 ms")
+  expect not tab.overflows_horizontally(css("html"))
+}
+
 test "random use breaks nothing" {
   set_time_limit(3m)
   open_tab("/?piece=2400_AB_A.oBo_B.oo").run_random_steps(60)
