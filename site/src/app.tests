@@ -1,4 +1,6 @@
 import test_tabs { css, open_tab }
+import ./helpers { random_piece }
+import ./notation
 
 with test_tabs
 
@@ -22,6 +24,14 @@ test "the longest warning fits a phone" {
   tab = open_tab("/?piece=500_A_A.B9o_B.C9o_C.D9o_D.o9o")
   tab.resize(360, 740)
   expect tab.has_text(css("#blurs"), "under 0.1 ms")
+  expect not tab.overflows_horizontally(css("html"))
+}
+
+test "a close look at any piece fits the narrowest phone" {
+  set_time_limit(2m)
+  tab = open_tab("/?piece={notation.write(random_piece(u32(each(0..8))))}")
+  tab.resize(320, 640)
+  for key in "down right down l".words() { tab.press(key) }
   expect not tab.overflows_horizontally(css("html"))
 }
 
