@@ -1,7 +1,14 @@
 div { display: flex; flex-wrap: wrap; gap: 2px 20px; align-items: center; }
 
 p, button { display: flex; gap: 7px; align-items: center; width: auto; margin: 0; font-size: 0.85rem; }
-button { padding-block: 3px; text-decoration: underline dotted; text-underline-offset: 3px; }
+button {
+  max-width: 100%;
+  padding-block: 3px;
+  text-align: start;
+  white-space: normal;
+  text-decoration: underline dotted;
+  text-underline-offset: 3px;
+}
 
 i { flex: none; width: 12px; height: 12px; border-radius: 50%; }
 .thread { background: currentColor; }
