@@ -4,7 +4,7 @@ import ./fraction { Fraction }
 import ./hearing { Blur, Track }
 import ./piece { Piece, Place }
 import ./rhythm { beats_of }
-import ./threads { Thread, are_threads_of, find_threads }
+import ./threads { Thread, are_threads_of, find_threads, have_different_times }
 import ./timeline { Hit, Timed, are_hits_for }
 
 const ring_ms = 110.0
@@ -38,7 +38,7 @@ pub fn Score.new(piece: Piece) -> Score {
       and track.bar_ms == piece.bar_ms
   }
 
-  claim are_threads_of(result.threads, result.hits)
+  claim are_threads_of(result.threads, result.hits) and have_different_times(result.threads)
   claim every place: Place {
     result.threaded.has(place) == any thread in result.threads {
       any hit in thread.hits { hit.place == place }

@@ -19,22 +19,21 @@ pub spec fn are_threads_of(threads: [Thread], hits: [Hit]) -> Bool {
     }
 }
 
-pub fn find_threads(hits: [Hit]) -> List<Thread> {
-  claim are_threads_of(result, hits)
-
-  // No moment is counted twice.
-  claim every later in 0..result.size {
-    every earlier in 0..later { result[earlier].time != result[later].time }
+// No moment is counted twice.
+pub spec fn have_different_times(threads: [Thread]) -> Bool {
+  every later in 0..threads.size {
+    every earlier in 0..later { threads[earlier].time != threads[later].time }
   }
+}
+
+pub fn find_threads(hits: [Hit]) -> List<Thread> {
+  claim are_threads_of(result, hits) and have_different_times(result)
 
   var threads = List<Thread>()
   moments = by_time(hits)
   for time, together in moments {
     invariant every thread in threads { not _rest.has(thread.time) }
-    invariant every later in 0..threads.size {
-      every earlier in 0..later { threads[earlier].time != threads[later].time }
-    }
-
+    invariant have_different_times(threads)
     invariant every moment, group in moments {
       if not _rest.has(moment) and group.size >= 2 {
         any thread in threads { thread.time == moment }
