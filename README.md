@@ -69,8 +69,9 @@ Drawing the threads is only tested.
 **A change leaves the rest alone.** It's proved that a change which isn't refused alters only what
 was asked, so a repainted doll keeps her girth and her silence, and an enclosed one keeps her
 silence and her speed. The tempo, the other families and the other dolls in each paint that remains
-are as they were (changes.stet). That doesn't say which paints remain, which changes are refused,
-or that a button asks for the right one. Those are only tested.
+are as they were (changes.stet). A paint remains for as long as any doll wears it, and a new tempo
+changes no doll (paintbox.stet, piece.stet). That doesn't say that unworn paints are freed, which
+changes are refused, or that a button asks for the right one. Those are only tested.
 
 **The limits keep the fractions from overflowing.** It's proved that working out a score never
 overflows or panics, for any piece, apart from running out of stack or memory. Nor does comparing

@@ -11,6 +11,14 @@ pub type Paintbox { pub readonly insides: Map<Paint, Insides>, levels: Map<Paint
     @levels.get(paint) is some(level) and are_below(dolls, level, @levels)
   }
   claim every _, level in @levels { level <= max_nesting }
+  // No inner doll wears a paint that has been forgotten.
+  claim every _, dolls in @insides {
+    every doll in dolls { is_described(doll, @insides) }
+  }
+
+pub spec fn is_described(doll: Doll, insides: Map<Paint, Insides>) -> Bool {
+  if doll.paint is some(paint) { insides.has(paint) }
+}
 
 fn are_below(dolls: [Doll], level: Int, levels: Map<Paint, Level>) -> Bool {
   dolls.all(doll => {

@@ -1,7 +1,7 @@
 // A whole piece of music: up to three families of dolls, which share one paintbox.
 import ./bounds { max_loop_bars }
 import ./doll { Doll, Girth, Insides, Paint, Refusal, max_dolls, max_girth }
-import ./paintbox { Paintbox }
+import ./paintbox { Paintbox, is_described }
 
 pub const max_families = 3
 pub const shortest_bar = 500
@@ -18,6 +18,8 @@ pub type Piece {
   pub readonly box: Paintbox,
   pub readonly bar_ms: BarMs,
 }
+  // No outermost doll wears a paint that has been forgotten.
+  claim every doll in @families { is_described(doll, @box.insides) }
 
 // Where a doll stands. A family that's shorter than the loop is repeated, and `repeat` says which
 // time this is. `path` has the position of each doll on the way in from the outermost.
@@ -44,10 +46,10 @@ pub fn Piece.one_doll() -> Piece {
   Piece([Doll {}], Map(), 2400) catch _ { panic("one bare doll breaks no rule") }
 }
 
-pub fn Piece.at_tempo(self, bar_ms: BarMs) -> Piece { Piece { ..self, bar_ms } }
+pub fn Piece.at_tempo(self, bar_ms: BarMs) -> Piece {
+  claim result.bar_ms == bar_ms and result.families == @families and result.box == @box
 
-spec fn is_described(doll: Doll, insides: Map<Paint, Insides>) -> Bool {
-  if doll.paint is some(paint) { insides.has(paint) }
+  Piece { ..self, bar_ms }
 }
 
 fn paints_in_use(families: [Doll], insides: Map<Paint, Insides>) -> Map<Paint, Insides> {
