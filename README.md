@@ -12,6 +12,15 @@ It's written in Stet, whose pages are experimental, and it has only been tried i
     stet prove          # proves the claims
     stet release        # writes the site to site/dist
 
+## Open questions
+
+- **Should "too fast to hear" count the families together?** It goes by each family alone. Three
+  that take turns 24 ms apart get no warning, as in
+  `?piece=500_ACE_A.BBBBBBB_B.o2-o_C.DDDDDDD_D.-o2o_E.FFFFFFF_F.2-oo`.
+- **Should a buzz be thinned out?** Every hit is played. On a four-core machine the sound keeps up
+  with 1,000 knocks a second, but runs at under half speed with 2,000, which the limits allow.
+- **Should earlier pieces have names, or be deletable?** They're only numbered, and all are kept.
+
 ## Using it
 
 Press Play, click a doll, and change her at the workbench. The **?** button lists the keys. Space
@@ -27,7 +36,8 @@ plays and stops even when a button has the focus, so press a button with Enter.
   and the families repeat until they all start together again.
 - **Add a family.** The shelves are Oak, Cherry and Birch, from low to high. If you remove one,
   those below it move up and take the wood and pitch of their new shelves.
-- **Look closer** stretches one doll's time across the stage.
+- **Look closer** stretches one doll's time across the stage, until you choose a doll that isn't
+  drawn there.
 
 A gold thread joins hits that coincide. A blue ring is a hit with no thread that misses another
 family's by under 20 ms. Hatching warns where one family's hits are under 50 ms apart, and so are
