@@ -12,15 +12,6 @@ It's written in Stet, whose pages are experimental, and it has only been tried i
     stet prove          # proves the claims
     stet release        # writes the site to site/dist
 
-## Open questions
-
-- **Should "too fast to hear" count the families together?** It goes by each family alone. Three
-  that take turns 24 ms apart get no warning, as in
-  `?piece=500_ACE_A.BBBBBBB_B.o2-o_C.DDDDDDD_D.-o2o_E.FFFFFFF_F.2-oo`.
-- **Should a buzz be thinned out?** Every hit is played. On a four-core machine the sound keeps up
-  with 1,000 knocks a second, but runs at under half speed with 2,000, which the limits allow.
-- **Should earlier pieces have names, or be deletable?** They're only numbered, and all are kept.
-
 ## Using it
 
 Press Play, click a doll, and change her at the workbench. The **?** button lists the keys. Space
