@@ -101,6 +101,15 @@ test "the warning counts every family's blurs, and gives the worst gap" {
   expect tab.texts(css("#blurs")) == ["Too fast to hear in 3 places: down to 20.0 ms apart"]
 }
 
+test "a buzz that passes the loop's end is one place, which begins before the end" {
+  tab = open_wide("1000_A_A.B9o9oB_B.oo")
+  expect tab.count(css("#stage .blur")) == 2
+  expect is_drawn(tab, ".blur[x='22'][width='50']") and is_drawn(tab, ".blur[x='972'][width='50']")
+  expect tab.texts(css("#blurs")) == ["Too fast to hear in 1 place: down to 25.0 ms apart"]
+  tab.click(css("#blurs"))
+  expect tab.texts(css("aside h2")) == ["Oak 4.1"]
+}
+
 test "the dolls that a change would echo in are outlined" {
   tab = open_wide("2400_AB_A.BoB_B.oo")
   tab.click("Oak 1.2")
