@@ -45,6 +45,33 @@ pub fn hits(piece: Piece) -> List<PlainHit> {
   found
 }
 
+// The different moments of these hits, in order. Each is the hit that's on the top shelf.
+pub fn moments(all: [PlainHit]) -> List<PlainHit> {
+  var found = all.filter(hit => {
+    not all.any(other => other.place.family < hit.place.family and other.coincides_with(hit))
+  })
+
+  found.sort_with((a, b) => a.start * b.scale < b.start * a.scale)
+  found
+}
+
+// Cuts the moments wherever one isn't under 50 ms after the last, and then joins the loop's ends.
+pub fn runs(piece: Piece, in_order: [PlainHit]) -> List<List<PlainHit>> {
+  var found = List<List<PlainHit>>()
+  for i, moment in in_order {
+    if i == 0 or not in_order[i - 1].is_within(50, moment, 0, piece.bar_ms) { found.push([]) }
+    found[found.size - 1].push(moment)
+  }
+
+  if found.size > 1
+      and in_order[in_order.size - 1].is_within(50, in_order[0], loop_bars(piece), piece.bar_ms) {
+    opening = found.remove(0)
+    found[found.size - 1].extend(opening)
+  }
+
+  found.filter(run => run.size > 1)
+}
+
 // What a doll would play if she lasted one bar.
 fn in_one_bar(piece: Piece, doll: Doll) -> List<PlainHit> {
   if doll.is_silent { return [] }

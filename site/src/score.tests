@@ -103,3 +103,12 @@ test "a hit is in a blur just if the plain model has the next within 50 ms" (see
     }
   }
 }
+
+test "each family has one blur for each of the plain model's runs" (seed: u32) {
+  piece = random_piece(seed)
+  runs = [0, 1, 2].flat_map(family => {
+    model.runs(piece, model.moments(model.hits(piece).filter(hit => hit.place.family == family)))
+  })
+
+  expect Score(piece).blurs.map(blur => blur.first) == runs.map(run => run[0].place)
+}
