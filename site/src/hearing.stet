@@ -3,6 +3,7 @@
 import ./bounds { is_in_bounds }
 import ./fraction { Fraction }
 import ./piece { BarMs, LoopBars, Place }
+import ./runs { Run, find_runs, wrapped }
 import ./timeline { Hit }
 
 // At more than twenty a second, knocks fuse into a buzz.
@@ -14,8 +15,9 @@ pub const near_miss_ms = 20
 // What one family plays. The hits are in order, and go round again after `loop_bars`.
 pub data Track { hits: List<Hit>, loop_bars: LoopBars, bar_ms: BarMs }
 
-// A run of hits that are too fast to hear.
-pub data Blur { first: Place, from: Fraction, to: Fraction, shortest_gap_ms: F64 }
+// A run of hits that are too fast to hear. If it passes the loop's end, it has two stretches.
+pub data Blur { first: Place, stretches: List<Stretch>, shortest_gap_ms: F64 }
+pub data Stretch { from: Fraction, to: Fraction }
 
 // It's `top / bottom` ms from one time to another. As a float, exactly 50 ms can come out as less.
 data Gap { top: i128, bottom: i128 }
@@ -36,26 +38,45 @@ fn Track.gap_to_hit(self, from: Fraction, index: Int) -> Gap {
   @gap_between(from, @hits[index.floor_mod(@hits.size)].time, index.floor_div(@hits.size))
 }
 
-pub fn Track.ms_to_next(self, index: Int) -> F64 { @gap_to_hit(@hits[index].time, index + 1).ms() }
+fn Track.gap_after(self, index: Int) -> Gap { @gap_to_hit(@hits[index].time, index + 1) }
+
+pub fn Track.ms_to_next(self, index: Int) -> F64 { @gap_after(index).ms() }
+
+spec fn Track.has_room_for(self, run: Run) -> Bool {
+  0 <= run.first < @hits.size and 1 <= run.gaps <= @hits.size
+}
+
+fn Track.fast_runs(self) -> List<Run> {
+  claim every run in result { @has_room_for(run) }
+  claim never panics
+
+  find_runs(List.filled_by(@hits.size, index => @gap_after(index).is_under(blur_ms)))
+}
 
 pub fn Track.blurs(self) -> List<Blur> {
   claim never panics
 
-  var blurs = List<Blur>(), run: Blur? = none
-  for index, hit in @hits {
-    gap = @gap_to_hit(hit.time, index + 1)
-    if not gap.is_under(blur_ms) {
-      if run.take() is some(ended) { blurs.push(ended) }
-      continue
-    }
+  @fast_runs().map(run => @blur_of(run))
+}
 
-    to = @hits.get(index + 1)?.time else Fraction(@loop_bars, 1)
-    so_far = run else Blur { first: hit.place, from: hit.time, to, shortest_gap_ms: gap.ms() }
-    run = Blur { ..so_far, to, shortest_gap_ms: min(gap.ms(), so_far.shortest_gap_ms) }
+fn Track.blur_of(self, run: Run) -> Blur {
+  proved require @has_room_for(run)
+  claim never panics
+
+  (first, count, last) = (@hits[run.first], @hits.size, run.first + run.gaps)
+  (from, to) = (first.time, @hits[wrapped(last, count)].time)
+  stretches: List<Stretch> = if last < count {
+    [Stretch { from, to }]
+  } else {
+    [Stretch { from, to: Fraction(@loop_bars, 1) }, Stretch { from: @hits[0].time, to }]
   }
 
-  if run is some(ended) { blurs.push(ended) }
-  blurs
+  var shortest_gap_ms = F64(blur_ms)
+  for index in run.first..last {
+    shortest_gap_ms = min(shortest_gap_ms, @ms_to_next(wrapped(index, count)))
+  }
+
+  Blur { first: first.place, stretches: stretches.filter(it => it.from != it.to), shortest_gap_ms }
 }
 
 // The gaps from `time` back to the last hit before it, and on to the next.

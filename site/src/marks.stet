@@ -29,15 +29,17 @@ fn fineness(hit: Hit, frame: Frame) -> F64 { (frame.pixels(hit.length) / 14.0).c
 
 view Blurs(score: Score, frame: Frame) {
   for i, blur in score.blurs key i {
-    left = frame.x(blur.from)
-    <rect
-      class="blur"
-      x={left}
-      y={frame.shelf_y(blur.first.family)}
-      width={max(frame.x(blur.to) - left, 1.0)}
-      height={shelf_thickness}
-      fill="url(#hatching)"
-    />
+    for j, stretch in blur.stretches key j {
+      left = frame.x(stretch.from)
+      <rect
+        class="blur"
+        x={left}
+        y={frame.shelf_y(blur.first.family)}
+        width={max(frame.x(stretch.to) - left, 1.0)}
+        height={shelf_thickness}
+        fill="url(#hatching)"
+      />
+    }
   }
 }
 

@@ -2,8 +2,8 @@ import ./helpers { Step, built_by, piece_of, random_piece }
 import ./model
 
 fn blurs_in(text: Str) -> List<(F64, F64, F64)> {
-  Score(piece_of(text)).blurs.map(blur => {
-    (blur.from.to_float(), blur.to.to_float(), blur.shortest_gap_ms)
+  Score(piece_of(text)).blurs.flat_map(blur => {
+    blur.stretches.map(it => (it.from.to_float(), it.to.to_float(), blur.shortest_gap_ms))
   })
 }
 
@@ -23,6 +23,11 @@ test "it's the gap between hits that counts, and not the size of the dolls" {
 test "the last hit can blur into the first of the next loop" {
   expect blurs_in("640_A_A.7oB_B.-oo") == [(0.9375, 1.0, 40.0)]
   expect blurs_in("640_A_A.7-oB_B.-oo").is_empty()
+}
+
+test "a blur that passes the loop's end is hatched again from the first hit" {
+  expect blurs_in("512_A_A.B7-o7-oC_B.-ooo-o_C.3-oo")
+    == [(0.984375, 1.0, 8.0), (0.015625, 0.03125, 8.0)]
 }
 
 test "close hits in two families are a near miss, and not a blur" {
@@ -94,12 +99,12 @@ test "a hit is in a blur just if the plain model has the next within 50 ms" (see
   score = Score(piece)
   for family, track in score.tracks {
     plain = model.hits(piece).filter(hit => hit.place.family == family)
-    blurs = score.blurs.filter(blur => blur.first.family == family)
+    hatched = score.blurs.filter(blur => blur.first.family == family).flat_map(it => it.stretches)
     for i, hit in track.hits {
       off = if i + 1 == plain.size { model.loop_bars(piece) } else { 0 }
       is_fast = plain[i].is_within(50, plain[(i + 1) % plain.size], off, piece.bar_ms)
       expect is_fast
-        == blurs.any(blur => not hit.time.is_before(blur.from) and hit.time.is_before(blur.to))
+        == hatched.any(it => not hit.time.is_before(it.from) and hit.time.is_before(it.to))
     }
   }
 }

@@ -89,8 +89,7 @@ test "every hit is either warned of or loud enough to hear" (seed: u32) {
     expect knocks[i].time == hit.time.to_float() * bar_seconds(score)
     is_warned_of = score.blurs.any(blur => {
       blur.first.family == hit.place.family
-        and not hit.time.is_before(blur.from)
-        and hit.time.is_before(blur.to)
+        and blur.stretches.any(it => not hit.time.is_before(it.from) and hit.time.is_before(it.to))
     })
 
     if not is_warned_of { expect knocks[i].loudness > 1.0 / 3.0 }
