@@ -2,17 +2,9 @@ import test_tabs { BrowserTab, css }
 import ./helpers { random_piece }
 import ./model
 import ./notation
-import ./page_helpers { open_piece }
+import ./page_helpers { open_wide }
 
 with test_tabs
-
-// At this size a loop runs from x = 22 to 1022, and three shelves have beads at y = 189, 389
-// and 589.
-fn open_wide(text: Str) -> BrowserTab {
-  tab = open_piece(text)
-  tab.resize(1412, 776)
-  tab
-}
 
 fn is_drawn(tab: BrowserTab, selector: Str) -> Bool { tab.count(css("#stage {selector}")) == 1 }
 

@@ -2,6 +2,14 @@ import test_tabs { BrowserTab, css, open_tab }
 
 pub fn open_piece(text: Str) -> BrowserTab { open_tab("/?piece={text}") }
 
+// At this size a loop runs from x = 22 to 1022, and three shelves have beads at y = 189, 389
+// and 589.
+pub fn open_wide(text: Str) -> BrowserTab {
+  tab = open_piece(text)
+  tab.resize(1412, 776)
+  tab
+}
+
 // The piece that the page has saved, without JSON's quotes.
 pub fn saved_in(tab: BrowserTab) -> Text {
   (tab.stored(:unsent, "piece") else "").replace("\"", "")

@@ -1,0 +1,61 @@
+// The warning for families that are too fast together.
+import test_tabs { BrowserTab, css }
+import ./page_helpers { choose, open_wide }
+
+with test_tabs
+
+const taking_turns = "ACE_A.BBBBBBB_B.o2-o_C.DDDDDDD_D.-o2o_E.FFFFFFF_F.2-oo"
+
+fn warning(tab: BrowserTab) -> List<Text> { tab.texts(css("#jumbles")) }
+
+// Where each mark begins and ends, to the nearest pixel.
+fn marked(tab: BrowserTab) -> List<(F64, F64)> {
+  List.filled_by(tab.count(css("#stage .jumble")), i => {
+    read = css("#stage .jumble:nth-child({i + 1}) rect:first-child")
+    [left, width] = ["x", "width"].filter_map(name => tab.attribute(read, name)?.to_float())
+      else panic("a mark has a place and a width")
+    (left.round(), (left + width).round())
+  })
+}
+
+test "families that take turns too fast are warned of, all round the loop" {
+  tab = open_wide("500_{taking_turns}")
+  expect warning(tab) == ["Too fast together in 1 place: down to 23.8 ms apart"]
+  expect marked(tab) == [(22.0, 1022.0)]
+  expect tab.count(css(".blur, .near, #stage .thread")) == 0
+  tab.type("Length of a bar", "1000")
+  expect warning(tab) == ["Too fast together in 1 place: down to 47.6 ms apart"]
+  tab.type("Length of a bar", "1100")
+  expect warning(tab).is_empty() and marked(tab).is_empty()
+}
+
+test "six moments are too fast together, and five aren't" {
+  tab = open_wide("500_AC_A.BBB3-o_B.o-o_C.DDD3-o_D.-oo")
+  expect warning(tab) == ["Too fast together in 1 place: down to 41.7 ms apart"]
+  expect marked(tab) == [(22.0, 439.0)]
+  tab.click(css("#jumbles"))
+  expect tab.texts(css("aside h2")) == ["Oak 1.1"]
+  choose(tab, "Cherry 3")
+  tab.click("Silent")
+  expect warning(tab).is_empty() and marked(tab).is_empty()
+}
+
+test "a run that passes the loop's end is one place, which begins before the end" {
+  tab = open_wide("500_AC_A.BB3-oB_B.o-o_C.DD3-oD_D.-oo")
+  expect warning(tab) == ["Too fast together in 1 place: down to 41.7 ms apart"]
+  expect marked(tab) == [(855.0, 1022.0), (22.0, 272.0)]
+  tab.click(css("#jumbles"))
+  expect tab.texts(css("aside h2")) == ["Oak 4.1"]
+}
+
+test "there's no warning at just 50 ms, for short runs, or for one family's buzz" {
+  tab = open_wide(
+    each(
+      "600_AC_A.BBBBBB_B.o-o_C.DDDDDD_D.-oo",
+      "2000_ACE_A.BBBB_B.oooo_C.DDDD_D.ooo_E.FFFF_F.ooooo",
+      "1000_A_A.B9o9oB_B.oo",
+      "500_AAA_A.BBBBBBB_B.CCCCCCC_C.ooooooo",
+    )
+  )
+  expect warning(tab).is_empty() and marked(tab).is_empty()
+}
