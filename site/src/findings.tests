@@ -1,5 +1,8 @@
 // The warning for families that are too fast together.
 import test_tabs { BrowserTab, css }
+import ./helpers { crowded_piece }
+import ./model
+import ./notation
 import ./page_helpers { choose, open_wide }
 
 with test_tabs
@@ -58,4 +61,17 @@ test "there's no warning at just 50 ms, for short runs, or for one family's buzz
     )
   )
   expect warning(tab).is_empty() and marked(tab).is_empty()
+}
+
+test "the key counts the plain model's runs, and leads to each in turn and round again" {
+  set_time_limit(2m)
+  piece = crowded_piece(u32(each(0..16)))
+  firsts = model.runs_together(piece).map(run => words.place_name(run[0].place))
+  tab = open_wide(notation.write(piece))
+  expect warning(tab).size == min(firsts.size, 1)
+  for first in firsts + firsts {
+    expect tab.has_text(css("#jumbles"), "together in {firsts.size} place")
+    tab.click(css("#jumbles"))
+    expect tab.texts(css("aside h2")) == [first]
+  }
 }

@@ -63,6 +63,21 @@ pub fn random_piece(seed: u32) -> Piece {
   panic("every piece was refused")
 }
 
+// Two or three quick families, whose hits often fall between one another's.
+pub fn crowded_piece(seed: u32) -> Piece {
+  var dice = random.new(seed)
+  families = 2 + dice.below(2)
+  var text = "{500 + 100 * dice.below(4)}_{"ABC"[..families]}"
+  for paint in 0..2 * families {
+    text.add("_{letter(paint)}.")
+    for _ in 0..if paint < families { 3 + dice.below(4) } else { 2 + dice.below(2) } {
+      text.add(random_doll(edit dice, paint + families, 2 * families, 2))
+    }
+  }
+
+  piece_of(text)
+}
+
 // She's bare if `paint` isn't one of the piece's.
 fn random_doll(edit dice: random.Rng, paint: Int, paints: Int, fattest: Int) -> Text {
   silence = if dice.below(8) == 0 { "-" } else { "" }

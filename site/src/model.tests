@@ -72,6 +72,16 @@ pub fn runs(piece: Piece, in_order: [PlainHit]) -> List<List<PlainHit>> {
   found.filter(run => run.size > 1)
 }
 
+// The runs of six moments or more that no one family has every hit of.
+pub fn runs_together(piece: Piece) -> List<List<PlainHit>> {
+  all = hits(piece)
+  runs(piece, moments(all)).filter(run => {
+    run.size >= 6 and not [0, 1, 2].any(family => {
+      run.all(moment => all.any(hit => hit.place.family == family and hit.coincides_with(moment)))
+    })
+  })
+}
+
 // What a doll would play if she lasted one bar.
 fn in_one_bar(piece: Piece, doll: Doll) -> List<PlainHit> {
   if doll.is_silent { return [] }
