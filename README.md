@@ -32,7 +32,9 @@ plays and stops even when a button has the focus, so press a button with Enter.
 
 A gold thread joins hits that coincide. A blue ring is a hit with no thread that misses another
 family's by under 20 ms. Hatching warns where one family's hits are under 50 ms apart, and so are
-heard as a buzz. The beads on the shelves mark the true times, since the dolls stand a few pixels
+heard as a buzz. A violet band warns where the families are too fast together: a run of six moments
+or more, each under 50 ms after the last, unless one family has a hit at every one. In both
+warnings, a run that passes the loop's end or fills the loop is one place. The beads on the shelves mark the true times, since the dolls stand a few pixels
 aside to make room for their parents' walls.
 
 The piece is saved in the browser, and *Copy link* shares it. A piece from a link replaces your

@@ -17,6 +17,7 @@
   --gold: #f6cd6b;
   --near: #8fd3ff;
   --blur: #ff7a8a;
+  --jumble: #c3a2ff;
   --font-heading: "Iowan Old Style", "Palatino Linotype", Palatino, Georgia, serif;
 }
 

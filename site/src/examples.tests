@@ -7,6 +7,10 @@ test "So close has near misses, and meets only on the first beat" {
   expect score.near_misses.size == 8 and score.threads.size == 1
 }
 
+test "no example is too fast together" {
+  expect Example.all.all(example => Score(example.piece()).jumbles.is_empty())
+}
+
 test "only the ball gets too fast to hear" {
   expect Example.all.filter(example => not Score(example.piece()).blurs.is_empty()) == [:ball]
 }

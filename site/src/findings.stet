@@ -1,5 +1,5 @@
 // The key under the stage, which counts what's marked on it.
-import ./hearing { near_miss_ms }
+import ./hearing { Blur, near_miss_ms }
 import ./piece { Place }
 import ./studio
 import ./words
@@ -25,18 +25,23 @@ pub view Findings() {
         "{score.near_misses.size.with_noun("hit misses", "hits miss")} by under {near_miss_ms} ms"
       </button>
     }
-    if score.blurs.map(blur => blur.shortest_gap_ms).min() is some(gap) {
-      <button
-        id="blurs"
-        class="plain"
-        data-tip="Choose the next one"
-        on.click={choose_next(score.blurs.map(blur => blur.first))}
-      >
-        <i class="blur"></i>
-        "Too fast to hear in {score.blurs.size.with_noun("place", "places")}: down to {words.duration(gap)} apart"
-      </button>
-    }
+    <TooFast id="blurs" title="Too fast to hear" blurs={score.blurs}/>
+    <TooFast id="jumbles" title="Too fast together" blurs={score.jumbles}/>
   </div>
+}
+
+view TooFast(title: Str, blurs: [Blur], ...button) {
+  gap = blurs.map(blur => blur.shortest_gap_ms).min() else return
+
+  <button
+    class="plain"
+    data-tip="Choose the next one"
+    on.click={choose_next(blurs.map(blur => blur.first))}
+    ...
+  >
+    <i></i>
+    "{title} in {blurs.size.with_noun("place", "places")}: down to {words.duration(gap)} apart"
+  </button>
 }
 
 fn choose_next(places: [Place]) {

@@ -63,6 +63,22 @@ test "there's no warning at just 50 ms, for short runs, or for one family's buzz
   expect warning(tab).is_empty() and marked(tab).is_empty()
 }
 
+test "a buzz in three families is three places, and a tie goes to the top shelf" {
+  tab = open_wide("500_AAA_A.BBBBBBB_B.CCCCCCC_C.ooooooo")
+  expect tab.texts(css("#blurs")) == ["Too fast to hear in 3 places: down to 1.5 ms apart"]
+  tab.visit("/?piece=500_-oAC_A.BBB3-o_B.o-o_C.DEE3-o_D.oo_E.-oo")
+  tab.click(css("#jumbles"))
+  expect tab.texts(css("aside h2")) == ["Cherry 1.1"]
+}
+
+test "the mark is drawn before every bead and thread, and Help explains it" {
+  tab = open_wide("500_-oAC_A.BBB3-o_B.o-o_C.DEE3-o_D.oo_E.-oo")
+  expect tab.count(css("g:has(> .jumble) ~ g > .bead")) == 7
+  expect tab.count(css("g:has(> .jumble) ~ g > .thread")) == 1
+  tab.click("Help")
+  expect tab.has_text(css("dialog"), "too fast together")
+}
+
 test "the key counts the plain model's runs, and leads to each in turn and round again" {
   set_time_limit(2m)
   piece = crowded_piece(u32(each(0..16)))

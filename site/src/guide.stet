@@ -75,6 +75,9 @@ pub view Help() {
       <p>
         "A gold thread joins hits that fall at exactly the same fraction of the bar. A blue ring is a hit that only nearly does. Hatching marks hits under 50 ms apart, which blur into a buzz."
       </p>
+      <p>
+        "A violet band marks where the families are too fast together: six or more moments in a row, each under 50 ms after the last, that no one family plays all of. Press a warning under the stage to go to its next place."
+      </p>
       <p>"The keys " <kbd>"2"</kbd> " to " <kbd>"7"</kbd> " open the chosen doll."</p>
       <shortcuts.Sheet class="keys" commands={keyboard.commands}/>
       <footer><button on.click={@is_open = false}>"Close"</button></footer>

@@ -9,6 +9,9 @@ import ./timeline { Hit }
 // At more than twenty a second, knocks fuse into a buzz.
 pub const blur_ms = 50
 
+// Families that take turns that fast make a jumble, once it has this many moments.
+const least_jumble = 6
+
 // Two different knocks that are closer than this are heard as one.
 pub const near_miss_ms = 20
 
@@ -56,10 +59,11 @@ fn Track.fast_runs(self) -> List<Run> {
 pub fn Track.blurs(self) -> List<Blur> {
   claim never panics
 
-  @fast_runs().map(run => @blur_of(run))
+  @fast_runs().map(run => @blur_of(run, @hits[0].time))
 }
 
-fn Track.blur_of(self, run: Run) -> Blur {
+// A run that passes the loop's end is marked again from `resumed_at`.
+fn Track.blur_of(self, run: Run, resumed_at: Fraction) -> Blur {
   proved require @has_room_for(run)
   claim never panics
 
@@ -68,7 +72,7 @@ fn Track.blur_of(self, run: Run) -> Blur {
   stretches: List<Stretch> = if last < count {
     [Stretch { from, to }]
   } else {
-    [Stretch { from, to: Fraction(@loop_bars, 1) }, Stretch { from: @hits[0].time, to }]
+    [Stretch { from, to: Fraction(@loop_bars, 1) }, Stretch { from: resumed_at, to }]
   }
 
   var shortest_gap_ms = F64(blur_ms)
@@ -77,6 +81,45 @@ fn Track.blur_of(self, run: Run) -> Blur {
   }
 
   Blur { first: first.place, stretches: stretches.filter(it => it.from != it.to), shortest_gap_ms }
+}
+
+// The runs that are too fast only with the families together. One that a single family has every
+// moment of is already that family's blur.
+pub fn find_jumbles(tracks: [Track]) -> List<Blur> {
+  claim never panics
+
+  top = tracks.first() else return []
+  together = Track { ..top, hits: moments_of(tracks.flat_map(track => track.hits)) }
+  times_by_family = tracks.map(track => Set.of(track.hits.map(hit => hit.time)))
+  var jumbles = List<Blur>()
+  for run in together.fast_runs() {
+    if run.gaps + 1 < least_jumble { continue }
+    if times_by_family.any(times => together.is_run_among(run, times)) { continue }
+    jumbles.push(together.blur_of(run, Fraction(0, 1)))
+  }
+
+  jumbles
+}
+
+// One hit for each different time, in order. The sort is stable, so it's the first that's listed.
+fn moments_of(take hits: List<Hit>) -> List<Hit> {
+  hits.sort_with((a, b) => a.time.is_before(b.time))
+  var moments = List<Hit>()
+  for hit in hits {
+    if moments.last()?.time != hit.time { moments.push(hit) }
+  }
+
+  moments
+}
+
+fn Track.is_run_among(self, run: Run, times: Set<Fraction>) -> Bool {
+  proved require @has_room_for(run)
+
+  for index in run.first..=run.first + run.gaps {
+    if not times.has(@hits[wrapped(index, @hits.size)].time) { return false }
+  }
+
+  true
 }
 
 // The gaps from `time` back to the last hit before it, and on to the next.

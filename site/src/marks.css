@@ -9,3 +9,4 @@
 
 pattern rect { fill: var(--blur); opacity: 0.6; }
 .blur { stroke: var(--blur); stroke-width: 2; }
+.jumble { fill: var(--jumble); }

@@ -1,4 +1,4 @@
-// What's drawn over the dolls: a bead for each hit, the threads between beads, and the blurs.
+// What's marked on the stage: a bead for each hit, the threads between beads, and the warnings.
 import ./frame { Frame, shelf_thickness }
 import ./player
 import ./score { Score }
@@ -41,6 +41,20 @@ view Blurs(score: Score, frame: Frame) {
       />
     }
   }
+}
+
+// A band across every shelf, with a solid top. It goes behind the dolls, the beads and the threads.
+pub view Jumbles(score: Score, frame: Frame) {
+  <g class="marks">
+    for i, stretch in score.jumbles.flat_map(jumble => jumble.stretches) key i {
+      left = frame.x(stretch.from)
+      width = max(frame.x(stretch.to) - left, 2.0)
+      <g class="jumble">
+        <rect x={left} width={width} height={frame.height} opacity="0.25"/>
+        <rect x={left} width={width} height="3"/>
+      </g>
+    }
+  </g>
 }
 
 // A thread from the top shelf to the bottom one breaks off around the middle shelf, so that it

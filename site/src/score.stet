@@ -1,7 +1,7 @@
 // Everything that's worked out from a piece, for the page to draw and to play.
 import ./doll { Paint }
 import ./fraction { Fraction }
-import ./hearing { Blur, Track }
+import ./hearing { Blur, Track, find_jumbles }
 import ./piece { Piece, Place }
 import ./rhythm { beats_of }
 import ./threads { Thread, are_threads_of, find_threads, have_different_times }
@@ -19,6 +19,7 @@ pub data Score {
   threaded: Set<Place>,
   near_misses: List<Place>,
   blurs: List<Blur>,
+  jumbles: List<Blur>,
 }
 
 pub fn Score.new(piece: Piece) -> Score {
@@ -58,7 +59,8 @@ pub fn Score.new(piece: Piece) -> Score {
     .filter(hit => not threaded.has(hit.place) and is_near_another(tracks, hit))
     .map(hit => hit.place)
   blurs = tracks.flat_map(track => track.blurs())
-  Score { loop_bars, bar_ms, dolls, hits, tracks, threads, threaded, near_misses, blurs }
+  jumbles = find_jumbles(tracks)
+  Score { loop_bars, bar_ms, dolls, hits, tracks, threads, threaded, near_misses, blurs, jumbles }
 }
 
 fn is_near_another(tracks: [Track], hit: Hit) -> Bool {

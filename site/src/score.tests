@@ -1,4 +1,4 @@
-import ./helpers { Step, built_by, piece_of, random_piece }
+import ./helpers { Step, built_by, crowded_piece, piece_of, random_piece }
 import ./model
 
 fn blurs_in(text: Str) -> List<(F64, F64, F64)> {
@@ -36,6 +36,19 @@ test "close hits in two families are a near miss, and not a blur" {
   expect score.near_misses == [Place { family: 0, path: [1] }, Place { family: 1, path: [1] }]
   expect score.blurs.is_empty() and score.threads.size == 1
   expect Score(piece_of("1260_AB_A.3o4o_B.4o5o")).near_misses.is_empty()
+}
+
+test "a jumble is marked over the loop's end, even where no hit is on the first beat" {
+  jumbles = Score(piece_of("500_AC_A.BBBBBBB_B.-oo2-o_C.DDDDDDD_D.3-oo")).jumbles
+  expect jumbles.map(jumble => jumble.first) == [Place { family: 0, path: [0, 1] }]
+  expect jumbles[0].stretches.map(it => (it.from.text(), it.to.text()))
+    == [("1/28", "1"), ("0", "1/28")]
+}
+
+test "one more hit from another family makes a family's blur a jumble too" {
+  buzz = "_A.B-o_B.oooooo"
+  expect Score(piece_of("500_Ao{buzz}")).jumbles.is_empty()
+  expect Score(piece_of("500_AC{buzz}_C.-oo")).jumbles.map(jumble => jumble.first.path) == [[0, 0]]
 }
 
 test "the nearest hit may be in the loop before or after" {
@@ -116,4 +129,27 @@ test "each family has one blur for each of the plain model's runs" (seed: u32) {
   })
 
   expect Score(piece).blurs.map(blur => blur.first) == runs.map(run => run[0].place)
+}
+
+fn ms_after(earlier: model.PlainHit, later: model.PlainHit, piece: Piece) -> F64 {
+  bars = F64(later.start) / F64(later.scale) - F64(earlier.start) / F64(earlier.scale)
+  F64(piece.bar_ms) * if bars < -0.01 { bars + F64(model.loop_bars(piece)) } else { bars }
+}
+
+test "the jumbles are the plain model's, and cover just their runs" (seed: u32, is_crowded: Bool) {
+  piece = if is_crowded { crowded_piece(seed) } else { random_piece(seed) }
+  (score, runs) = (Score(piece), model.runs_together(piece))
+  expect score.jumbles.map(jumble => jumble.first) == runs.map(run => run[0].place)
+  for i, run in runs {
+    var gaps = List.filled_by(run.size - 1, at => ms_after(run[at], run[at + 1], piece))
+
+    // A run that fills the loop comes round to where it began.
+    loop_ms = F64(model.loop_bars(piece) * piece.bar_ms)
+    if gaps.sum() > loop_ms - 49.999_999 { gaps.push(loop_ms - gaps.sum()) }
+
+    Blur { stretches, shortest_gap_ms, .. } = score.jumbles[i]
+    marked_ms = stretches.sum(it => it.to.to_float() - it.from.to_float()) * F64(piece.bar_ms)
+    expect run[0].starts_at(stretches[0].from) and (marked_ms - gaps.sum()).abs() < 0.000_001
+    expect gaps.min() is some(least) and (shortest_gap_ms - least).abs() < 0.000_001
+  }
 }

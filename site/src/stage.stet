@@ -4,7 +4,7 @@ import ./doll_art { DollArt }
 import ./dragging
 import ./frame { Frame, shelf_thickness }
 import ./layout { Figure, lay_out }
-import ./marks { Marks }
+import ./marks { Jumbles, Marks }
 import ./palette { wood_of }
 import ./player
 import ./lens
@@ -42,6 +42,7 @@ pub view Stage() {
     on.pointercancel={dragging.cancel()}
   >
     for family in 0..@shelves { <Shelf frame={@frame} family={family}/> }
+    <Jumbles score={studio.score} frame={@frame}/>
     for figure in @figures key words.place_name(figure.place) { <StandingDoll figure={figure}/> }
     <Marks score={studio.score} frame={@frame}/>
     <Playhead frame={@frame}/>
