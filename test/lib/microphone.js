@@ -13,8 +13,9 @@
     find().click();
   };
 
-  // Presses Play, and later Stop, and returns the left and right channels.
-  window.record = async ({ rate, seconds, stopAt, hasLatency }) => {
+  // Presses Play, and later Stop, and returns the left and right channels. It leaves how long
+  // they took to make in `window.workSeconds`.
+  window.record = async ({ rate, seconds, stopAt, hasLatency, hasLimiter = true }) => {
     const context = new OfflineAudioContext(2, Math.round(rate * seconds), rate);
     let closedAt = seconds;
     if (hasLatency) context.outputLatency = 0;
@@ -23,14 +24,25 @@
       return context;
     };
 
+    if (!hasLimiter) {
+      window.DynamicsCompressorNode = function () {
+        return new GainNode(context);
+      };
+    }
+
     await press("Play");
+    let resumedAt = performance.now();
+    window.workSeconds = 0;
     const steps = Math.round(stopAt / step);
     for (let count = 1; count <= steps; count++) {
       context.suspend(count * step).then(async () => {
+        window.workSeconds += (performance.now() - resumedAt) / 1000;
+
         // That's long enough for the player's timer to come round.
         await sleep(35);
         window.sawPlayhead ||= document.querySelector("#playhead") !== null;
         if (count === steps) await press("Stop");
+        resumedAt = performance.now();
         context.resume();
       });
     }

@@ -1,0 +1,35 @@
+#!/usr/bin/env node
+// Listens to the densest pieces. Every knock has to be there, just as it would sound alone, and the
+// sound has to take less time to make than to hear.
+import assert from "node:assert/strict";
+import { readFileSync } from "node:fs";
+import { withTab } from "./lib/browser.mjs";
+import { densest, loneKnock, threeBuzzes } from "./lib/pieces.mjs";
+
+const rate = 48_000;
+const firstBeat = 0.1;
+const read = (file) => readFileSync(new URL(file, import.meta.url), "utf8");
+
+await withTab(process.env.SITE, read("lib/microphone.js") + read("lib/plain.js"), async (tab) => {
+  // This gives `use` the sound from its first beat. It runs in the page, since the sound is large.
+  const record = async (piece, seconds, use) => {
+    const stopAt = firstBeat + seconds + 0.05;
+    const options = { rate, seconds: stopAt + 0.05, stopAt, hasLatency: true, hasLimiter: false };
+    await tab.visit(`/?piece=${piece}`);
+    return tab.run(`record(${JSON.stringify(options)})
+      .then((sound) => sound.map((levels) => levels.slice(${firstBeat * rate})))
+      .then(${use})`);
+  };
+
+  const block = await record(loneKnock, 0.25, `([left]) => left.slice(0, ${0.22 * rate})`);
+  const seconds = 0.9;
+  const sparse = "700_oAB_A.o2-oo_B.3oAo";
+  for (const [name, piece] of Object.entries({ sparse, threeBuzzes, ...densest })) {
+    const options = JSON.stringify({ piece, seconds, block, rate });
+    const [stray, work] =
+      await record(piece, seconds, `(sound) => [strayOf(sound, ${options}), workSeconds]`);
+    console.log(`"${name}" took ${work.toFixed(2)} s to make, and strayed by ${stray.toFixed(2)}.`);
+    assert(stray < 0.4, `"${name}" has a knock that's missing or wrong.`);
+    assert(work < seconds, `"${name}" can't keep time.`);
+  }
+});
