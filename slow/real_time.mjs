@@ -6,7 +6,7 @@
 import assert from "node:assert/strict";
 import { readFileSync } from "node:fs";
 import { withTab } from "../test/lib/browser.mjs";
-import { loneKnock, threeBuzzes } from "../test/lib/pieces.mjs";
+import { densest, loneKnock, threeBuzzes } from "../test/lib/pieces.mjs";
 
 const rate = 48_000;
 const read = (file) => readFileSync(new URL(file, import.meta.url), "utf8");
@@ -25,8 +25,8 @@ await withTab(process.argv[2], read("wiretap.js") + read("../test/lib/plain.js")
     })(${JSON.stringify({ piece, seconds, block, rate })})`);
     console.log(`${piece} ran at ${(100 * speed).toFixed(1)}%, and strayed by ${stray.toFixed(2)}.`);
     assert(speed > 0.99, `${piece} doesn't keep time.`);
-    assert(stray < 0.4, `${piece} has a knock that's missing or wrong.`);
+    assert(stray < 0.25, `${piece} has a knock that's missing or wrong.`);
   };
 
-  await check(threeBuzzes, 10);
+  for (const piece of [threeBuzzes, ...Object.values(densest)]) await check(piece, 10);
 });

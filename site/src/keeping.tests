@@ -4,7 +4,7 @@ import test_tabs { BrowserTab, open_tab, role }
 import ./examples { Example }
 import ./page_helpers { saved_in, shown_in }
 import ./speaker { Speaker }
-import ./woodblock { Knock }
+import ./woodblock { Knock, Voice }
 
 with test_tabs, Speaker = Mute {}
 
@@ -12,11 +12,11 @@ with test_tabs, Speaker = Mute {}
 type Mute {}
 
 Mute is Speaker {
-  fn switch_on(self) -> Bool { false }
+  fn switch_on(self, _voices: List<Voice>) -> Bool { false }
   fn switch_off(self) {}
   fn now(self) -> F64 { 0.0 }
   fn latency(self) -> F64 { 0.0 }
-  fn play(self, _knock: Knock) {}
+  fn play(self, _knocks: List<Knock>) {}
 }
 
 const friends_piece = "900_A_A.ooooo"

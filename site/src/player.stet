@@ -4,6 +4,7 @@ import ./piece { Place }
 import ./speaker { Speaker }
 import ./studio
 import ./transport { Transport }
+import ./woodblock { voice_for }
 
 // Knocks are handed to the speaker this many seconds early, so that a busy page keeps time.
 const lookahead = 0.25
@@ -26,7 +27,7 @@ pub fn toggle() {
 
 pub fn play_from_start() {
   stop()
-  if not Speaker.switch_on() {
+  if not Speaker.switch_on(studio.score.hits.map(voice_for)) {
     return toasts.show("This browser can't make sound.", kind: :error)
   }
 
@@ -43,7 +44,7 @@ fn stop() {
 
 fn play_due_knocks() {
   now = Speaker.now()
-  for knock in @transport.advance(studio.score, now, now + lookahead) { Speaker.play(knock) }
+  Speaker.play(@transport.advance(studio.score, now, now + lookahead))
 }
 
 // This goes by a timer, since a hidden tab gets no frames.

@@ -1,11 +1,11 @@
 import test_tabs { css, wait }
 import ./page_helpers { open_piece, saved_in }
-import ./woodblock { Knock }
+import ./woodblock { Knock, Voice }
 
 type Listener { started: Moment? = none }
 
 Listener is Speaker {
-  fn switch_on(edit self) -> Bool {
+  fn switch_on(edit self, _voices: List<Voice>) -> Bool {
     @started = Clock.now()
     true
   }
@@ -17,7 +17,7 @@ Listener is Speaker {
   }
 
   fn latency(self) -> F64 { 0.2 }
-  fn play(self, _knock: Knock) {}
+  fn play(self, _knocks: List<Knock>) {}
 }
 
 // The listener goes by the test's clock, which only catches up with the page's as a wait ends.
@@ -25,9 +25,11 @@ fn listen(time: Duration) {
   for _ in 0..time.ms() / 50 { wait(50ms) }
 }
 
+fn played() -> List<Knock> { Speaker.play.calls.flat_map(call => call.args.knocks) }
+
 // When each knock was heard, in seconds from the first beat.
 fn heard() -> List<Text> {
-  Speaker.play.calls.map(call => (call.args.knock.time - lead_in).to_fixed(2)).sorted()
+  played().map(knock => (knock.time - lead_in).to_fixed(2)).sorted()
 }
 
 test "three plays against two, until it's stopped" with test_tabs, Speaker = Listener {} {
@@ -49,6 +51,17 @@ test "a change is heard without stopping, even in a hidden tab"
   tab.hide()
   listen(2s)
   expect heard() == ["0.00", "2.00", "3.00"]
+}
+
+test "a buzz goes round twenty times in ten seconds, with all 1,029 hits in each"
+    with test_tabs, Speaker = Listener {} {
+  set_time_limit(2m)
+  tab = open_piece("500_AAA_A.BBBBBBB_B.CCCCCCC_C.ooooooo")
+  tab.click("Play")
+  tab.hide()
+  listen(10s)
+  rounds = played().map(knock => ((knock.time - lead_in + 0.000_1) / 0.5).floor())
+  for round in 0..20 { expect rounds.count(it => it == F64(round)) == 1029 }
 }
 
 test "dolls hop and their thread shines as they knock" with test_tabs, Speaker = Listener {} {

@@ -4,7 +4,7 @@ import random
 import ./timeline { Hit }
 
 // The pitch of `samples`, in hertz. Other pitches come from playing them faster or slower.
-pub const sampled_pitch = 660.0
+const sampled_pitch = 660.0
 
 const ring_seconds = 0.22
 
@@ -28,6 +28,11 @@ const semitones_by_depth = [-3, 0, 2, 5, 7, 9, 12, 14, 17]
 // `time` is in seconds, on the speaker's clock.
 pub data Knock { time: F64, pitch: F64, loudness: F64, pan: F64 }
 
+// Each pitch on each side is a woodblock of its own.
+pub data Voice { pitch: F64, pan: F64 }
+
+pub fn Knock.voice(self) -> Voice { Voice { pitch: @pitch, pan: @pan } }
+
 // One knock: the tick of the stick, and then the block's ringing.
 pub fn samples(rate: F64) -> List<F32> {
   var noise = random.new(1), wave = List<F32>()
@@ -45,14 +50,32 @@ pub fn samples(rate: F64) -> List<F32> {
   wave
 }
 
+// The same knock, played faster or slower so that it has this pitch.
+pub fn tuned(wave: [F32], pitch: F64) -> List<F32> {
+  var levels = List<F32>()
+  loop {
+    place = F64(levels.size) * pitch / sampled_pitch
+    at = place.floor().to_int() else panic("a pitch is a number")
+    if at + 1 >= wave.size { return levels }
+    levels.push(wave[at] + F32(place - F64(at)) * (wave[at + 1] - wave[at]))
+  }
+}
+
+expect tuned([0.0, 1.0, 0.5], 330.0) == [0.0, 0.5, 1.0, 0.75]
+
+pub fn voice_for(hit: Hit) -> Voice {
+  (family, depth) = (hit.place.family, hit.place.path.size)
+  pitch = family_pitches[family] * F64(2.0).pow(F64(semitones_by_depth[depth]) / 12.0)
+  Voice { pitch, pan: family_pans[family] }
+}
+
 pub fn knock_for(hit: Hit, time: F64, ms_to_next: F64) -> Knock {
-  (family, path) = (hit.place.family, hit.place.path)
-  pitch = family_pitches[family] * F64(2.0).pow(F64(semitones_by_depth[path.size]) / 12.0)
+  Voice { pitch, pan } = voice_for(hit)
 
   // The first doll in a parent has the accent. Crowded knocks are soft, or they would roar.
-  accent = if (path.last() else 0) == 0 { 1.0 } else { 0.62 }
+  accent = if (hit.place.path.last() else 0) == 0 { 1.0 } else { 0.62 }
   heft = min(ms_to_next / 120.0, 1.0).sqrt()
-  Knock { time, pitch, loudness: accent * heft, pan: family_pans[family] }
+  Knock { time, pitch, loudness: accent * heft, pan }
 }
 
 test "a knock is loud but never clips, and has died away by its end" {

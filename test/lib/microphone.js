@@ -1,7 +1,6 @@
 // Runs in the page, and gives it an AudioContext that renders to memory in place of a loudspeaker.
 // The nodes are the browser's own. The clock waits for the page, so a busy machine hears the same.
 {
-  const step = 0.05;
   const sleep = (ms) => new Promise((resolve) => setTimeout(resolve, ms));
 
   const press = async (label) => {
@@ -14,8 +13,8 @@
   };
 
   // Presses Play, and later Stop, and returns the left and right channels. It leaves how long
-  // they took to make in `window.workSeconds`.
-  window.record = async ({ rate, seconds, stopAt, hasLatency, hasLimiter = true }) => {
+  // they took to make in `window.workSeconds`. The page gets a turn every `step` seconds.
+  window.record = async ({ rate, seconds, stopAt, hasLatency, hasLimiter = true, step = 0.05 }) => {
     const context = new OfflineAudioContext(2, Math.round(rate * seconds), rate);
     let closedAt = seconds;
     if (hasLatency) context.outputLatency = 0;
@@ -39,7 +38,7 @@
         window.workSeconds += (performance.now() - resumedAt) / 1000;
 
         // That's long enough for the player's timer to come round.
-        await sleep(35);
+        await sleep(700 * step);
         window.sawPlayhead ||= document.querySelector("#playhead") !== null;
         if (count === steps) await press("Stop");
         resumedAt = performance.now();

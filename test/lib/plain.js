@@ -41,12 +41,20 @@
     });
   };
 
-  // How far the sound ever is from what it should be, as a share of the softest knock's peak. So a
-  // knock that's missing or out of place gives about 1, or more. `block` is a channel of
-  // `loneKnock`, and it and the sound both start on their first beat.
+  // Two passes of a moving average take out what's above 4 kHz or so. Up there, the stick's tick
+  // depends on how a time between two samples is dealt with.
+  const smoothed = (levels) => {
+    const average = (of) => of.map((_, at) => of.subarray(at, at + 6).reduce((a, b) => a + b) / 6);
+    return average(average(levels));
+  };
+
+  // How far the sound ever is from what it should be, as a share of the loudest knock that's
+  // ringing. So a knock that's missing or out of place gives about 1, if it's as loud as its
+  // neighbors. `block` is a channel of `loneKnock`, and it and the sound start on their first beat.
   window.strayOf = (sound, { piece, seconds, block, rate }) => {
     const knocks = knocksOf(piece, seconds);
     const expected = [0, 1].map(() => new Float64Array(Math.round(seconds * rate)));
+    const loudest = expected[0].map(() => 0.001);
     for (const { time, speed, loudness, pan } of knocks) {
       const angle = ((pan + 1) * Math.PI) / 4;
       const [left, right] = [Math.cos(angle), Math.sin(angle)].map((gain) => gain * Math.SQRT2);
@@ -55,16 +63,17 @@
         const whole = Math.floor(place);
         if (whole + 1 >= block.length) break;
         const level = loudness * (block[whole] + (place - whole) * (block[whole + 1] - block[whole]));
+        loudest[at] = Math.max(loudest[at], loudness * Math.exp(-place / rate / 0.026));
         expected[0][at] += left * level;
         expected[1][at] += right * level;
       }
     }
 
     const peakOf = (levels) => levels.reduce((peak, level) => Math.max(peak, Math.abs(level)), 0);
-    const softest = knocks.reduce((least, { loudness }) => Math.min(least, loudness), 1);
     const strays = expected.map((levels, side) => {
-      return peakOf(levels.map((level, at) => level - (sound[side][at] ?? 0)));
+      const errors = smoothed(levels.map((level, at) => level - (sound[side][at] ?? 0)));
+      return peakOf(errors.map((error, at) => error / Math.max(...loudest.subarray(at, at + 13))));
     });
-    return Math.max(...strays) / (softest * peakOf(block));
+    return Math.max(...strays) / peakOf(block);
   };
 }
