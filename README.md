@@ -45,6 +45,16 @@ Undo keeps 1,000 steps, and forgets them when you leave the page or another tab 
 There's room for 1,500 dolls in a loop, nested eight deep, in 24 paints. A doll has at most nine
 shares, or nine bars if she's outermost.
 
+Every hit is played, however dense the buzz, and a page that's busy for 200 ms drops none. On a
+four-core machine with no GPU, the densest pieces that the limits allow keep time, at 2,562 knocks a
+second. But a change that takes over 250 ms to draw drops the knocks that were due after that:
+
+| Dolls | The slowest change that was measured | What's dropped |
+|-|-|-|
+| up to 100 | 130 ms | nothing |
+| 170 to 800 | 190 to 270 ms | now and then, up to 20 ms of knocks |
+| 1,200 to 1,500 | 270 to 340 ms | up to 90 ms of knocks |
+
 ## The rules, and what's proved
 
 **The dolls inside add up to exactly their parent's duration.** It's proved that whenever a doll is
@@ -90,8 +100,10 @@ about changes are about calls that return.
   On those pieces, each hit that has no warning is also loud enough to hear.
 - **By listening.** test/listen.mjs plays the built page in Chromium, with its sound rendered to
   memory. It measures each knock's time, pitch, side and accent, and checks that Stop is followed by
-  silence and that three families together don't clip. No test hears a real loudspeaker, or times
-  the sound on a busy page.
+  silence and that three families together don't clip. test/dense.mjs compares the densest pieces'
+  sound with a plain account of every knock, and checks that it's quicker to make than to hear. The
+  scripts in slow/ play against the clock on the wall, so they need a quiet machine, and the gate
+  doesn't run them. No test hears a real loudspeaker.
 - **That work isn't lost.** keeping.tests tries generated sessions in two tabs, and test/crash.mjs
   kills the browser three seconds after a change.
 - **Mostly by examples:** the limit of 1,500 dolls, Undo, saving and links, the keys, dragging, the
@@ -106,7 +118,7 @@ The page is all in site/src, with each file's tests and styles beside it.
 | The rules | fraction, span, doll, paintbox, piece, changes, timeline, threads |
 | What the proofs go by | rhythm, bounds |
 | What's worked out from a piece | score, hearing, notation, frame, layout, walking, words, hints |
-| Sound | woodblock, transport, speaker, player |
+| Sound | woodblock, transport, rolls, speaker, player |
 | State and input | studio, cupboard, dragging, keyboard, lens |
 | Views | app, toolbar, stage, doll_art, marks, findings, bench, paint_pots, guide |
 | Data | palette, examples |

@@ -57,11 +57,13 @@ task keep_playing {
   }
 }
 
-task move_playhead {
+// Slow frames can keep the timer waiting for several in a row, so each one plays what's due too.
+task follow_frames {
   run while @is_playing
 
   loop {
     _ = await Window.next_frame()
+    play_due_knocks()
     @playhead = @transport.playhead(studio.score, Speaker.now() - Speaker.latency())
   }
 }

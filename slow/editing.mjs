@@ -1,0 +1,55 @@
+#!/usr/bin/env node
+// Edits pieces of several sizes while they play, and prints the longest that the speaker is left
+// waiting. Knocks are dropped if that's over the player's lookahead. README.md's limit comes from
+// here. It needs a machine that's doing nothing else, so the gate doesn't run it.
+//
+//     stet build && node slow/editing.mjs site/tmp/site
+import assert from "node:assert/strict";
+import { withTab } from "../test/lib/browser.mjs";
+import { densest, threeBuzzes } from "../test/lib/pieces.mjs";
+
+const lookaheadMs = 250;
+const mostSafeDolls = 100;
+const edits = ["Silent", "Remove Oak", "Open into 2", "Bare wood", "Fresh paint"];
+
+// Each is a buzz throughout, so that the speaker is sent something whenever the player has a turn.
+const pieces = [
+  "500_AAA_A.BBBB_B.ooooooo",
+  "500_AAA_A.BBBBBBB_B.ooooooo",
+  "500_AAA_A.BBBB_B.CCCC_C.ooooo",
+  "500_AAA_A.BBBBBB_B.CCCCCC_C.oooooo",
+  threeBuzzes,
+  densest["most hits"],
+];
+
+// Runs in the page.
+async function measure(edits) {
+  const sleep = (ms) => new Promise((resolve) => setTimeout(resolve, ms));
+  const find = (label) =>
+    [...document.querySelectorAll("button")].find((b) => (b.ariaLabel ?? b.textContent) === label);
+  const sentAt = [];
+  const start = AudioBufferSourceNode.prototype.start;
+  AudioBufferSourceNode.prototype.start = function (...options) {
+    sentAt.push(1000 * this.context.currentTime);
+    start.apply(this, options);
+  };
+
+  while (!find("Play")) await sleep(20);
+  await sleep(1500);
+  for (const label of ["Play", ...edits.flatMap((edit) => [edit, "Undo", "Redo", "Undo"])]) {
+    find(label).click();
+    await sleep(700);
+  }
+
+  const waits = sentAt.slice(1).map((time, i) => time - sentAt[i]);
+  return { dolls: document.querySelectorAll(".doll").length, longest: Math.max(...waits) };
+}
+
+await withTab(process.argv[2], "", async (tab) => {
+  for (const piece of pieces) {
+    await tab.visit(`/?piece=${piece}`);
+    const { dolls, longest } = await tab.run(`(${measure})(${JSON.stringify(edits)})`);
+    console.log(`With ${dolls} dolls, the speaker waited for up to ${longest.toFixed(0)} ms.`);
+    assert(dolls > mostSafeDolls || longest < lookaheadMs, "That drops knocks.");
+  }
+});
