@@ -29,4 +29,9 @@ await withTab(process.argv[2], read("wiretap.js") + read("../test/lib/plain.js")
   };
 
   for (const piece of [threeBuzzes, ...Object.values(densest)]) await check(piece, 10);
+
+  // The page is kept busy for 200 ms in the second loop.
+  await check("1000_A_A.BBBB_B.oooo", 3, `setTimeout(() => {
+    for (const end = performance.now() + 200; performance.now() < end; );
+  }, 1400);`);
 });

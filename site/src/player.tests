@@ -2,7 +2,8 @@ import test_tabs { css, wait }
 import ./page_helpers { open_piece, saved_in }
 import ./woodblock { Knock, Voice }
 
-type Listener { started: Moment? = none }
+// Its clock jumps by 200 ms once it has run for `busy_at`, as it does for a page that's been busy.
+type Listener { started: Moment? = none, busy_at: Duration? = none }
 
 Listener is Speaker {
   fn switch_on(edit self, _voices: List<Voice>) -> Bool {
@@ -13,7 +14,9 @@ Listener is Speaker {
   fn switch_off(edit self) { @started = none }
 
   fn now(self) -> F64 {
-    F64((Clock.now() - (@started else panic("it's off"))).ms()) / 1000.0
+    running = Clock.now() - (@started else panic("it's off"))
+    missed = if @busy_at is some(at) and running >= at { 200ms } else { 0ms }
+    F64((running + missed).ms()) / 1000.0
   }
 
   fn latency(self) -> F64 { 0.2 }
@@ -62,6 +65,19 @@ test "a buzz goes round twenty times in ten seconds, with all 1,029 hits in each
   listen(10s)
   rounds = played().map(knock => ((knock.time - lead_in + 0.000_1) / 0.5).floor())
   for round in 0..20 { expect rounds.count(it => it == F64(round)) == 1029 }
+}
+
+// A hidden tab has only its timer. The busy spell starts at each point between two of its turns,
+// and between two knocks.
+test "a page that's busy for 200 ms drops no knock"
+    with test_tabs, Speaker = Listener { busy_at: 1200ms + 10ms * each(0..19) } {
+  tab = open_piece("1000_A_A.BBBB_B.oooo")
+  tab.click("Play")
+  tab.hide()
+  for _ in 0..200 { wait(10ms) }
+  times = played().map(knock => knock.time - lead_in).filter(time => 0.99 < time < 1.99)
+  expect times.map(time => time.to_fixed(4))
+    == List.filled_by(16, i => (1.0 + 0.0625 * F64(i)).to_fixed(4))
 }
 
 test "dolls hop and their thread shines as they knock" with test_tabs, Speaker = Listener {} {
