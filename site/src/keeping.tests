@@ -2,7 +2,7 @@
 import random
 import test_tabs { BrowserTab, open_tab, role }
 import ./examples { Example }
-import ./page_helpers { saved_in, shown_in }
+import ./page_helpers { pick, saved_in, shown_in }
 import ./speaker { Speaker }
 import ./woodblock { Knock, Voice }
 
@@ -20,11 +20,6 @@ Mute is Speaker {
 }
 
 const friends_piece = "900_A_A.ooooo"
-
-fn pick(tab: BrowserTab, item: Str) {
-  tab.click("Examples")
-  tab.click(role(:menuitem, item))
-}
 
 // Brings back each of their own pieces that the menu offers.
 fn pieces_offered(tab: BrowserTab) -> List<Text> {

@@ -1,4 +1,4 @@
-import test_tabs { BrowserTab, css, open_tab }
+import test_tabs { BrowserTab, css, open_tab, role }
 
 pub fn open_piece(text: Str) -> BrowserTab { open_tab("/?piece={text}") }
 
@@ -18,6 +18,11 @@ pub fn saved_in(tab: BrowserTab) -> Text {
 // An open doll has others in her middle, so this clicks her face.
 pub fn choose(tab: BrowserTab, name: Str) {
   tab.click(css(".doll[aria-label='{name}'] use[href='#face']"))
+}
+
+pub fn pick(tab: BrowserTab, item: Str) {
+  tab.click("Examples")
+  tab.click(role(:menuitem, item))
 }
 
 // The piece that's on the stage, which may not be the one that's saved.
