@@ -1,4 +1,5 @@
 // Naming and deleting the pieces that are kept.
+import random
 import test_tabs { BrowserTab, css, open_tab, role }
 import ./page_helpers { pick, saved_in, shown_in }
 
@@ -75,4 +76,72 @@ test "a name lands on its own piece, though another tab deletes one meanwhile" {
   throw_out(other, 2)
   tab.click("Save")
   expect menu(other) == [label(3), "Slower five"]
+}
+
+test "whatever two tabs do in turn, both menus have just the pieces that weren't deleted" {
+  set_time_limit(2m)
+  var dice = random.new(u32(each(0..4)))
+  tabs = [with_three_kept(), open_tab("/")]
+
+  // Each has its number, its dolls and what the menu calls it.
+  var expected: List<(Int, Int, Text)> = [(3, 3, label(3)), (2, 2, label(2)), (1, 5, label(1))]
+  var last_number = 3
+  for _ in 0..10 {
+    (tab, count) = (tabs[dice.below(2)], 2 + dice.below(6))
+    at = dice.below(max(expected.size, 1))
+    match if expected.is_empty() { 0 } else { dice.below(4) } {
+      0 => {
+        keep(tab, count)
+        if expected.any(it => it.1 == count) { continue }
+        last_number += 1
+        expected.insert(0, (last_number, count, label(last_number)))
+      }
+      1 => {
+        expected[at].2 = "Tune {count}"
+        give_name(tab, expected[at].0, expected[at].2)
+      }
+      2 => throw_out(tab, expected.remove(at).0)
+      else => tab.reload()
+    }
+
+    for each_tab in tabs { expect menu(each_tab) == expected.map(it => it.2) }
+  }
+}
+
+fn stored_in(tab: BrowserTab) -> Map<Text, Text?> {
+  Map.of(tab.stored_keys(:unsent), key => (key, tab.stored(:unsent, key)))
+}
+
+// A browser has no lock on its storage, so two tabs can both act before either hears of the other.
+// Here the second is in a browser of its own, and what it wrote arrives afterward.
+fn at_the_same_moment(tab: BrowserTab, first: fn(BrowserTab), second: fn(BrowserTab)) {
+  before = stored_in(tab)
+  other = open_tab("/", browser: "unheard")
+  for key, text in before { other.store(:unsent, key, text) }
+  first(tab)
+  second(other)
+  for key, text in stored_in(other) {
+    if before.get(key) != some(text) { tab.store(:unsent, key, text) }
+  }
+}
+
+test "two pieces that are kept at the same moment both stay, with numbers of their own" {
+  tab = open_tab("/")
+  at_the_same_moment(tab, it => keep(it, 6), it => keep(it, 7))
+  for (number, dolls) in [(1, "oooooo"), (2, "ooooooo")] {
+    pick(tab, label(number))
+    expect shown_in(tab) == "2400_A_A.{dolls}"
+  }
+}
+
+test "a piece that's kept just as another tab names or deletes one isn't lost" {
+  (tab, is_naming) = (with_three_kept(), each(true, false))
+  at_the_same_moment(
+    tab,
+    it => keep(it, 7),
+    it => if is_naming { give_name(it, 1, "Slow five") } else { throw_out(it, 1) },
+  )
+  var expected: List<Text> = [label(4), label(3), label(2)]
+  if is_naming { expected.push("Slow five") }
+  expect menu(tab) == expected
 }
