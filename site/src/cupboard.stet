@@ -3,25 +3,65 @@ import json { Json }
 import storage
 import widgets/toasts
 import ./examples { Example }
+import ./kept { Kept, next_number, renumbered, with_listed }
 import ./notation
 import ./piece { Piece }
 
-// The pieces are kept as text, so that one which can't be read doesn't cost the others.
+// A browser has no lock on its storage, so each piece has a key of its own. Then no tab's save can
+// undo what another did to a different piece.
+const key_prefix = "kept/"
+
+// Earlier versions of the page kept all the pieces in this one list, which is now only read.
 data Cupboard { texts: List<Text> = [] }
 Cupboard is Json
 
-live cupboard = storage.slot("earlier-pieces", Cupboard {}, area: :unsent)
+live old_list = storage.slot("earlier-pieces", Cupboard {}, area: :unsent)
+live other_tabs = storage.watch(key_prefix, on.outside_change: read_again())
+var stored = read_stored()
+live all = with_listed(@stored, @old_list.value.texts)
 
-// The oldest is first. None is ever taken out, since Undo can't be relied on to put it back.
-pub live pieces = @cupboard.value.texts.filter_map(text => notation.parse(text))
+// The newest is first.
+pub live pieces: List<(Kept, Piece)> = @all
+  .sorted_by(it => -it.number)
+  .filter_map(it => notation.parse(it.text).map(piece => (it, piece)))
+
+task keep_numbers_apart {
+  restart on @all
+
+  read_again()
+  if renumbered(@all) is some(moved) { _ = store(moved) }
+}
 
 pub fn put_away(piece: Piece) {
-  if is_ready_made(piece) or @pieces.has(piece) { return }
-  text = notation.write(piece)
-  @cupboard.change(it => it.texts.push(text))
-  if not @cupboard.has_failed { toasts.show("A copy of your piece is kept under Examples.") }
+  read_again()
+  if is_ready_made(piece) or @pieces.any(it => it.1 == piece) { return }
+  if store(Kept(next_number(@all), notation.write(piece))) {
+    toasts.show("A copy of your piece is kept under Examples.")
+  }
 }
 
 fn is_ready_made(piece: Piece) -> Bool {
   piece == Piece.one_doll() or Example.all.any(example => example.piece() == piece)
+}
+
+fn store(changed: Kept) -> Bool {
+  is_stored = Storage.set(:unsent, key_prefix + changed.id, json.encode(changed))
+  if not is_stored {
+    toasts.show("This browser couldn't save that.", kind: :error)
+  }
+
+  read_again()
+  is_stored
+}
+
+// A tab that was asleep hasn't heard of the others' saves, so every change starts with this.
+fn read_again() {
+  @old_list.read_again()
+  @stored = read_stored()
+}
+
+fn read_stored() -> List<Kept> {
+  Storage.keys(:unsent)
+    .filter(key => key.starts_with(key_prefix))
+    .filter_map(key => json.try_decode<Kept>(try Storage.get(:unsent, key)))
 }

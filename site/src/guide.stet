@@ -49,9 +49,9 @@ pub view ExampleMenu() {
       "Start again with one doll"
     </menus.MenuItem>
     if not cupboard.pieces.is_empty() { <hr/> }
-    for index, earlier in reverse cupboard.pieces key index {
+    for (kept, earlier) in cupboard.pieces key kept.id {
       <menus.MenuItem on.click={studio.switch_to(earlier)}>
-        "Your piece {index + 1}: {words.summary(earlier)}"
+        "Your piece {kept.number}: {words.summary(earlier)}"
       </menus.MenuItem>
     }
   </menus.Menu>

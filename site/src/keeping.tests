@@ -66,6 +66,30 @@ test "the menu offers each of their pieces once, newest first, and no ready-made
     == ["Your piece 2: 1 family, 1 paint", "Your piece 1: 3 families, 2 paints"]
 }
 
+test "the pieces that an earlier version kept have their numbers, and one it adds gets its own" {
+  tab = open_tab("/")
+  listed = `"900_A_A.oo", "garbled", "900_AA_A.ooo"`
+  tab.store(:unsent, "earlier-pieces", "\{\"texts\": [{listed}]}")
+  tab.reload()
+  tab.click("Open into 7")
+  pick(tab, "Start again with one doll")
+  tab.store(:unsent, "earlier-pieces", "\{\"texts\": [{listed}, \"900_2o\"]}")
+  tab.reload()
+  expect pieces_offered(tab) == ["900_2o", "2400_A_A.ooooooo", "900_AA_A.ooo", "900_A_A.oo"]
+  tab.click("Examples")
+  for item in ["4: 1 family, 0 paints", "3: 1 family, 1 paint", "2: 2 families, 1 paint"] {
+    expect tab.is_visible("Your piece {item}")
+  }
+}
+
+test "a full browser says that it couldn't keep a piece" {
+  tab = open_tab("/")
+  tab.click("Open into 7")
+  tab.set_storage_full(true)
+  pick(tab, "Start again with one doll")
+  expect tab.is_visible("This browser couldn't save that.") and pieces_offered(tab).is_empty()
+}
+
 type Deed = change | undo | redo | example | start_again | open_link | open_bad_link | reload
 
 fn carry_out(tab: BrowserTab, deed: Deed, count: Int) {
