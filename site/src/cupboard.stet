@@ -3,7 +3,7 @@ import json { Json }
 import storage
 import widgets/toasts
 import ./examples { Example }
-import ./kept { Kept, next_number, renumbered, with_listed }
+import ./kept { Kept, Name, next_number, renumbered, with_listed }
 import ./notation
 import ./piece { Piece }
 
@@ -38,6 +38,12 @@ pub fn put_away(piece: Piece) {
   if store(Kept(next_number(@all), notation.write(piece))) {
     toasts.show("A copy of your piece is kept under Examples.")
   }
+}
+
+pub fn rename(id: Str, name: Name) {
+  read_again()
+  found = @all.first_where(it => it.id == id) else return
+  _ = store(Kept { ..found, name })
 }
 
 fn is_ready_made(piece: Piece) -> Bool {

@@ -55,6 +55,17 @@ test "a name takes the label's place, in every tab, until it's blank" {
   expect menu(tab) == [label(3), label(2), label(1)]
 }
 
+test "a name of 41 characters is refused, and one of 40 isn't" {
+  tab = with_three_kept()
+  begin_naming(tab, 2, "é".repeat(41))
+  tab.press("enter")
+  expect tab.is_visible("That's too long. A name has at most 40 characters.")
+  tab.type(role(:field, "Name"), " {"é".repeat(40)} ")
+  tab.press("enter")
+  tab.click("Close")
+  expect menu(tab) == [label(3), "é".repeat(40), label(1)]
+}
+
 test "names and deletions outlast a reload, and no number is used again" {
   tab = with_three_kept()
   give_name(tab, 1, "  Slow five ")

@@ -9,6 +9,7 @@ import ./keyboard
 import ./piece { Piece }
 import ./player
 import ./studio
+import ./tidying { Tidying }
 import ./words
 
 fn hear(example: Example) {
@@ -40,6 +41,8 @@ pub view Welcome() {
 }
 
 pub view ExampleMenu() {
+  var is_tidying = false
+
   <menus.Menu class="ghost">
     view label() { <Icon name={icons.music}/>"Examples" }
     for example in Example.all {
@@ -48,13 +51,17 @@ pub view ExampleMenu() {
     <menus.MenuItem on.click={studio.switch_to(Piece.one_doll())}>
       "Start again with one doll"
     </menus.MenuItem>
-    if not cupboard.pieces.is_empty() { <hr/> }
+    if not cupboard.pieces.is_empty() {
+      <hr/>
+      <menus.MenuItem on.click={@is_tidying = true}>"Name or delete your pieces…"</menus.MenuItem>
+    }
     for (kept, earlier) in cupboard.pieces key kept.id {
       <menus.MenuItem on.click={studio.switch_to(earlier)}>
-        "Your piece {kept.number}: {words.summary(earlier)}"
+        {words.kept_title(kept, earlier)}
       </menus.MenuItem>
     }
   </menus.Menu>
+  if @is_tidying { <Tidying on.close={@is_tidying = false}/> }
 }
 
 pub view Help() {

@@ -62,7 +62,7 @@ test "the menu offers each of their pieces once, newest first, and no ready-made
 
   expect tab.is_visible("A copy of your piece is kept under Examples.")
   tab.click("Examples")
-  expect tab.texts(role(:menuitem))[Example.all.size + 1..]
+  expect tab.texts(role(:menuitem))[Example.all.size + 2..]
     == ["Your piece 2: 1 family, 1 paint", "Your piece 1: 3 families, 2 paints"]
 }
 

@@ -1,9 +1,21 @@
 // What's stored about each kept piece, and how the pieces get their numbers.
 import json { Json }
+import unicode
 import ./notation
 
-// The piece is kept as text, so that one which this version can't read stays as it is.
-pub data Kept { id: Text, number: Int, text: Text }
+pub const max_name = 40
+
+// A character is what someone would see as one, such as a letter with its accents.
+pub type Name = Text where unicode.grapheme_count(it) <= max_name
+
+pub fn name_from(typed: Str) -> Name? { Name.of(unicode.trim(typed)) }
+
+expect name_from(" {"e\u{301}".repeat(40)}\u{a0}") == "e\u{301}".repeat(40)
+expect name_from("e".repeat(41)) is none
+
+// The piece is kept as text, so that one which this version can't read stays as it is. The name is
+// plain text too, so that no new way of counting characters can cost anyone a piece.
+pub data Kept { id: Text, number: Int, text: Text, name: Text = "" }
 pub Kept is Json { is_saved = true }
 
 // Two tabs that keep the same piece at once give it the same id, and different pieces never share

@@ -1,5 +1,6 @@
 // How the page puts dolls and times into words.
 import ./doll { Doll }
+import ./kept { Kept }
 import ./palette { paint_name, wood_of }
 import ./piece { Piece, Place }
 import ./score { Score }
@@ -23,9 +24,13 @@ pub fn doll_kind(doll: Doll) -> Text {
   if doll.is_silent { "silent {kind} doll" } else { "{kind} doll" }
 }
 
-pub fn summary(piece: Piece) -> Text {
+pub fn kept_label(kept: Kept, piece: Piece) -> Text {
   families = piece.families.size.with_noun("family", "families")
-  "{families}, {piece.box.insides.size.with_noun("paint", "paints")}"
+  "Your piece {kept.number}: {families}, {piece.box.insides.size.with_noun("paint", "paints")}"
+}
+
+pub fn kept_title(kept: Kept, piece: Piece) -> Text {
+  if kept.name == "" { kept_label(kept, piece) } else { kept.name }
 }
 
 pub fn bars(length: Fraction) -> Text {
