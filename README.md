@@ -39,8 +39,13 @@ aside to make room for their parents' walls.
 
 The piece is saved in the browser, and *Copy link* shares it. A piece from a link replaces your
 saved one only when you change it, or go back to it by Redo. Whenever your piece gives way to a
-link, an example or a fresh start, a copy is kept for good at the foot of the *Examples* menu.
+link, an example or a fresh start, a copy is kept at the foot of the *Examples* menu.
 Undo keeps 1,000 steps, and forgets them when you leave the page or another tab saves a piece.
+
+*Name or delete your pieces*, in that menu, gives a kept piece a name of up to 40 characters, or
+deletes it once you've confirmed. No number is used again, so a deleted piece stays in the browser's
+storage, marked as deleted. If it's still on the stage, it's kept anew when it next gives way. If
+two tabs give different pieces the same number at once, one of those takes the next number.
 
 There's room for 1,500 dolls in a loop, nested eight deep, in 24 paints. A doll has at most nine
 shares, or nine bars if she's outermost.

@@ -13,6 +13,14 @@ await withTab(process.env.SITE, "", async (tab, crash) => {
     await press(tab, label);
   }
 
+  const tidying = ["Examples", "Start again with one doll", "Open into 3", "Examples",
+    "Start again with one doll", "Open into 7", "Examples", "Name or delete your pieces…",
+    "Delete piece 3", "Delete", "Name piece 2"];
+  for (const label of tidying) await press(tab, label);
+  await find(tab, "Save");
+  await tab.run(`document.execCommand("insertText", false, "Seven")`);
+  await press(tab, "Save");
+
   // Chromium holds local storage back for five seconds at first, and for longer after that.
   await sleep(3000);
   const reopened = await crash();
@@ -20,6 +28,8 @@ await withTab(process.env.SITE, "", async (tab, crash) => {
   await find(reopened, "Oak 7");
   await press(reopened, "Examples");
   await find(reopened, "Your piece 1: 1 family, 1 paint");
+  await find(reopened, "Seven");
+  assert(!(await reopened.run(labels)).some((label) => label.startsWith("Your piece 3")));
 });
 
 // Waits for a button or a doll, and returns its position among them.

@@ -1,7 +1,9 @@
 import site
+import widgets/dialog
 import widgets/toasts
 import widgets/tooltips
 import ./bench { Bench }
+import ./cupboard
 import ./doll_art { Shapes }
 import ./findings { Findings }
 import ./guide { Welcome }
@@ -17,6 +19,9 @@ const config = site.Config { base: "./" }
 
 with Speaker = WebSpeaker {}
 
+// Nothing on the page deletes a kept piece without asking.
+claim before cupboard.delete(_) { dialog.confirm returned true }
+
 view Page() {
   <div class="app dark" on.keydown={keyboard.press(event)}>
     <Shapes/>
@@ -31,6 +36,7 @@ view Page() {
       </footer>
     </main>
     <Bench/>
+    <dialog.ConfirmDialog/>
     <toasts.ToastList/>
     <tooltips.Tooltips/>
   </div>

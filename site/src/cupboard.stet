@@ -22,6 +22,7 @@ live all = with_listed(@stored, @old_list.value.texts)
 
 // The newest is first.
 pub live pieces: List<(Kept, Piece)> = @all
+  .filter(it => not it.is_deleted)
   .sorted_by(it => -it.number)
   .filter_map(it => notation.parse(it.text).map(piece => (it, piece)))
 
@@ -41,9 +42,18 @@ pub fn put_away(piece: Piece) {
 }
 
 pub fn rename(id: Str, name: Name) {
-  read_again()
-  found = @all.first_where(it => it.id == id) else return
+  found = find(id) else return toasts.show("That piece has been deleted in another tab.")
   _ = store(Kept { ..found, name })
+}
+
+pub fn delete(id: Str) {
+  found = find(id) else return
+  _ = store(Kept { ..found, name: "", is_deleted: true })
+}
+
+fn find(id: Str) -> Kept? {
+  read_again()
+  @all.first_where(it => it.id == id and not it.is_deleted)
 }
 
 fn is_ready_made(piece: Piece) -> Bool {

@@ -89,6 +89,82 @@ test "a name lands on its own piece, though another tab deletes one meanwhile" {
   expect menu(other) == [label(3), "Slower five"]
 }
 
+test "a name doesn't bring back a piece that another tab has deleted" {
+  (tab, other) = (with_three_kept(), open_tab("/"))
+  begin_naming(tab, 2, "Too late")
+  throw_out(other, 2)
+  tab.click("Save")
+  expect tab.is_visible("That piece has been deleted in another tab.")
+  expect menu(other) == [label(3), label(1)]
+}
+
+test "the pieces that an earlier version kept can be named and deleted too" {
+  tab = open_tab("/")
+  tab.store(:unsent, "earlier-pieces", `{"texts": ["900_A_A.oo", "900_A_A.ooo", "900_A_A.oooo"]}`)
+  give_name(tab, 2, "Waltz")
+  for number in [1, 3] { throw_out(tab, number) }
+  keep(tab, 7)
+  tab.reload()
+  expect menu(tab) == [label(4), "Waltz"]
+  pick(tab, "Waltz")
+  expect shown_in(tab) == "900_A_A.ooo"
+}
+
+test "a tab that was asleep goes by what the others have kept since" {
+  (tab, asleep) = (with_three_kept(), open_tab("/", browser: "asleep"))
+  for key, text in stored_in(tab) { asleep.store(:unsent, key, text, is_heard: false) }
+  keep(asleep, 7)
+  expect menu(asleep) == [label(4), label(3), label(2), label(1)]
+  pick(asleep, label(4))
+  expect shown_in(asleep) == "2400_A_A.ooooooo"
+}
+
+test "naming and deleting the piece on the stage change neither it nor its Undo, in any tab" {
+  (tab, other) = (with_three_kept(), open_tab("/"))
+  pick(tab, label(1))
+  give_name(tab, 1, "Slow five")
+  throw_out(other, 2)
+  throw_out(tab, 1)
+  expect shown_in(tab) == "2400_A_A.ooooo" and saved_in(tab) == "2400_A_A.ooooo"
+  for _ in 0..2 { tab.click("Undo") }
+  expect saved_in(tab) == "2400_A_A.ooo"
+}
+
+test "a piece can be named and deleted by the keys alone, which leave the dolls as they are" {
+  tab = with_three_kept()
+  tab.press_in("Examples", "enter")
+  for key in "end up up up enter".words() { tab.press(key) }
+  tab.press_in("Name piece 3", "enter")
+  for key in "s space 3 enter".words() { tab.press(key) }
+  expect tab.is_focused("Name piece 3")
+  for key in "tab tab tab enter tab enter escape".words() { tab.press(key) }
+  expect tab.is_focused("Examples")
+  expect menu(tab) == ["s 3", label(1)] and saved_in(tab) == "2400_o"
+}
+
+test "many pieces with the longest names can be reached on the narrowest phone" {
+  tab = open_tab("/")
+  tab.resize(320, 640)
+  texts = List.filled_by(24, i => "\"{900 + i}_A_A.oo\"").join(",")
+  tab.store(:unsent, "earlier-pieces", "\{\"texts\": [{texts}]}")
+  give_name(tab, 1, "W".repeat(40))
+  tab.tap("Examples")
+  expect_on_screen(tab, role(:menu))
+  tab.tap(tidying)
+  expect_on_screen(tab, css("dialog.tidying"))
+  tab.tap("Delete piece 1")
+  expect_on_screen(tab, css("dialog.confirm"))
+  tab.tap(css("dialog.confirm button", text: "Delete"))
+  tab.tap("Close")
+  expect menu(tab).size == 23
+}
+
+fn expect_on_screen(tab: BrowserTab, target: Str) {
+  box = tab.bounding_box(target)
+  expect box.x >= 0.0 and box.x + box.width <= 320.0 and box.y + box.height <= 640.0
+  expect not tab.overflows_horizontally(target)
+}
+
 test "whatever two tabs do in turn, both menus have just the pieces that weren't deleted" {
   set_time_limit(2m)
   var dice = random.new(u32(each(0..4)))

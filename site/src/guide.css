@@ -15,6 +15,8 @@
 .welcome .primary { height: 44px; padding-inline: 22px; border-radius: 22px; font-size: 1rem; }
 .welcome div { display: flex; flex-wrap: wrap; gap: 4px 12px; align-items: baseline; }
 
+.kept { max-width: min(24rem, 100vw - 4rem); white-space: normal; overflow-wrap: anywhere; }
+
 .keys { display: grid; grid-template-columns: repeat(auto-fit, minmax(15rem, 1fr)); gap: 0 2rem; }
 .help p { color: var(--foreground); }
 .help { width: min(42rem, 100vw - 2rem); max-width: none; }

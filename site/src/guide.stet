@@ -57,7 +57,7 @@ pub view ExampleMenu() {
     }
     for (kept, earlier) in cupboard.pieces key kept.id {
       <menus.MenuItem on.click={studio.switch_to(earlier)}>
-        {words.kept_title(kept, earlier)}
+        <span class="kept">{words.kept_title(kept, earlier)}</span>
       </menus.MenuItem>
     }
   </menus.Menu>

@@ -14,8 +14,9 @@ expect name_from(" {"e\u{301}".repeat(40)}\u{a0}") == "e\u{301}".repeat(40)
 expect name_from("e".repeat(41)) is none
 
 // The piece is kept as text, so that one which this version can't read stays as it is. The name is
-// plain text too, so that no new way of counting characters can cost anyone a piece.
-pub data Kept { id: Text, number: Int, text: Text, name: Text = "" }
+// plain text too, so that no new way of counting characters can cost anyone a piece. A deleted
+// piece is only marked, so that its number isn't given out again.
+pub data Kept { id: Text, number: Int, text: Text, name: Text = "", is_deleted: Bool = false }
 pub Kept is Json { is_saved = true }
 
 // Two tabs that keep the same piece at once give it the same id, and different pieces never share

@@ -1,9 +1,21 @@
-// The dialog in which kept pieces are named.
+// The dialog in which kept pieces are named and deleted.
 import widgets/dialog
 import ./cupboard
 import ./kept { Kept, max_name, name_from }
 import ./studio
 import ./words
+
+action ask_to_delete(id: Text, title: Text) {
+  skip if running
+
+  is_sure = await dialog.confirm(
+    "Delete “{title}”?",
+    detail: "Undo won't bring it back.",
+    accept: "Delete",
+    is_destructive: true,
+  )
+  if is_sure { cupboard.delete(id) }
+}
 
 pub view Tidying(on.close) {
   var naming: Kept? = none
@@ -21,9 +33,17 @@ pub view Tidying(on.close) {
           <button class="small" aria-label="Name piece {kept.number}" on.click={@naming = kept}>
             "Name"
           </button>
+          <button
+            class="small ghost danger"
+            aria-label="Delete piece {kept.number}"
+            on.click={ask_to_delete(kept.id, words.kept_title(kept, piece))}
+          >
+            "Delete"
+          </button>
         </li>
       }
     </ul>
+    if cupboard.pieces.is_empty() { <p class="muted">"No pieces are kept now."</p> }
     <footer><button on.click={on.close()}>"Close"</button></footer>
   </dialog.Dialog>
   if @naming is some(kept) { <Naming kept={kept} on.close={@naming = none}/> }
