@@ -1,0 +1,43 @@
+// Finding one's place in a long loop.
+import test_tabs { BoundingBox, BrowserTab, css }
+import ./page_helpers { open_piece, open_wide }
+
+with test_tabs
+
+const long_loop = "1500_5A7B4C_A.DoDoD_B.oooDooo_C.DDDD_D.2oo-oo"
+
+fn numbers(tab: BrowserTab) -> List<Text> { tab.texts(css(".bar text")) }
+
+fn expect_names_clear(tab: BrowserTab) {
+  if tab.count(css("#stage .thread")) == 0 { return }
+  threads = tab.bounding_boxes(css("#stage .thread"))
+  for name in tab.bounding_boxes(css(".shelf + text")) {
+    // A plucked thread is four pixels wide.
+    expect not threads.any(it => name.overlaps(BoundingBox { ..it, x: it.x - 2.0, width: 4.0 }))
+  }
+}
+
+test "a loop's bars are marked from 0, in line with its threads, unless it has only one" {
+  tab = open_wide("2000_4A2B_A.CCCo_B.ooo_C.3o3o2o")
+  expect numbers(tab) == ["0", "1", "2", "3"]
+  expect tab.attribute(css(".bar:nth-child(3) path"), "d") == "M522.0 0v7"
+  expect tab.count(css("#stage .thread[d^='M522.0 ']")) == 1
+  tab.visit("/?piece=2000_AB_A.oo_B.ooo")
+  expect tab.count(css(".bar")) == 0
+}
+
+test "a close look has the bars that are in view" {
+  tab = open_wide("2000_6A_A.o2o5oo")
+  for (doll, bars) in [("Oak 2", "1 2"), ("Oak 3", "2 3 4 5"), ("Oak 4", ""), ("Oak 1", "0")] {
+    tab.click(doll)
+    tab.click("Look closer")
+    expect numbers(tab).join(" ") == bars
+    tab.click("Show all")
+  }
+}
+
+test "no thread crosses a shelf's name in a loop of 140 bars" {
+  tab = open_piece(long_loop)
+  tab.resize(each(1366, 390), 768)
+  expect_names_clear(tab)
+}
