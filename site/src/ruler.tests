@@ -41,3 +41,20 @@ test "no thread crosses a shelf's name in a loop of 140 bars" {
   tab.resize(each(1366, 390), 768)
   expect_names_clear(tab)
 }
+
+test "at any width, the numbers are even and overlap nothing, and the names are clear" {
+  set_time_limit(2m)
+  tab = open_piece(each(long_loop, "900_7o8o9o", "900_5A2A_A.oo", "900_2A2A_A.9oB_B.oo"))
+  for width in [320, 390, 900, 1366] {
+    tab.resize(width, 768)
+    expect_names_clear(tab)
+    shown = numbers(tab)
+    step = shown.get(1)?.to_int() else panic("there should be two numbers at least")
+    expect shown == List.filled_by(shown.size, i => "{i * step}")
+    boxes = tab.bounding_boxes(css(".bar text"))
+    others = tab.bounding_boxes(css(".doll, .shelf + text"))
+    for i, box in boxes {
+      expect not (boxes[..i] + others).any(other => box.overlaps(other))
+    }
+  }
+}
