@@ -37,6 +37,9 @@ or more, each under 50 ms after the last, unless one family has a hit at every o
 warnings, a run that passes the loop's end or fills the loop is one place. The beads on the shelves mark the true times, since the dolls stand a few pixels
 aside to make room for their parents' walls.
 
+A loop that's longer than a bar has its bars marked along the top of the stage, and numbered from 0.
+Where they're crowded, only every second, fifth or tenth is, and so on.
+
 The piece is saved in the browser, and *Copy link* shares it. A piece from a link replaces your
 saved one only when you change it, or go back to it by Redo. Whenever your piece gives way to a
 link, an example or a fresh start, a copy is kept at the foot of the *Examples* menu.

@@ -6,12 +6,13 @@ pub const margin = 22.0
 pub const shelf_thickness = 22.0
 
 const headroom = 10.0
+const ruler_height = 13.0
 
 // A doll that's partly out of view is cut short this far past the edge.
 const overscan = 160.0
 
 // `window` is the time that's in view.
-pub data Frame { width: F64, height: F64, shelves: Int, window: Span }
+pub data Frame { width: F64, height: F64, shelves: Int, window: Span, loop_bars: Int = 1 }
 
 // This subtracts before it rounds, so that it's right however closely someone looks.
 pub fn Frame.x(self, time: Fraction) -> F64 {
@@ -43,4 +44,8 @@ pub fn Frame.shelf_y(self, family: Int) -> F64 {
 // The middle of a shelf's edge, where each hit has a bead.
 pub fn Frame.bead_y(self, family: Int) -> F64 { @shelf_y(family) + shelf_thickness / 2.0 }
 
-pub fn Frame.room_above_shelf(self) -> F64 { @shelf_y(0) - headroom }
+pub fn Frame.has_ruler(self) -> Bool { @loop_bars > 1 }
+
+pub fn Frame.room_above_shelf(self) -> F64 {
+  @shelf_y(0) - headroom - if @has_ruler() { ruler_height } else { 0.0 }
+}

@@ -1,6 +1,8 @@
 // Finding one's place in a long loop.
 import test_tabs { BoundingBox, BrowserTab, css }
+import ./bounds
 import ./page_helpers { open_piece, open_wide }
+import ./span { Span }
 
 with test_tabs
 
@@ -33,6 +35,14 @@ test "a close look has the bars that are in view" {
     tab.click("Look closer")
     expect numbers(tab).join(" ") == bars
     tab.click("Show all")
+  }
+}
+
+test "the narrowest stage has room for the numbers of any loop" {
+  for loop_bars in 2..=bounds.max_loop_bars {
+    window = Span { from: 0, to: loop_bars }
+    frame = Frame { width: 280.0, height: 190.0, shelves: 1, window, loop_bars }
+    expect 2 <= marked_bars(frame).size <= 13
   }
 }
 

@@ -8,6 +8,7 @@ import ./marks { Jumbles, Marks }
 import ./palette { wood_of }
 import ./player
 import ./lens
+import ./ruler { Ruler }
 import ./studio
 import ./words
 
@@ -25,6 +26,7 @@ pub view Stage() {
     height: F64(@size.1),
     shelves: @shelves,
     window: lens.window,
+    loop_bars: studio.score.loop_bars,
   }
 
   live figures = lay_out(studio.score.dolls, @frame)
@@ -43,6 +45,7 @@ pub view Stage() {
   >
     for family in 0..@shelves { <Shelf frame={@frame} family={family}/> }
     <Jumbles score={studio.score} frame={@frame}/>
+    <Ruler frame={@frame}/>
     for figure in @figures key words.place_name(figure.place) { <StandingDoll figure={figure}/> }
     <Marks score={studio.score} frame={@frame}/>
     <Playhead frame={@frame}/>
