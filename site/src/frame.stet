@@ -4,6 +4,7 @@ import ./span { Span }
 
 pub const margin = 22.0
 pub const shelf_thickness = 22.0
+pub const name_length = 52.0
 
 const headroom = 10.0
 const ruler_height = 13.0
@@ -49,3 +50,8 @@ pub fn Frame.has_ruler(self) -> Bool { @loop_bars > 1 }
 pub fn Frame.room_above_shelf(self) -> F64 {
   @shelf_y(0) - headroom - if @has_ruler() { ruler_height } else { 0.0 }
 }
+
+// A shelf's name runs down the right margin, which is past the time that's in view.
+pub fn Frame.name_x(self) -> F64 { @width - margin / 2.0 + 1.0 }
+
+pub fn Frame.name_top(self, family: Int) -> F64 { @shelf_y(family) - @room_above_shelf() }

@@ -1,5 +1,5 @@
 // What's marked on the stage: a bead for each hit, the threads between beads, and the warnings.
-import ./frame { Frame, shelf_thickness }
+import ./frame { Frame, margin, name_length, shelf_thickness }
 import ./player
 import ./score { Score }
 import ./threads { Thread }
@@ -58,7 +58,19 @@ pub view Jumbles(score: Score, frame: Frame) {
 }
 
 // A thread from the top shelf to the bottom one breaks off around the middle shelf, so that it
-// never seems to pass through a bead that it doesn't join.
+// never seems to pass through a bead that it doesn't join. In a close look a thread can be in the
+// margin, and there it breaks off around the shelves' names too.
+fn breaks(frame: Frame, x: F64, upper: Int, lower: Int) -> List<(F64, F64)> {
+  var found = List<(F64, F64)>()
+  for family in upper + 1..=lower {
+    (name, bead) = (frame.name_top(family), frame.bead_y(family))
+    if x > frame.width - margin { found.push((name, name + name_length)) }
+    if family < lower { found.push((bead - shelf_thickness, bead + shelf_thickness)) }
+  }
+
+  found
+}
+
 view Strand(thread: Thread, frame: Frame) {
   live is_plucked = thread.hits.all(hit => player.sounding.has(hit.place))
 
@@ -66,17 +78,12 @@ view Strand(thread: Thread, frame: Frame) {
 
   for i in 1..thread.hits.size {
     (upper, lower) = (thread.hits[i - 1].place.family, thread.hits[i].place.family)
-    middle = frame.bead_y(upper + 1)
-    gap = if lower > upper + 1 {
-      "V{middle - shelf_thickness}M{x} {middle + shelf_thickness}"
-    } else {
-      ""
-    }
+    gaps = breaks(frame, frame.x(thread.time), upper, lower).map(((from, to)) => "V{from}M{x} {to}")
     <path
       class="thread"
       stroke-width={1.5 * fineness(thread.hits[i], frame)}
       class.plucked={@is_plucked}
-      d="M{x} {frame.bead_y(upper)}{gap}V{frame.bead_y(lower)}"
+      d="M{x} {frame.bead_y(upper)}{gaps.join("")}V{frame.bead_y(lower)}"
     />
   }
 }

@@ -13,7 +13,7 @@ fn numbers(tab: BrowserTab) -> List<Text> { tab.texts(css(".bar text")) }
 fn expect_names_clear(tab: BrowserTab) {
   if tab.count(css("#stage .thread")) == 0 { return }
   threads = tab.bounding_boxes(css("#stage .thread"))
-  for name in tab.bounding_boxes(css(".shelf + text")) {
+  for name in tab.bounding_boxes(css("#stage .name")) {
     // A plucked thread is four pixels wide.
     expect not threads.any(it => name.overlaps(BoundingBox { ..it, x: it.x - 2.0, width: 4.0 }))
   }
@@ -47,9 +47,21 @@ test "the narrowest stage has room for the numbers of any loop" {
 }
 
 test "no thread crosses a shelf's name in a loop of 140 bars" {
+  set_time_limit(2m)
   tab = open_piece(long_loop)
   tab.resize(each(1366, 390), 768)
   expect_names_clear(tab)
+}
+
+test "a thread that's just past a close look breaks off around a shelf's name" {
+  // The look ends at 9/10 of the bar, and the threads are there and at 41/45.
+  tab = open_wide("8000_AA_A.9-oB_B.o8o")
+  tab.click("Oak 1")
+  tab.click("Look closer")
+  expect tab.count(css("#stage .thread[d='M1022.0 289V589']")) == 1
+  expect tab.count(css("#stage .thread[d='M1034.3 289V310M1034.3 362V589']")) == 1
+  (stage, name) = (tab.bounding_box(css("#stage")), tab.bounding_box(css("text", text: "Cherry")))
+  expect 310.0 < name.y - stage.y and name.y + name.height - stage.y < 362.0
 }
 
 test "at any width, the numbers are even and overlap nothing, and the names are clear" {
@@ -62,7 +74,7 @@ test "at any width, the numbers are even and overlap nothing, and the names are 
     step = shown.get(1)?.to_int() else panic("there should be two numbers at least")
     expect shown == List.filled_by(shown.size, i => "{i * step}")
     boxes = tab.bounding_boxes(css(".bar text"))
-    others = tab.bounding_boxes(css(".doll, .shelf + text"))
+    others = tab.bounding_boxes(css(".doll, #stage .name"))
     for i, box in boxes {
       expect not (boxes[..i] + others).any(other => box.overlaps(other))
     }

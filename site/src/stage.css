@@ -7,7 +7,18 @@ svg {
   user-select: none;
 }
 
-text { fill: currentColor; font: italic 15px var(--font-heading); }
+/* A name has to fit the margin, and `name_length` in frame.stet. */
+.name {
+  fill: currentColor;
+  stroke: var(--stage);
+  stroke-width: 3;
+  stroke-linejoin: round;
+  paint-order: stroke;
+  font: italic 14px var(--font-heading);
+  writing-mode: vertical-rl;
+  pointer-events: none;
+}
+
 .shelf { fill: color-mix(in srgb, currentColor 22%, #24100a); }
 
 #playhead { fill: #fff6e0; opacity: 0.7; pointer-events: none; }

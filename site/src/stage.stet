@@ -47,6 +47,7 @@ pub view Stage() {
     <Jumbles score={studio.score} frame={@frame}/>
     <Ruler frame={@frame}/>
     for figure in @figures key words.place_name(figure.place) { <StandingDoll figure={figure}/> }
+    for family in 0..@shelves { <ShelfName frame={@frame} family={family}/> }
     <Marks score={studio.score} frame={@frame}/>
     <Playhead frame={@frame}/>
   </svg>
@@ -59,18 +60,22 @@ view Playhead(frame: Frame) {
 }
 
 view Shelf(frame: Frame, family: Int) {
+  <rect
+    class="shelf"
+    style.color={wood_of(family).hex}
+    y={frame.shelf_y(family)}
+    width={frame.width}
+    height={shelf_thickness}
+  />
+}
+
+// It's drawn over the dolls, since in a close look they reach into the margin.
+view ShelfName(frame: Frame, family: Int) {
   wood = wood_of(family)
 
-  <g style.color={wood.hex}>
-    <rect class="shelf" y={frame.shelf_y(family)} width={frame.width} height={shelf_thickness}/>
-    <text
-      text-anchor="end"
-      x={frame.width - 14.0}
-      y={frame.shelf_y(family) - frame.room_above_shelf() + 10.0}
-    >
-      {wood.title}
-    </text>
-  </g>
+  <text class="name" style.color={wood.hex} x={frame.name_x()} y={frame.name_top(family) + 4.0}>
+    {wood.title}
+  </text>
 }
 
 view StandingDoll(figure: Figure) {
