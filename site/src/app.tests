@@ -27,6 +27,14 @@ test "the longest warning fits a phone" {
   expect not tab.overflows_horizontally(css("html"))
 }
 
+test "the whole key and the lens fit a laptop's window" {
+  tab = open_tab("/?piece=500_2A2B2A_A.CCCo_B.DDDDD_C.ooooooo_D.-oooo")
+  tab.resize(1366, 768)
+  expect tab.count(css("#threads, #near-misses, #blurs, #jumbles")) == 4
+  box = tab.bounding_box(css("main > footer"))
+  expect box.y + box.height <= 768.0
+}
+
 test "a close look at any piece fits the narrowest phone" {
   set_time_limit(2m)
   tab = open_tab("/?piece={notation.write(random_piece(u32(each(0..8))))}")

@@ -1,4 +1,4 @@
-div { display: flex; flex-wrap: wrap; gap: 2px 20px; align-items: center; }
+div { display: flex; flex-wrap: wrap; gap: 2px 20px; align-items: center; flex: 1 1 20rem; }
 
 p, button { display: flex; gap: 7px; align-items: center; width: auto; margin: 0; font-size: 0.85rem; }
 button {
