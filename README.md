@@ -34,8 +34,9 @@ A gold thread joins hits that coincide. A blue ring is a hit with no thread that
 family's by under 20 ms. Hatching warns where one family's hits are under 50 ms apart, and so are
 heard as a buzz. A violet band warns where the families are too fast together: a run of six moments
 or more, each under 50 ms after the last, unless one family has a hit at every one. In both
-warnings, a run that passes the loop's end or fills the loop is one place. The beads on the shelves mark the true times, since the dolls stand a few pixels
-aside to make room for their parents' walls.
+warnings, a run that passes the loop's end or fills the loop is one place. The beads on the
+shelves mark the true times, since the dolls stand a few pixels aside to make room for their
+parents' walls.
 
 A loop that's longer than a bar has its bars marked along the top of the stage, and numbered from 0.
 Where they're crowded, only every second, fifth or tenth is, and so on.
@@ -53,9 +54,10 @@ two tabs give different pieces the same number at once, one of those takes the n
 There's room for 1,500 dolls in a loop, nested eight deep, in 24 paints. A doll has at most nine
 shares, or nine bars if she's outermost.
 
-Every hit is played, however dense the buzz, and a page that's busy for 200 ms drops none. On a
-four-core machine with no GPU, the densest pieces that the limits allow keep time, at 2,562 knocks a
-second. But a change that takes over 250 ms to draw drops the knocks that were due after that:
+Every hit is played, however dense the buzz, and none is dropped while the page is busy for up to
+200 ms at a stretch, drawing included. On a four-core machine with no GPU, pieces as dense as the
+limits allow keep time, at over 2,500 knocks a second. But a change that takes over 250 ms to draw
+drops the knocks that were due after that. Only changing the piece did so on that machine:
 
 | Dolls | The slowest change that was measured | What's dropped |
 |-|-|-|
@@ -87,6 +89,16 @@ those same hits, that all the hits on a thread have exactly the same time as fra
 any two hits with the same time share just one thread (fraction.stet, threads.stet, score.stet).
 Drawing the threads is only tested.
 
+**A warning is of a whole run.** Given which gaps round the loop are too short, it's proved that
+each run of them is found once, from its first moment to its last, even over the loop's end, and
+that nothing else is (runs.stet). Measuring the gaps, merging the families' moments, choosing which
+runs to warn of and marking them are only tested.
+
+**A kept piece isn't deleted unasked.** It's proved that the page only calls the function that
+deletes one after a yes to a confirmation (app.stet). A new number is above every number that it's
+given to compare with, and two pieces that share one are always noticed (kept.stet). That it's the
+right piece that goes, and that nothing else loses one, are only tested.
+
 **A change leaves the rest alone.** It's proved that a change which isn't refused alters only what
 was asked, so a repainted doll keeps her girth and her silence, and an enclosed one keeps her
 silence and her speed. The tempo, the other families and the other dolls in each paint that remains
@@ -112,10 +124,11 @@ about changes are about calls that return.
   sound with a plain account of every knock, and checks that it's quicker to make than to hear. The
   scripts in slow/ play against the clock on the wall, so they need a quiet machine, and the gate
   doesn't run them. No test hears a real loudspeaker.
-- **That work isn't lost.** keeping.tests tries generated sessions in two tabs, and test/crash.mjs
-  kills the browser three seconds after a change.
+- **That work isn't lost.** keeping.tests and cupboard.tests try generated sessions in two tabs,
+  and tabs that save at the same moment. test/crash.mjs kills the browser three seconds after a
+  change.
 - **Mostly by examples:** the limit of 1,500 dolls, Undo, saving and links, the keys, dragging, the
-  close look, and drawing the dolls.
+  close look, a busy page, the bars' numbers, the shelves' names, and drawing the dolls.
 
 ## The code
 
@@ -123,18 +136,19 @@ The page is all in site/src, with each file's tests and styles beside it.
 
 | Part | Files |
 |-|-|
-| The rules | fraction, span, doll, paintbox, piece, changes, timeline, threads |
+| The rules | fraction, span, doll, paintbox, piece, changes, timeline, threads, runs, kept |
 | What the proofs go by | rhythm, bounds |
 | What's worked out from a piece | score, hearing, notation, frame, layout, walking, words, hints |
 | Sound | woodblock, transport, rolls, speaker, player |
 | State and input | studio, cupboard, dragging, keyboard, lens |
-| Views | app, toolbar, stage, doll_art, marks, findings, bench, paint_pots, guide |
+| Views | app, toolbar, stage, doll_art, marks, ruler, findings, bench, paint_pots, guide, tidying |
 | Data | palette, examples |
 
 The page uses Stet's look, icons, dialog, menus, toasts, tooltips, shortcuts and extra/undo. It
-leaves out three parts that might seem to fit:
+leaves out four parts that might seem to fit:
 
 - extra/zoomable scales a picture both ways and pans by dragging. A close look here stretches only
   time, as far as the thinnest doll needs, and a drag fattens a doll.
 - extra/tree_view draws nested items as rows, but a doll's width has to show her time.
 - extra/panes would resize the workbench, which has no use for more room.
+- extra/data_table sorts and filters columns, but the kept pieces are a list of titles in one order.
