@@ -63,7 +63,7 @@ drops the knocks that were due after that. Only changing the piece did so on tha
 |-|-|-|
 | up to 100 | 130 ms | nothing |
 | 170 to 800 | 190 to 270 ms | now and then, up to 20 ms of knocks |
-| 1,200 to 1,500 | 270 to 340 ms | up to 90 ms of knocks |
+| 1,200 to 1,500 | 220 to 340 ms | often, up to 90 ms of knocks |
 
 ## The rules, and what's proved
 

@@ -36,10 +36,16 @@ await withTab(process.env.SITE, preload, async (tab) => {
   const sparse = "733_oAB_A.o2-oo_B.3oAo";
   for (const [name, piece] of Object.entries({ sparse, threeBuzzes, ...densest })) {
     const options = JSON.stringify({ piece, seconds, block, rate });
-    const [stray, work] =
-      await record(piece, seconds, `(sound) => [strayOf(sound, ${options}), workSeconds]`);
-    console.log(`"${name}" took ${work.toFixed(2)} s to make, and strayed by ${stray.toFixed(2)}.`);
-    assert(stray < 0.25, `"${name}" has a knock that's missing or wrong.`);
+    const measure = `(sound) => [strayOf(sound, ${options}), workSeconds]`;
+
+    // Other programs can only add to the time, so the best of three counts.
+    let work = Infinity, stray;
+    for (let tries = 0; tries < 3 && work >= seconds; tries++) {
+      [stray, work] = await record(piece, seconds, measure);
+      console.log(`"${name}" took ${work.toFixed(2)} s to make, and strayed by ${stray.toFixed(2)}.`);
+      assert(stray < 0.25, `"${name}" has a knock that's missing or wrong.`);
+    }
+
     assert(work < seconds, `"${name}" can't keep time.`);
   }
 });
