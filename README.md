@@ -27,8 +27,9 @@ plays and stops even when a button has the focus, so press a button with Enter.
   and the families repeat until they all start together again.
 - **Add a family.** The shelves are Oak, Cherry and Birch, from low to high. If you remove one,
   those below it move up and take the wood and pitch of their new shelves.
-- **Look closer** stretches one doll's time across the stage, until you choose a doll that isn't
-  drawn there.
+- **Look closer** stretches one doll's time across the stage, and follows her when she moves. It
+  ends if she's gone, or if the chosen doll isn't drawn there.
+- **Rearrange** her among her sisters, who are the other dolls in her parent, as below.
 
 A gold thread joins hits that coincide. A blue ring is a hit with no thread that misses another
 family's by under 20 ms. Hatching warns where one family's hits are under 50 ms apart, and so are
@@ -64,6 +65,38 @@ drops the knocks that were due after that. Only changing the piece did so on tha
 | up to 100 | 130 ms | nothing |
 | 170 to 800 | 190 to 270 ms | now and then, up to 20 ms of knocks |
 | 1,200 to 1,500 | 220 to 340 ms | often, up to 90 ms of knocks |
+
+### Rearranging
+
+| Button | Key | What it does | Who's chosen |
+|-|-|-|-|
+| Earlier, Later | Shift ←, Shift → | Swaps her with the sister before or after her | She is |
+| Start here | H | Makes her first, and sends those before her to the end, in their order | She is |
+| Twin | W | Puts a copy just after her | The copy |
+| Take out | X | Removes her | The next sister, or else the one before |
+| Group 2 to 6 | G, for two | Puts her and the next sisters in a new doll, who's awake and in a fresh paint. One sister at least stays outside | The new doll |
+| Ungroup | U | Puts her dolls in her place, all silent if she was. Other dolls of her paint stay whole | The first of them |
+| Backwards | B | Reverses all that's inside her, at every depth | She is |
+
+A doll keeps her paint and silence wherever she goes, and her girth too unless her row is grouped or
+ungrouped. Then no hit moves: the row, and a new doll's, get the smallest whole girths that keep
+every time exact, and nothing is rounded.
+
+Backwards leaves a paint alone if its dolls read the same both ways, by girth, silence and paint,
+and so do those inside them. Any other paint is reversed and keeps its color, unless it's also worn
+elsewhere. Then it stays as it is there, and in her it gives way to one reversed copy in a fresh
+paint. Her echoes count as her, and not as elsewhere.
+
+Each change echoes wherever her parent's paint is worn, and in every round. Only Backwards is
+offered for an outermost doll. A button with nothing to act on is disabled, and its key does
+nothing. A change that would break a limit is refused whole, with the reason, and a row always has
+two to seven dolls.
+
+The ticket left these open:
+
+- A change that leaves the piece as it was adds no step to Undo. That's so when she swaps with a
+  sister who's just like her, and when Backwards is pressed on a doll who reads the same both ways.
+- Undo and Redo move dolls too, so the choice and a close look follow their dolls through them.
 
 ## The rules, and what's proved
 
