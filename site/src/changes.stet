@@ -1,6 +1,7 @@
 // The ways to change a piece. Each builds a new piece, which is refused if it would break a rule.
-import ./doll { Count, Doll, Girth, Insides, Paint, Refusal, paint_count }
-import ./piece { Families, Piece, Place }
+import ./doll { Count, Doll, Girth, Paint, Refusal }
+import ./draft { Draft }
+import ./piece { Piece, Place }
 
 pub type Change =
   | open(Count)
@@ -11,9 +12,6 @@ pub type Change =
   | enclose(Count)
   | add_family
   | remove_family
-
-// A piece while it's being changed, before the rules are checked.
-type Draft { families: Families, insides: Map<Paint, Insides> }
 
 // Changes the doll at `place`, or its family.
 pub fn apply(piece: Piece, place: Place, change: Change) -> Piece {
@@ -134,34 +132,4 @@ spec fn stands_in(piece: Piece, place: Place, paint: Paint, position: Int) -> Bo
 pub fn refusal_of(piece: Piece, place: Place, change: Change) -> Refusal? {
   _ = apply(piece, place, change) catch refusal { return refusal }
   none
-}
-
-// An inner doll belongs to its parent's paint, so this reaches every doll that wears that paint.
-fn Draft.put(edit self, piece: Piece, place: Place, doll: Doll) {
-  if place.parent() is some(parent) {
-    paint = piece.doll_at(parent)?.paint else panic("a doll with another inside it is painted")
-    @insides[paint][place.path[parent.path.size]] = doll
-  } else {
-    @families[place.family] = doll
-  }
-}
-
-// The larger doll lasts `count` times as long, so the one that goes inside keeps its speed.
-fn Draft.enclose(edit self, family: Int, count: Count) {
-  inner = @families[family]
-  girth = Girth.of(inner.girth * count) else fail Refusal.too_long
-  paint = @unused_paint()
-  @insides[paint] = [Doll { ..inner, girth: 1 }] + List.filled(count - 1, Doll {})
-  @families[family] = Doll { paint, girth }
-}
-
-fn Draft.unused_paint(self) -> Paint {
-  // So opening or enclosing a doll never writes over the insides of another.
-  claim if succeeds { not @insides.has(result) }
-
-  for paint in 0..paint_count {
-    if not @insides.has(paint) { return paint }
-  }
-
-  fail Refusal.out_of_paint
 }
