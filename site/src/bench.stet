@@ -4,6 +4,7 @@ import ./doll { max_girth }
 import ./paint_pots { PaintPots }
 import ./palette { wood_of }
 import ./piece { max_families }
+import ./rearranging { Rearrangement, is_offered }
 import ./studio
 import ./words
 
@@ -16,6 +17,7 @@ pub view Bench() {
     </hgroup>
     <Opening/>
     <Shaping/>
+    <Rearranging/>
     <section>
       <h3>"Paint her"</h3>
       <PaintPots/>
@@ -71,6 +73,27 @@ view Shaping() {
       </button>
     </div>
   </section>
+}
+
+view Rearranging() {
+  <section class="rearranging">
+    <h3>"Rearrange her"</h3>
+    <div class="choices">
+      <Rearrange how={:earlier}>"Earlier"</Rearrange>
+      <Rearrange how={:later}>"Later"</Rearrange>
+      <Rearrange how={:start_here}>"Start here"</Rearrange>
+    </div>
+  </section>
+}
+
+view Rearrange(how: Rearrangement, children: view(), ...button) {
+  <button
+    disabled={not is_offered(studio.piece, studio.chosen, how)}
+    on.click={studio.make(:rearrange(how))}
+    ...
+  >
+    children()
+  </button>
 }
 
 view Family() {

@@ -2,6 +2,7 @@
 import ./doll { Count, Doll, Girth, Paint, Refusal }
 import ./draft { Draft }
 import ./piece { Piece, Place }
+import ./rearranging { Rearrangement, rearrange }
 
 pub type Change =
   | open(Count)
@@ -12,14 +13,17 @@ pub type Change =
   | enclose(Count)
   | add_family
   | remove_family
+  | rearrange(Rearrangement)
 
 // Changes the doll at `place`, or its family.
 pub fn apply(piece: Piece, place: Place, change: Change) -> Piece {
   // A change does what's asked, and leaves every other doll and the tempo as they were.
   claim if succeeds { result.bar_ms == piece.bar_ms }
-  claim if succeeds { are_families_as_asked(piece, result, place, change) }
-  claim if succeeds { are_insides_as_asked(piece, result, place, change) }
-  claim if succeeds { is_fresh_paint_as_asked(piece, result, place, change) }
+  claim if succeeds and change is not :rearrange(_) {
+    are_families_as_asked(piece, result, place, change)
+      and are_insides_as_asked(piece, result, place, change)
+      and is_fresh_paint_as_asked(piece, result, place, change)
+  }
 
   doll = piece.doll_at(place) else panic("a change is made to a doll of the piece")
   var draft = Draft { families: piece.families, insides: piece.box.insides }
@@ -42,6 +46,7 @@ pub fn apply(piece: Piece, place: Place, change: Change) -> Piece {
     :enclose(count) => draft.enclose(place.family, count)
     :add_family => draft.families.push(Doll {})
     :remove_family => _ = draft.families.remove(place.family)
+    :rearrange(how) => return rearrange(piece, place, how)
   }
 
   Piece(draft.families, draft.insides, piece.bar_ms)
@@ -58,6 +63,7 @@ spec fn is_doll_as_asked(piece: Piece, was: Doll, now: Doll, change: Change) -> 
     :repaint(paint) => now == Doll { ..was, paint }
     :give_own_paint => if was.paint is none { now == was } else { has_fresh_paint }
     :enclose(_) | :add_family | :remove_family => now == was
+    :rearrange(_) => false
   }
 }
 

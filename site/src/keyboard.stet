@@ -25,6 +25,9 @@ pub const commands: List<Command<Deed>> = [
   Command { id: Deed.fatten(-1), label: "Thinner", keys: "t" },
   Command { id: Deed.make(:toggle_silence), label: "Silence or wake", keys: "s" },
   Command { id: Deed.make(:enclose(2)), label: "Enclose the family", keys: "e" },
+  Command { id: Deed.make(:rearrange(:earlier)), label: "Move her earlier", keys: "shift+left" },
+  Command { id: Deed.make(:rearrange(:later)), label: "Move her later", keys: "shift+right" },
+  Command { id: Deed.make(:rearrange(:start_here)), label: "Start here", keys: "h" },
   Command { id: Deed.walk(:earlier), label: "Doll before", keys: "left" },
   Command { id: Deed.walk(:later), label: "Doll after", keys: "right" },
   Command { id: Deed.walk(:outward), label: "Out, or up a shelf", keys: "up" },
@@ -50,11 +53,14 @@ pub fn press(event: KeyEvent) {
   dragging.let_go()
   match deed {
     :play => if not event.repeat { player.toggle() }
-    :make(change) => if not event.repeat { studio.make(change) }
+    :make(change) => if not event.repeat {
+      studio.make(change)
+      if change is :rearrange(_) { focus_chosen() }
+    }
     :fatten(amount) => studio.fatten(amount)
     :walk(direction) => {
       studio.choose(walk(studio.piece, studio.chosen, direction))
-      Window.focus_match(".doll[aria-pressed=true]", 0)
+      focus_chosen()
     }
     :look_closer => lens.look_closer()
     :show_all => lens.show_all()
@@ -62,3 +68,5 @@ pub fn press(event: KeyEvent) {
     :redo => studio.step_forward()
   }
 }
+
+fn focus_chosen() { Window.focus_match(".doll[aria-pressed=true]", 0) }

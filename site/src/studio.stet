@@ -8,6 +8,7 @@ import ./changes { Change }
 import ./cupboard
 import ./notation
 import ./piece { BarMs, Piece, Place }
+import ./rearranging { choice_after, is_offered }
 import ./score { Score }
 import ./timeline { timed_at }
 import ./doll { Girth }
@@ -79,16 +80,20 @@ pub fn choose(place: Place) { @chosen = @piece.nearest_place(place) }
 
 // Changes the chosen doll, or says why it can't.
 pub fn make(change: Change) {
+  if change is :rearrange(how) and not is_offered(@piece, @chosen, how) { return }
   changed = changes.apply(@piece, @chosen, change) catch refusal {
     return toasts.show(refusal.reason)
   }
 
-  commit(changed)
-  match change {
-    :add_family => choose(Place { family: changed.families.size - 1 })
-    :enclose(_) | :remove_family => choose(Place { family: @chosen.family })
-    else => {}
+  next = match change {
+    :add_family => Place { family: changed.families.size - 1 }
+    :enclose(_) | :remove_family => Place { family: @chosen.family }
+    :rearrange(how) => choice_after(@piece, @chosen, how)
+    else => @chosen
   }
+
+  commit(changed)
+  choose(next)
 }
 
 // This passes over girths that would be refused, as a drag does, unless there's none beyond them.

@@ -1,0 +1,53 @@
+// The changes that move a doll among her sisters. They're made to her parent's paint, and so echo
+// wherever that's worn.
+import ./doll { Doll, Paint }
+import ./draft { Draft }
+import ./piece { Piece, Place }
+
+pub type Rearrangement = earlier | later | start_here
+
+// The dolls in a doll of this paint, and the position of one of them.
+pub data Row { paint: Paint, dolls: List<Doll>, at: Int } where 0 <= at < dolls.size
+
+// An outermost doll stands in no row.
+pub fn row_of(piece: Piece, place: Place) -> Row? {
+  parent = try piece.doll_at(try place.parent())
+  Row { paint: try parent.paint, dolls: piece.box.inside(parent), at: try place.path.last() }
+}
+
+// Whether it has anything to act on. If it does, it may still be refused for breaking a limit.
+pub fn is_offered(piece: Piece, place: Place, how: Rearrangement) -> Bool {
+  row = row_of(piece, place) else return false
+  match how {
+    :earlier | :start_here => row.at > 0
+    :later => row.at + 1 < row.dolls.size
+  }
+}
+
+// One that isn't offered changes nothing.
+pub fn rearrange(piece: Piece, place: Place, how: Rearrangement) -> Piece {
+  if not is_offered(piece, place, how) { return piece }
+  var draft = Draft { families: piece.families, insides: piece.box.insides }
+  Row { paint, dolls, at } = row_of(piece, place) else panic("she has sisters")
+  draft.insides[paint] = match how {
+    :earlier => swapped(dolls, at - 1)
+    :later => swapped(dolls, at)
+    :start_here => dolls[at..] + dolls[..at]
+  }
+
+  Piece(draft.families, draft.insides, piece.bar_ms)
+}
+
+fn swapped(dolls: [Doll], first: Int) -> List<Doll> {
+  dolls[..first] + [dolls[first + 1], dolls[first]] + dolls[first + 2..]
+}
+
+// Which doll to choose, once the one at `place` has been rearranged.
+pub fn choice_after(piece: Piece, place: Place, how: Rearrangement) -> Place {
+  (some(parent), some(row)) = (place.parent(), row_of(piece, place)) else return place
+  parent.child(match how {
+    :earlier => row.at - 1
+    :later => row.at + 1
+    :start_here => 0
+  })
+}
