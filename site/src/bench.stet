@@ -83,6 +83,10 @@ view Rearranging() {
       <Rearrange how={:later}>"Later"</Rearrange>
       <Rearrange how={:start_here}>"Start here"</Rearrange>
     </div>
+    <div class="choices">
+      <Rearrange how={:twin}>"Twin"</Rearrange>
+      <Rearrange how={:take_out}>"Take out"</Rearrange>
+    </div>
   </section>
 }
 

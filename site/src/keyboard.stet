@@ -28,6 +28,8 @@ pub const commands: List<Command<Deed>> = [
   Command { id: Deed.make(:rearrange(:earlier)), label: "Move her earlier", keys: "shift+left" },
   Command { id: Deed.make(:rearrange(:later)), label: "Move her later", keys: "shift+right" },
   Command { id: Deed.make(:rearrange(:start_here)), label: "Start here", keys: "h" },
+  Command { id: Deed.make(:rearrange(:twin)), label: "Twin", keys: "w" },
+  Command { id: Deed.make(:rearrange(:take_out)), label: "Take out", keys: "x" },
   Command { id: Deed.walk(:earlier), label: "Doll before", keys: "left" },
   Command { id: Deed.walk(:later), label: "Doll after", keys: "right" },
   Command { id: Deed.walk(:outward), label: "Out, or up a shelf", keys: "up" },

@@ -1,10 +1,10 @@
-// The changes that move a doll among her sisters. They're made to her parent's paint, and so echo
-// wherever that's worn.
-import ./doll { Doll, Paint }
+// The changes that rearrange a doll and her sisters. They're made to her parent's paint, and so
+// echo wherever that's worn.
+import ./doll { Doll, Insides, Paint, Refusal, max_inside }
 import ./draft { Draft }
 import ./piece { Piece, Place }
 
-pub type Rearrangement = earlier | later | start_here
+pub type Rearrangement = earlier | later | start_here | twin | take_out
 
 // The dolls in a doll of this paint, and the position of one of them.
 pub data Row { paint: Paint, dolls: List<Doll>, at: Int } where 0 <= at < dolls.size
@@ -21,6 +21,7 @@ pub fn is_offered(piece: Piece, place: Place, how: Rearrangement) -> Bool {
   match how {
     :earlier | :start_here => row.at > 0
     :later => row.at + 1 < row.dolls.size
+    :twin | :take_out => true
   }
 }
 
@@ -29,12 +30,16 @@ pub fn rearrange(piece: Piece, place: Place, how: Rearrangement) -> Piece {
   if not is_offered(piece, place, how) { return piece }
   var draft = Draft { families: piece.families, insides: piece.box.insides }
   Row { paint, dolls, at } = row_of(piece, place) else panic("she has sisters")
-  draft.insides[paint] = match how {
+  row = match how {
     :earlier => swapped(dolls, at - 1)
     :later => swapped(dolls, at)
     :start_here => dolls[at..] + dolls[..at]
+    :twin => dolls[..at + 1] + dolls[at..]
+    :take_out => dolls[..at] + dolls[at + 1..]
   }
 
+  if row.size > max_inside { fail Refusal.row_too_long }
+  draft.insides[paint] = Insides.of(row) else fail Refusal.row_too_short
   Piece(draft.families, draft.insides, piece.bar_ms)
 }
 
@@ -47,7 +52,8 @@ pub fn choice_after(piece: Piece, place: Place, how: Rearrangement) -> Place {
   (some(parent), some(row)) = (place.parent(), row_of(piece, place)) else return place
   parent.child(match how {
     :earlier => row.at - 1
-    :later => row.at + 1
+    :later | :twin => row.at + 1
     :start_here => 0
+    :take_out => min(row.at, row.dolls.size - 2)
   })
 }
