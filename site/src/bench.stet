@@ -1,6 +1,6 @@
 // The workbench, where the chosen doll is changed.
 import icons { Icon }
-import ./doll { max_girth }
+import ./doll { max_girth, max_inside }
 import ./paint_pots { PaintPots }
 import ./palette { wood_of }
 import ./piece { max_families }
@@ -86,6 +86,13 @@ view Rearranging() {
     <div class="choices">
       <Rearrange how={:twin}>"Twin"</Rearrange>
       <Rearrange how={:take_out}>"Take out"</Rearrange>
+      <Rearrange how={:ungroup}>"Ungroup"</Rearrange>
+    </div>
+    <div class="choices">
+      <span data-tip="Her and the sisters just after her, in a new doll">"Group"</span>
+      for count in 2..max_inside {
+        <Rearrange how={:group(count)} aria-label="Group {count}">"{count}"</Rearrange>
+      }
     </div>
   </section>
 }

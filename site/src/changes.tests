@@ -1,4 +1,4 @@
-import ./helpers { Step, built_by, piece_of, random_piece }
+import ./helpers { Step, built_by, in_every_paint, piece_of, random_piece }
 import ./model
 import ./notation
 
@@ -68,8 +68,7 @@ test "families are added and removed" {
 }
 
 test "the paints run out after 24" {
-  var text = "A_A.BCDo_B.EFGHIJK_C.LMNOPQR_D.STUVWX"
-  for letter in "EFGHIJKLMNOPQRSTUVWX".chars { text.add("_{letter}.oo") }
+  text = in_every_paint()
   expect after(text, [3], :open(2)) fails Refusal.out_of_paint
   expect after(text, [], :open(5)).starts_with("A_A.BCDoo_")
 }

@@ -30,6 +30,7 @@ pub table Refusal | reason: Str {
   too_many_dolls  | "That would put more than 1,500 dolls on the shelves."
   row_too_long    | "A doll holds seven dolls at most."
   row_too_short   | "That would leave one doll, and an open doll holds at least two."
+  too_many_shares | "To keep every time exact, a doll would need more than nine shares."
   too_long        | "An outermost doll lasts nine bars at most."
   unknown_paint   | "No doll wears that paint."
   out_of_paint    | "All 24 paints are in use. Paint two dolls alike, or close one."

@@ -17,6 +17,13 @@ pub fn deep_and_late() -> Text {
   text
 }
 
+// It has all 24 paints, and no tempo. Oak 4 is bare.
+pub fn in_every_paint() -> Text {
+  var text = "A_A.BCDo_B.EFGHIJK_C.LMNOPQR_D.STUVWX"
+  for name in "EFGHIJKLMNOPQRSTUVWX".chars { text.add("_{name}.oo") }
+  text
+}
+
 // A step opens some doll and then changes it. `turns` choose the way in to that doll.
 pub data Step { family: u8, turns: List<u8>, count: Count, change: Change }
 

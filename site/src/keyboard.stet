@@ -30,6 +30,8 @@ pub const commands: List<Command<Deed>> = [
   Command { id: Deed.make(:rearrange(:start_here)), label: "Start here", keys: "h" },
   Command { id: Deed.make(:rearrange(:twin)), label: "Twin", keys: "w" },
   Command { id: Deed.make(:rearrange(:take_out)), label: "Take out", keys: "x" },
+  Command { id: Deed.make(:rearrange(:group(2))), label: "Group two", keys: "g" },
+  Command { id: Deed.make(:rearrange(:ungroup)), label: "Ungroup", keys: "u" },
   Command { id: Deed.walk(:earlier), label: "Doll before", keys: "left" },
   Command { id: Deed.walk(:later), label: "Doll after", keys: "right" },
   Command { id: Deed.walk(:outward), label: "Out, or up a shelf", keys: "up" },

@@ -1,10 +1,11 @@
 // The changes that rearrange a doll and her sisters. They're made to her parent's paint, and so
 // echo wherever that's worn.
-import ./doll { Doll, Insides, Paint, Refusal, max_inside }
+import ./doll { Count, Doll, Insides, Paint, Refusal, max_inside }
 import ./draft { Draft }
+import ./grouping { group_of, grouped, ungrouped }
 import ./piece { Piece, Place }
 
-pub type Rearrangement = earlier | later | start_here | twin | take_out
+pub type Rearrangement = earlier | later | start_here | twin | take_out | group(Count) | ungroup
 
 // The dolls in a doll of this paint, and the position of one of them.
 pub data Row { paint: Paint, dolls: List<Doll>, at: Int } where 0 <= at < dolls.size
@@ -22,6 +23,8 @@ pub fn is_offered(piece: Piece, place: Place, how: Rearrangement) -> Bool {
     :earlier | :start_here => row.at > 0
     :later => row.at + 1 < row.dolls.size
     :twin | :take_out => true
+    :group(count) => count < row.dolls.size and row.at + count <= row.dolls.size
+    :ungroup => row.dolls[row.at].paint is not none
   }
 }
 
@@ -36,6 +39,17 @@ pub fn rearrange(piece: Piece, place: Place, how: Rearrangement) -> Piece {
     :start_here => dolls[at..] + dolls[..at]
     :twin => dolls[..at + 1] + dolls[at..]
     :take_out => dolls[..at] + dolls[at + 1..]
+    :group(count) => {
+      fresh = draft.unused_paint()
+      draft.insides[fresh] = group_of(dolls, at, count)
+      grouped(dolls, at, count, fresh)
+    }
+    :ungroup => {
+      // A row that's too long is the plainer reason, where the shares wouldn't fit either.
+      inside = piece.box.inside(dolls[at])
+      if dolls.size - 1 + inside.size > max_inside { fail Refusal.row_too_long }
+      ungrouped(dolls, at, inside)
+    }
   }
 
   if row.size > max_inside { fail Refusal.row_too_long }
@@ -55,5 +69,6 @@ pub fn choice_after(piece: Piece, place: Place, how: Rearrangement) -> Place {
     :later | :twin => row.at + 1
     :start_here => 0
     :take_out => min(row.at, row.dolls.size - 2)
+    :group(_) | :ungroup => row.at
   })
 }

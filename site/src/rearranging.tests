@@ -1,4 +1,4 @@
-import ./helpers { piece_of }
+import ./helpers { in_every_paint, piece_of }
 import ./notation
 
 // The pieces here are written without their tempo.
@@ -38,4 +38,33 @@ test "a row has from two to seven dolls" {
 test "a twin is refused if her echoes would make too many dolls" {
   text = "AAA_A.BBBBBB_B.CCCCCC_C.DDDD_D.oo"
   expect after(text, [0, 0, 0, 0], :twin) fails Refusal.too_many_dolls
+}
+
+test "a group and her row get the smallest girths that keep every time" {
+  expect after("A_A.6o4o2o", [0], :group(2)) == "A_A.5Bo_B.3o2o"
+  expect after("A_A.8o2o4-o6o4o", [1], :group(3)) == "A_A.2o3Bo_B.o2-o3o"
+  expect after("A_A.9o9o9o", [1], :group(2)) == "A_A.o2B_B.oo"
+  expect after("A_A.4o5oo", [0], :group(2)) == "A_A.9Bo_B.4o5o"
+}
+
+test "a group is awake and in a fresh paint, whatever goes into her" {
+  expect after("A_A.-B-Bo_B.oo", [0], :group(2)) == "A_A.2Co_B.oo_C.-B-B"
+  expect after(in_every_paint(), [0], :group(2)) fails Refusal.out_of_paint
+}
+
+test "a group takes only the sisters after her, and leaves one outside" {
+  expect after("A_A.ooo", [0], :group(3)) == "A_A.ooo"
+  expect after("A_A.oooo", [2], :group(3)) == "A_A.oooo"
+  expect after("A_A.ooooooo", [1], :group(6)) == "A_A.o6B_B.oooooo"
+}
+
+test "ungrouped dolls keep their own silence, and other dolls of her paint stay whole" {
+  expect after("A_A.BB_B.2-o4o", [1], :ungroup) == "A_A.3B-o2o_B.2-o4o"
+  expect after("A_A.oo", [0], :ungroup) == "A_A.oo"
+}
+
+test "the shares aren't rounded to fit, and a row that's too long is refused as that" {
+  expect after("A_A.5o5oo", [0], :group(2)) fails Refusal.too_many_shares
+  expect after("A_A.B2o_B.3o3o2o", [0], :ungroup) fails Refusal.too_many_shares
+  expect after("A_A.B2o_B.ooooooo", [0], :ungroup) fails Refusal.row_too_long
 }

@@ -1,7 +1,8 @@
 // Rearranging dolls, at the workbench and by the keys.
 import test_tabs { BrowserTab, css }
+import ./examples { Example }
 import ./helpers { piece_of }
-import ./page_helpers { choose, open_piece, saved_in }
+import ./page_helpers { choose, open_piece, saved_in, shown_in }
 import ./score { Score }
 
 with test_tabs
@@ -10,10 +11,15 @@ fn chosen_in(tab: BrowserTab) -> Text { tab.texts(css("aside h2")).join("") }
 
 fn offered_in(tab: BrowserTab) -> List<Text> { tab.texts(css(".rearranging button:enabled")) }
 
-// The threads of the saved piece, which the page has to draw as many of.
+fn hits_in(tab: BrowserTab, family: Int) -> Text {
+  Score(piece_of(saved_in(tab))).tracks[family].hits.map(hit => hit.time.text()).join(" ")
+}
+
+// The threads of the saved piece, which the key under the stage has to agree with.
 fn threads_in(tab: BrowserTab) -> List<Text> {
   threads = Score(piece_of(saved_in(tab))).threads
-  expect tab.count(css("#stage .thread")) == threads.size
+  expect tab.texts(css("#threads"))
+    == ["{threads.size.with_noun("thread", "threads")}, where hits coincide exactly"]
   threads.map(thread => thread.time.text())
 }
 
@@ -35,9 +41,9 @@ test "a button with nothing to act on is disabled" {
   tab = open_piece("2400_A_A.oBo_B.oo")
   expect offered_in(tab).is_empty()
   tab.click("Oak 1")
-  expect offered_in(tab) == ["Later", "Twin", "Take out"]
+  expect offered_in(tab) == ["Later", "Twin", "Take out", "2"]
   choose(tab, "Oak 2")
-  expect offered_in(tab) == ["Earlier", "Later", "Start here", "Twin", "Take out"]
+  expect offered_in(tab) == ["Earlier", "Later", "Start here", "Twin", "Take out", "Ungroup", "2"]
   tab.click("Oak 3")
   expect offered_in(tab) == ["Earlier", "Start here", "Twin", "Take out"]
 }
@@ -76,4 +82,90 @@ test "the keys twin her and take her out, which chooses the next sister" {
   expect saved_in(tab) == "2400_A_A.2o2o4o" and tab.texts(css("#girth")) == ["4 of 8 shares"]
   for key in "left x".words() { tab.press(key) }
   expect saved_in(tab) == "2400_A_A.2o4o" and chosen_in(tab) == "Oak 2"
+}
+
+test "case 3: Son clave is turned from 3-2 into 2-3" {
+  tab = open_piece(Example.clave.text)
+  tab.click("Birch 3")
+  tab.click("Open into 2")
+  threads = Score(Example.clave.piece()).threads.map(thread => thread.time.text())
+  for target in ["Birch 3.2", "Silent"] { tab.click(target) }
+  choose(tab, "Birch 3")
+  tab.click("Ungroup")
+  expect saved_in(tab).ends_with("_E.3o3o2o2-o2o4o") and chosen_in(tab) == "Birch 3"
+  expect threads.size == 7 and threads_in(tab) == threads
+  for target in ["Birch 4", "Start here"] { tab.click(target) }
+  expect saved_in(tab).ends_with("_E.2-o2o4o3o3o2o")
+  expect hits_in(tab, 2) == "1/8 1/4 1/2 11/16 7/8"
+}
+
+test "case 4: grouping and ungrouping move no hit" {
+  tab = open_piece("2400_A_A.oooo")
+  tab.click("Oak 1")
+  steps = [
+    ("g", "2Boo_B.oo", "Oak 1"),
+    ("right g", "BC_B.oo_C.oo", "Oak 2"),
+    ("left u", "oo2C_C.oo", "Oak 1"),
+  ]
+  for (keys, insides, chosen) in steps {
+    for key in keys.words() { tab.press(key) }
+    expect saved_in(tab) == "2400_A_A.{insides}" and chosen_in(tab) == chosen
+    expect hits_in(tab, 0) == "0 1/4 1/2 3/4"
+  }
+}
+
+test "I pick how many go into a group" {
+  tab = open_piece("2400_A_A.ooooo")
+  tab.click("Oak 3")
+  expect not tab.is_disabled("Group 3") and tab.is_disabled("Group 4")
+  tab.click("Oak 1")
+  expect tab.is_disabled("Group 5")
+  tab.click("Group 4")
+  expect saved_in(tab) == "2400_A_A.4Bo_B.oooo"
+}
+
+test "case 5: a silent doll's dolls come out silent, and Cherry is as she was" {
+  tab = open_piece("2400_AB_A.-Bo_B.3o3o2o")
+  choose(tab, "Oak 1")
+  tab.click("Ungroup")
+  expect saved_in(tab) == "2400_AB_A.3-o3-o2-o8o_B.3o3o2o"
+  expect hits_in(tab, 0) == "1/2" and hits_in(tab, 1) == "0 3/8 3/4"
+}
+
+const eight_deep = "3200_A_A.ooB_B.oC_C.oD_D.oE_E.oF_F.oG_G.oH_H.oo"
+
+test "case 8: a refusal gives its reason, changes nothing and adds no step to Undo" {
+  (text, keys, button, reason) = each(
+    ("2400_A_A.5o5oo", "down", "Group 2", "more than nine shares"),
+    ("2400_A_A.B2o_B.3o3o2o", "down", "Ungroup", "more than nine shares"),
+    ("2400_A_A.BB_B.ooooooo", "down", "Ungroup", "seven dolls at most"),
+    ("2400_A_A.BB_B.ooooooo", "down down", "Twin", "seven dolls at most"),
+    (eight_deep, "down right", "Group 2", "only eight deep"),
+  )
+  tab = open_piece(text)
+  for key in keys.words() { tab.press(key) }
+  chosen = chosen_in(tab)
+  tab.click(button)
+  expect tab.has_text(css(".toast"), reason)
+  expect shown_in(tab) == text and saved_in(tab) == "" and chosen_in(tab) == chosen
+
+  // The only step is the one that opened the link.
+  tab.click("Undo")
+  expect tab.is_disabled("Undo")
+}
+
+test "case 8: a piece that's eight deep can be grouped where it's shallow" {
+  tab = open_piece(eight_deep)
+  for target in ["Oak 1", "Group 2"] { tab.click(target) }
+  expect saved_in(tab) == eight_deep.replace("A.ooB", "A.2IB") + "_I.oo"
+}
+
+test "case 8: a group is refused if her echoes would make too many dolls" {
+  set_time_limit(2m)
+  tab = open_piece("2400_AAA_A.BBBBBBB_B.CCCCCCC_C.ooooooo")
+  for key in "down down down g right right g right".words() { tab.press(key) }
+  expect tab.count(css(".doll")) == 1494 and chosen_in(tab) == "Oak 1.1.4"
+  tab.press("g")
+  expect tab.has_text(css(".toast"), "more than 1,500 dolls")
+  expect saved_in(tab) == "2400_AAA_A.BBBBBBB_B.CCCCCCC_C.2Do2Eoo_D.oo_E.oo"
 }
