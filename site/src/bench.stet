@@ -82,6 +82,9 @@ view Rearranging() {
       <Rearrange how={:earlier}>"Earlier"</Rearrange>
       <Rearrange how={:later}>"Later"</Rearrange>
       <Rearrange how={:start_here}>"Start here"</Rearrange>
+      <button disabled={studio.chosen_doll.paint is none} on.click={studio.make(:backwards)}>
+        "Backwards"
+      </button>
     </div>
     <div class="choices">
       <Rearrange how={:twin}>"Twin"</Rearrange>

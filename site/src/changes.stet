@@ -1,4 +1,5 @@
 // The ways to change a piece. Each builds a new piece, which is refused if it would break a rule.
+import ./backwards { turn_backwards }
 import ./doll { Count, Doll, Girth, Paint, Refusal }
 import ./draft { Draft }
 import ./piece { Piece, Place }
@@ -14,12 +15,15 @@ pub type Change =
   | add_family
   | remove_family
   | rearrange(Rearrangement)
+  | backwards
+
+pub fn Change.moves_dolls(self) -> Bool { self is :rearrange(_) | :backwards }
 
 // Changes the doll at `place`, or its family.
 pub fn apply(piece: Piece, place: Place, change: Change) -> Piece {
   // A change does what's asked, and leaves every other doll and the tempo as they were.
   claim if succeeds { result.bar_ms == piece.bar_ms }
-  claim if succeeds and change is not :rearrange(_) {
+  claim if succeeds and not change.moves_dolls() {
     are_families_as_asked(piece, result, place, change)
       and are_insides_as_asked(piece, result, place, change)
       and is_fresh_paint_as_asked(piece, result, place, change)
@@ -47,6 +51,7 @@ pub fn apply(piece: Piece, place: Place, change: Change) -> Piece {
     :add_family => draft.families.push(Doll {})
     :remove_family => _ = draft.families.remove(place.family)
     :rearrange(how) => return rearrange(piece, place, how)
+    :backwards => return turn_backwards(piece, place)
   }
 
   Piece(draft.families, draft.insides, piece.bar_ms)
@@ -63,7 +68,7 @@ spec fn is_doll_as_asked(piece: Piece, was: Doll, now: Doll, change: Change) -> 
     :repaint(paint) => now == Doll { ..was, paint }
     :give_own_paint => if was.paint is none { now == was } else { has_fresh_paint }
     :enclose(_) | :add_family | :remove_family => now == was
-    :rearrange(_) => false
+    :rearrange(_) | :backwards => false
   }
 }
 

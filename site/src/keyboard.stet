@@ -32,6 +32,7 @@ pub const commands: List<Command<Deed>> = [
   Command { id: Deed.make(:rearrange(:take_out)), label: "Take out", keys: "x" },
   Command { id: Deed.make(:rearrange(:group(2))), label: "Group two", keys: "g" },
   Command { id: Deed.make(:rearrange(:ungroup)), label: "Ungroup", keys: "u" },
+  Command { id: Deed.make(:backwards), label: "Backwards", keys: "b" },
   Command { id: Deed.walk(:earlier), label: "Doll before", keys: "left" },
   Command { id: Deed.walk(:later), label: "Doll after", keys: "right" },
   Command { id: Deed.walk(:outward), label: "Out, or up a shelf", keys: "up" },
@@ -59,7 +60,7 @@ pub fn press(event: KeyEvent) {
     :play => if not event.repeat { player.toggle() }
     :make(change) => if not event.repeat {
       studio.make(change)
-      if change is :rearrange(_) { focus_chosen() }
+      if change.moves_dolls() { focus_chosen() }
     }
     :fatten(amount) => studio.fatten(amount)
     :walk(direction) => {

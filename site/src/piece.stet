@@ -52,7 +52,8 @@ pub fn Piece.at_tempo(self, bar_ms: BarMs) -> Piece {
   Piece { ..self, bar_ms }
 }
 
-fn paints_in_use(families: [Doll], insides: Map<Paint, Insides>) -> Map<Paint, Insides> {
+// The paints that these dolls wear, or that any doll inside them does.
+pub fn paints_in_use(families: [Doll], insides: Map<Paint, Insides>) -> Map<Paint, Insides> {
   claim if succeeds {
     every paint, dolls in result { insides.get(paint) == dolls }
   }

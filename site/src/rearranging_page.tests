@@ -39,11 +39,12 @@ test "a doll that's moved stays chosen, in the round that she was chosen in" {
 
 test "a button with nothing to act on is disabled" {
   tab = open_piece("2400_A_A.oBo_B.oo")
-  expect offered_in(tab).is_empty()
+  expect offered_in(tab) == ["Backwards"]
   tab.click("Oak 1")
   expect offered_in(tab) == ["Later", "Twin", "Take out", "2"]
   choose(tab, "Oak 2")
-  expect offered_in(tab) == ["Earlier", "Later", "Start here", "Twin", "Take out", "Ungroup", "2"]
+  expect offered_in(tab)
+    == ["Earlier", "Later", "Start here", "Backwards", "Twin", "Take out", "Ungroup", "2"]
   tab.click("Oak 3")
   expect offered_in(tab) == ["Earlier", "Start here", "Twin", "Take out"]
 }
@@ -168,4 +169,23 @@ test "case 8: a group is refused if her echoes would make too many dolls" {
   tab.press("g")
   expect tab.has_text(css(".toast"), "more than 1,500 dolls")
   expect saved_in(tab) == "2400_AAA_A.BBBBBBB_B.CCCCCCC_C.2Do2Eoo_D.oo_E.oo"
+}
+
+test "case 6: one family plays against its own reverse, and Backwards again brings it back" {
+  tab = open_piece("2400_AA_A.3B2CB_B.2oo_C.ooo")
+  choose(tab, "Cherry")
+  tab.click("Backwards")
+  expect saved_in(tab) == "2400_AD_A.3B2CB_B.2oo_C.ooo_D.E2C3E_E.o2o" and chosen_in(tab) == "Cherry"
+  expect hits_in(tab, 1) == "0 1/18 1/6 5/18 7/18 1/2 2/3" and threads_in(tab) == ["0", "1/2"]
+  tab.press("b")
+  expect hits_in(tab, 1) == hits_in(tab, 0) and threads_in(tab).size == 7
+}
+
+test "case 7: Backwards turns her echo too, but not another doll of her paint" {
+  tab = open_piece("2400_A_A.BB_B.2Co_C.3oo")
+  for key in "down down b".words() { tab.press(key) }
+  expect saved_in(tab) == "2400_A_A.BB_B.2Co_C.o3o"
+  for key in "ctrl+z up b".words() { tab.press(key) }
+  expect saved_in(tab) == "2400_A_A.DB_B.2Co_C.3oo_D.o2E_E.o3o"
+  expect hits_in(tab, 0) == "0 1/6 1/4 1/2 3/4 5/6"
 }
