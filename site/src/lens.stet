@@ -34,6 +34,11 @@ pub fn look_closer() {
   if @can_look_closer { @subject = studio.chosen }
 }
 
+// Keeps the close look on the same doll, given where each doll has gone.
+pub fn follow(destination: fn(Place) -> Place?) {
+  if @subject is some(place) { @subject = destination(place) }
+}
+
 pub fn show_all() { @subject = none }
 
 pub view Lens() {

@@ -189,3 +189,54 @@ test "case 7: Backwards turns her echo too, but not another doll of her paint" {
   expect saved_in(tab) == "2400_A_A.DB_B.2Co_C.3oo_D.o2E_E.o3o"
   expect hits_in(tab, 0) == "0 1/6 1/4 1/2 3/4 5/6"
 }
+
+fn in_view(tab: BrowserTab) -> Text { tab.texts(css("#in-view")).join("") }
+
+test "case 1: a close look follows its doll when she moves" {
+  text = "2400_A_A.BC_B.3o3o2o_C.ooooo"
+  tab = open_piece(text)
+  choose(tab, "Oak 1")
+  for button in ["Look closer", "Later"] { tab.click(button) }
+  expect saved_in(tab) == "2400_A_A.CB_B.3o3o2o_C.ooooo" and chosen_in(tab) == "Oak 2"
+  expect in_view(tab) == "From 1/2 to 1" and tab.is_disabled("Later")
+  tab.click("Take out")
+  expect tab.has_text(css(".toast"), "would leave one doll") and in_view(tab) == "From 1/2 to 1"
+  tab.click("Undo")
+  expect saved_in(tab) == text
+  tab.press("up")
+  expect chosen_in(tab) == "Oak" and offered_in(tab) == ["Backwards"]
+}
+
+test "a close look stays on its doll while those inside her are rearranged" {
+  tab = open_piece("2400_A_A.oB_B.2ooo")
+  for key in "down right l down shift+right h w x g b u".words() {
+    tab.press(key)
+    if key != "down" and key != "right" { expect in_view(tab) == "From 1/2 to 1" }
+  }
+}
+
+// Cherry 1.1 is an echo of Oak 1, at half the length, and stays in view.
+test "a close look follows a doll that's moved by an echo, from another shelf" {
+  (button, after) = each(("Later", "From 3/8 to 1"), ("Backwards", "From 0 to 5/8"))
+  tab = open_piece("2400_AC_A.7Bo_B.2o5o_C.Ao")
+  for target in ["Oak 1.2", "Look closer"] { tab.click(target) }
+  expect in_view(tab) == "From 1/4 to 7/8"
+  choose(tab, "Cherry 1.1")
+  tab.click(button)
+  expect in_view(tab) == after
+}
+
+test "a close look ends if its doll is gone, though another takes her place" {
+  tab = open_piece("2400_A_A.Boo_B.oo")
+  for key in ["down", "l"] { tab.press(key) }
+  expect in_view(tab) == "From 0 to 1/3"
+  tab.click(each("Take out", "Ungroup"))
+  expect in_view(tab) == "A loop of 1 bar"
+}
+
+test "a close look ends if the doll that's chosen next isn't drawn there" {
+  tab = open_piece("2400_A_A.Boo_B.oo")
+  for key in ["down", "l"] { tab.press(key) }
+  tab.click(each("Twin", "Group 2"))
+  expect in_view(tab) == "A loop of 1 bar"
+}

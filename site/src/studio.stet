@@ -6,6 +6,8 @@ import extra/undo
 import widgets/toasts
 import ./changes { Change }
 import ./cupboard
+import ./following { Move }
+import ./lens
 import ./notation
 import ./piece { BarMs, Piece, Place }
 import ./rearranging { choice_after, is_offered }
@@ -92,6 +94,8 @@ pub fn make(change: Change) {
     else => @chosen
   }
 
+  move = Move { place: @chosen, change }
+  lens.follow(place => move.destination(@piece, place))
   commit(changed)
   choose(next)
 }
