@@ -19,6 +19,22 @@ pub fn Move.destination(self, piece: Piece, from: Place) -> Place? {
   Place { ..from, path }
 }
 
+// Where the doll that stands at `to` afterward stood before, unless she's new.
+pub fn Move.origin(self, piece: Piece, to: Place) -> Place? {
+  var waiting: List<Place> = [Place { ..to, path: [] }]
+  while waiting.pop() is some(from) {
+    doll = piece.doll_at(from) else continue
+    reached = @destination(piece, from)
+    if reached == to { return from }
+
+    // She came from inside a doll that's still around her, or from one that's gone.
+    if reached is some(outer) and not to.path.starts_with(outer.path) { continue }
+    for position in 0..piece.box.inside(doll).size { waiting.push(from.child(position)) }
+  }
+
+  none
+}
+
 // No doll contains itself, so the way in to a doll passes through her row or its echo once at most.
 fn rearranged_path(piece: Piece, place: Place, how: Rearrangement, from: Place) -> List<Int>? {
   row = try row_of(piece, place)

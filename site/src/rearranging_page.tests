@@ -240,3 +240,36 @@ test "a close look ends if the doll that's chosen next isn't drawn there" {
   tab.click(each("Twin", "Group 2"))
   expect in_view(tab) == "A loop of 1 bar"
 }
+
+test "the choice and a close look follow their doll through Undo and Redo" {
+  tab = open_piece("2400_A_A.B2o5o_B.oo")
+  for key in "down l shift+right s shift+right".words() { tab.press(key) }
+  steps = [
+    ("ctrl+z", "Oak 2", "From 1/4 to 3/8"),
+    ("ctrl+z", "Oak 2", "From 1/4 to 3/8"),
+    ("ctrl+z", "Oak 1", "From 0 to 1/8"),
+    ("ctrl+shift+z", "Oak 2", "From 1/4 to 3/8"),
+    ("ctrl+shift+z", "Oak 2", "From 1/4 to 3/8"),
+    ("ctrl+shift+z", "Oak 3", "From 7/8 to 1"),
+  ]
+  for (key, chosen, view) in steps {
+    tab.press(key)
+    expect chosen_in(tab) == chosen and in_view(tab) == view
+  }
+}
+
+test "undoing a twin or a group ends a close look at her, and chooses the doll that she came from" {
+  tab = open_piece("2400_A_A.o2o3o")
+  for key in ["down", "right", each("w", "g"), "l"] { tab.press(key) }
+  expect in_view(tab).starts_with("From")
+  tab.click("Undo")
+  expect chosen_in(tab) == "Oak 2" and in_view(tab) == "A loop of 1 bar"
+}
+
+test "undoing a change that moved no doll leaves the choice where it is, even after one that did" {
+  tab = open_piece("2400_A_A.o2o3o")
+  for key in ["down", "shift+right"] { tab.press(key) }
+  tab.type("Length of a bar", "1100")
+  tab.click("Undo")
+  expect chosen_in(tab) == "Oak 2" and saved_in(tab) == "2400_A_A.2oo3o"
+}

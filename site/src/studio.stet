@@ -15,6 +15,9 @@ import ./score { Score }
 import ./timeline { timed_at }
 import ./doll { Girth }
 
+// A step of the history. It has a `move` if dolls were moved to make it from the one before.
+data Version { piece: Piece, move: Move? }
+
 // Only the area `:unsent` outlasts a browser that's killed.
 live saved = storage.slot(
   "piece",
@@ -29,7 +32,8 @@ live old_save = storage.slot("piece", "")
 
 pub var piece = saved_piece()
 pub var chosen = Place { family: 0 }
-var history = undo.History<Piece>.new()
+var history = undo.History<Version>.new()
+var last_move: Move? = none
 
 // The piece as it was when a drag began, for as long as that lasts.
 var before_trial: Piece? = none
@@ -52,7 +56,7 @@ task open_link {
 
   if @linked_text is none { return }
   linked = @linked_piece else return toasts.show("That link's rhythm can't be read.")
-  if linked != @piece { @history.record(@piece) }
+  if linked != @piece { record(@piece) }
   show(linked)
 }
 
@@ -75,7 +79,7 @@ fn saved_piece() -> Piece {
 fn follow_other_tab() {
   @before_trial = none
   @history.clear()
-  if @linked_piece is none { show(saved_piece()) } else { @history.record(saved_piece()) }
+  if @linked_piece is none { show(saved_piece()) } else { record(saved_piece()) }
 }
 
 pub fn choose(place: Place) { @chosen = @piece.nearest_place(place) }
@@ -96,7 +100,7 @@ pub fn make(change: Change) {
 
   move = Move { place: @chosen, change }
   lens.follow(place => move.destination(@piece, place))
-  commit(changed)
+  commit(changed, move: if change.moves_dolls() { move } else { none })
   choose(next)
 }
 
@@ -119,10 +123,10 @@ pub fn switch_to(other: Piece) {
 }
 
 // Makes this the piece, as one step to undo.
-fn commit(changed: Piece) {
+fn commit(changed: Piece, move: Move? = none) {
   settle()
   try_out(changed)
-  settle()
+  settle(move: move)
 }
 
 // Shows and plays a piece in the middle of a drag. The whole drag is one step, once it's settled.
@@ -142,27 +146,45 @@ pub fn abandon() {
   if @before_trial.take() is some(before) { show(before) }
 }
 
-pub fn settle() {
+pub fn settle(move: Move? = none) {
   before = @before_trial.take() else return
   if before == @piece { return }
-  @history.record(before)
+  record(before, move: move)
   save()
+}
+
+fn record(before: Piece, move: Move? = none) {
+  @history.record(Version { piece: before, move: @last_move })
+  @last_move = move
 }
 
 pub fn step_back() {
   settle()
-  var earlier = copy @piece
-  if @history.undo(edit earlier) { keep(earlier) }
+  var earlier = Version { piece: @piece, move: @last_move }
+  if not @history.undo(edit earlier) { return }
+  if @last_move is some(move) {
+    lens.follow(place => move.origin(earlier.piece, place))
+    @chosen = move.origin(earlier.piece, @chosen) else move.place
+  }
+
+  keep(earlier)
 }
 
 pub fn step_forward() {
   settle()
-  var later = copy @piece
-  if @history.redo(edit later) { keep(later) }
+  var later = Version { piece: @piece, move: @last_move }
+  if not @history.redo(edit later) { return }
+  if later.move is some(move) {
+    lens.follow(place => move.destination(@piece, place))
+    @chosen = move.destination(@piece, @chosen) else @chosen
+  }
+
+  keep(later)
 }
 
-fn keep(kept: Piece) {
-  show(kept)
+fn keep(kept: Version) {
+  @last_move = kept.move
+  show(kept.piece)
   save()
 }
 
