@@ -3,7 +3,7 @@ import ./backwards { reads_both_ways }
 import ./changes { Change }
 import ./doll { Doll, Paint }
 import ./piece { Piece, Place }
-import ./rearranging { Rearrangement, row_of }
+import ./rearranging { Rearrangement, is_offered, row_of }
 
 // A change to the doll at `place`. Its methods take the piece as it was before.
 pub data Move { place: Place, change: Change }
@@ -11,7 +11,8 @@ pub data Move { place: Place, change: Change }
 // Where the doll that stood at `from` stands afterward, unless she's gone.
 pub fn Move.destination(self, piece: Piece, from: Place) -> Place? {
   path = match @change {
-    :rearrange(how) => try rearranged_path(piece, @place, how, from)
+    :rearrange(how) if is_offered(piece, @place, how) =>
+      try rearranged_path(piece, @place, how, from)
     :backwards => turned_path(piece, @place, from)
     else => from.path
   }

@@ -64,6 +64,7 @@ fn swapped(dolls: [Doll], first: Int) -> List<Doll> {
 // Which doll to choose, once the one at `place` has been rearranged.
 pub fn choice_after(piece: Piece, place: Place, how: Rearrangement) -> Place {
   (some(parent), some(row)) = (place.parent(), row_of(piece, place)) else return place
+  if not is_offered(piece, place, how) { return place }
   parent.child(match how {
     :earlier => row.at - 1
     :later | :twin => row.at + 1

@@ -10,7 +10,7 @@ import ./following { Move }
 import ./lens
 import ./notation
 import ./piece { BarMs, Piece, Place }
-import ./rearranging { choice_after, is_offered }
+import ./rearranging { choice_after }
 import ./score { Score }
 import ./timeline { timed_at }
 import ./doll { Girth }
@@ -86,7 +86,6 @@ pub fn choose(place: Place) { @chosen = @piece.nearest_place(place) }
 
 // Changes the chosen doll, or says why it can't.
 pub fn make(change: Change) {
-  if change is :rearrange(how) and not is_offered(@piece, @chosen, how) { return }
   changed = changes.apply(@piece, @chosen, change) catch refusal {
     return toasts.show(refusal.reason)
   }
