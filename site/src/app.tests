@@ -1,4 +1,5 @@
 import test_tabs { css, open_tab }
+import ./examples { Example }
 import ./helpers { random_piece }
 import ./notation
 
@@ -46,4 +47,18 @@ test "a close look at any piece fits the narrowest phone" {
 test "random use breaks nothing" {
   set_time_limit(3m)
   open_tab("/?piece=2400_AB_A.oBo_B.oo").run_random_steps(60)
+}
+
+test "Son clave's workbench needs no scrolling in a laptop's window, whichever doll is chosen" {
+  set_time_limit(2m)
+  tab = open_tab("/?piece={Example.clave.text}")
+  tab.resize(1366, 768)
+  names = [
+    "Oak", "Oak 2", "Oak 2.1", "Oak 2.2", "Cherry", "Cherry 4", "Cherry 4.3", "Birch", "Birch 2",
+  ]
+  for name in names {
+    tab.press_in(css(".doll[aria-label='{name}']"), "enter")
+    box = tab.bounding_box(css(".app"))
+    expect tab.texts(css("aside h2")) == [name] and box.y == 0.0 and box.height <= 768.0
+  }
 }

@@ -1,7 +1,7 @@
 aside {
   display: flex;
   flex-direction: column;
-  gap: 14px;
+  gap: 11px;
   padding: 16px;
   border-radius: 14px;
   background: var(--card);
@@ -18,7 +18,8 @@ output { flex: 1.4; text-align: center; font-size: 0.85rem; white-space: nowrap;
 .choices { display: flex; gap: 5px; align-items: center; }
 .choices > button:not(.icon) { flex: 1; min-width: 0; padding-inline: 4px; }
 .choices > button[aria-pressed="true"] { background: var(--gold); color: #2a1407; }
+.rearranging .choices { flex-wrap: wrap; }
 .rearranging .choices > button { flex: auto; }
 .choices > span { padding-inline: 4px 8px; font-size: 0.85rem; }
 
-.family { margin-top: auto; padding-top: 14px; border-top: 1px solid var(--border); }
+.family { margin-top: auto; padding-top: 11px; border-top: 1px solid var(--border); }

@@ -18,6 +18,7 @@
 .kept { max-width: min(24rem, 100vw - 4rem); white-space: normal; overflow-wrap: anywhere; }
 
 .keys { display: grid; grid-template-columns: repeat(auto-fit, minmax(15rem, 1fr)); gap: 0 2rem; }
+.help h2 { outline: none; }
 .help p { color: var(--foreground); }
 .help { width: min(42rem, 100vw - 2rem); max-width: none; }
 

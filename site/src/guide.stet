@@ -72,12 +72,16 @@ pub view Help() {
   </button>
   if @is_open {
     <dialog.Dialog class="help" aria-label="How it works" on.close={@is_open = false}>
-      <h2>"How it works"</h2>
+      // Otherwise Close takes the focus, and a help that has to scroll opens at its foot.
+      <h2 tabindex="-1" autofocus>"How it works"</h2>
       <p>
         "Time runs from left to right. Each bare doll knocks as her time begins, at the bead on the shelf below her. Click a doll to choose her, and drag her sideways to fatten or thin her."
       </p>
       <p>
         "Opening a doll paints her. Dolls painted alike share their insides, and dashes outline everywhere that a change will echo."
+      </p>
+      <p>
+        "A doll can be moved among her sisters, twinned or taken out. Group puts her and the next sisters in a new doll, and Ungroup lets her dolls out, without moving a hit. Backwards reverses all that's inside her."
       </p>
       <p>
         "A gold thread joins hits that fall at exactly the same fraction of the bar. A blue ring is a hit that only nearly does. Hatching marks hits under 50 ms apart, which blur into a buzz."

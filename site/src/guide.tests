@@ -47,3 +47,17 @@ test "keys that are pressed in the menu or the help leave the dolls alone" {
   for key in ["s", "3", "escape"] { tab.press(key) }
   expect tab.is_disabled("Undo")
 }
+
+test "the help lists a key for each way to rearrange a doll" {
+  tab = open_tab("/")
+  tab.click("Help")
+  labels = "Move her earlier,Move her later,Start here,Twin,Take out,Group two,Ungroup,Backwards"
+  for label in labels.split(',') { expect tab.texts(css(".keys dt")).has(label) }
+}
+
+test "the help opens at its top, though it's taller than the window" {
+  tab = open_tab("/")
+  tab.resize(1366, 768)
+  tab.click("Help")
+  expect tab.bounding_box(css(".help h2")).y > 0.0
+}

@@ -1,5 +1,5 @@
 // Rearranging dolls, at the workbench and by the keys.
-import test_tabs { BrowserTab, css }
+import test_tabs { BrowserTab, css, open_blank_tab }
 import ./examples { Example }
 import ./helpers { piece_of }
 import ./page_helpers { choose, open_piece, saved_in, shown_in }
@@ -272,4 +272,41 @@ test "undoing a change that moved no doll leaves the choice where it is, even af
   tab.type("Length of a bar", "1100")
   tab.click("Undo")
   expect chosen_in(tab) == "Oak 2" and saved_in(tab) == "2400_A_A.2oo3o"
+}
+
+test "each button fits the narrowest phone, and works by touch" {
+  set_time_limit(2m)
+  tab = open_blank_tab()
+  tab.add_touch_screen()
+  tab.resize(320, 640)
+  tab.visit("/?piece=2400_A_A.o2o3o")
+  tab.tap("Oak 2")
+  steps = [
+    ("Earlier", "2oo3o"),
+    ("Later", "o2o3o"),
+    ("Start here", "2o3oo"),
+    ("Twin", "2o2o3oo"),
+    ("Group 3", "o3B_B.2o3oo"),
+    ("Backwards", "o3B_B.o3o2o"),
+    ("Ungroup", "2oo3o2o"),
+    ("Take out", "2o3o2o"),
+  ]
+  for (button, insides) in steps {
+    box = tab.bounding_box(button)
+    expect box.width >= 30.0 and box.height >= 30.0 and not tab.overflows_horizontally(button)
+    tab.tap(button)
+    expect saved_in(tab) == "2400_A_A.{insides}"
+  }
+
+  expect not tab.overflows_horizontally(css("html"))
+}
+
+test "the keys go on working once the button that was pressed is disabled" {
+  tab = open_piece("2400_A_A.2oo")
+  for target in ["Oak 1", "Later"] { tab.click(target) }
+
+  // This needs layout, so the test has a real browser's focus.
+  expect tab.is_disabled("Later") and tab.bounding_box("Later").width > 0.0
+  tab.press("w")
+  expect saved_in(tab) == "2400_A_A.o2o2o"
 }
