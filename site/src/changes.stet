@@ -3,7 +3,8 @@ import ./backwards { turn_backwards }
 import ./doll { Count, Doll, Girth, Paint, Refusal }
 import ./draft { Draft }
 import ./piece { Piece, Place }
-import ./rearranging { Rearrangement, rearrange }
+import ./rearranging { Rearrangement, is_rearranged, rearrange }
+import ./regrouped { have_same_hits }
 
 pub type Change =
   | open(Count)
@@ -28,6 +29,11 @@ pub fn apply(piece: Piece, place: Place, change: Change) -> Piece {
       and are_insides_as_asked(piece, result, place, change)
       and is_fresh_paint_as_asked(piece, result, place, change)
   }
+
+  claim if succeeds and change is :rearrange(how) { is_rearranged(piece, result, place, how) }
+
+  // Grouping and ungrouping never add, lose or move a hit, by however little, in any family.
+  claim if succeeds and change is :rearrange(:group(_) | :ungroup) { have_same_hits(piece, result) }
 
   doll = piece.doll_at(place) else panic("a change is made to a doll of the piece")
   var draft = Draft { families: piece.families, insides: piece.box.insides }

@@ -2,8 +2,10 @@
 // echo wherever that's worn.
 import ./doll { Count, Doll, Insides, Paint, Refusal, max_inside }
 import ./draft { Draft }
-import ./grouping { group_of, grouped, ungrouped }
+import ./grouping { grouped, ungrouped }
+import ./paintbox { is_described }
 import ./piece { Piece, Place }
+import ./regrouped { have_same_hits, is_spread, no_hit_moves }
 
 pub type Rearrangement = earlier | later | start_here | twin | take_out | group(Count) | ungroup
 
@@ -30,6 +32,12 @@ pub fn is_offered(piece: Piece, place: Place, how: Rearrangement) -> Bool {
 
 // One that isn't offered changes nothing.
 pub fn rearrange(piece: Piece, place: Place, how: Rearrangement) -> Piece {
+  claim if succeeds {
+    result.bar_ms == piece.bar_ms and is_rearranged(piece, result, place, how)
+  }
+
+  claim if succeeds and how is :group(_) | :ungroup { have_same_hits(piece, result) }
+
   if not is_offered(piece, place, how) { return piece }
   var draft = Draft { families: piece.families, insides: piece.box.insides }
   Row { paint, dolls, at } = row_of(piece, place) else panic("she has sisters")
@@ -41,8 +49,9 @@ pub fn rearrange(piece: Piece, place: Place, how: Rearrangement) -> Piece {
     :take_out => dolls[..at] + dolls[at + 1..]
     :group(count) => {
       fresh = draft.unused_paint()
-      draft.insides[fresh] = group_of(dolls, at, count)
-      grouped(dolls, at, count, fresh)
+      (outside, inside) = grouped(dolls, at, count, fresh)
+      draft.insides[fresh] = inside
+      outside
     }
     :ungroup => {
       // A row that's too long is the plainer reason, where the shares wouldn't fit either.
@@ -54,7 +63,57 @@ pub fn rearrange(piece: Piece, place: Place, how: Rearrangement) -> Piece {
 
   if row.size > max_inside { fail Refusal.row_too_long }
   draft.insides[paint] = Insides.of(row) else fail Refusal.row_too_short
-  Piece(draft.families, draft.insides, piece.bar_ms)
+  changed = Piece(draft.families, draft.insides, piece.bar_ms)
+  prove if how is :group(_) { have_same_hits(piece, changed) } by {
+    no_hit_moves(changed, piece, paint, at)
+  }
+
+  prove if how is :ungroup { have_same_hits(piece, changed) } by {
+    no_hit_moves(piece, changed, paint, at)
+  }
+
+  changed
+}
+
+// Only her row changes, among the paints that are worn both before and after.
+pub spec fn is_rearranged(was: Piece, now: Piece, place: Place, how: Rearrangement) -> Bool {
+  opaque
+  if not is_offered(was, place, how) { return now == was }
+  row = row_of(was, place) else return false
+  now.families == was.families and every paint, held in was.box.insides {
+    if now.box.insides.get(paint) is some(holds) {
+      if paint == row.paint {
+        is_row_as_asked(was, now, held, holds, row.at, how)
+      } else {
+        holds == held
+      }
+    }
+  }
+}
+
+spec fn is_row_as_asked(
+  was: Piece,
+  now: Piece,
+  held: [Doll],
+  holds: [Doll],
+  at: Int,
+  how: Rearrangement,
+) -> Bool {
+  her = held.get(at) else return false
+  match how {
+    :earlier => holds.get(at - 1) == her and holds.without(at - 1) == held.without(at)
+    :later => holds.get(at + 1) == her and holds.without(at + 1) == held.without(at)
+    :start_here => holds.size == held.size
+      and every i, doll in holds { doll == held[(at + i) % held.size] }
+    :twin => holds.get(at + 1) == her and holds.without(at + 1) == held
+    :take_out => holds == held.without(at)
+    :group(count) => holds.get(at) is some(group)
+      and not group.is_silent
+      and not is_described(group, was.box.insides)
+      and now.box.inside(group).size == count
+      and is_spread(holds, at, now.box.inside(group), held)
+    :ungroup => is_spread(held, at, was.box.inside(her), holds)
+  }
 }
 
 fn swapped(dolls: [Doll], first: Int) -> List<Doll> {

@@ -63,9 +63,8 @@ pub fn changed(piece: Piece, place: Place, change: Change) -> List<(Place, Tree)
 
 // She's among them herself.
 pub fn echoes_of(dolls: [(Place, Tree)], place: Place) -> List<Place> {
-  position = place.path.last() else {
-    return dolls.map(it => it.0).filter(at => at.family == place.family and at.path.is_empty())
-  }
+  position = place.path.last()
+    else return dolls.map(it => it.0).filter(at => at.family == place.family and at.path.is_empty())
 
   parent = dolls.first_where(((at, _)) => at.child(position) == place) else panic("no parent")
   dolls.filter(((_, tree)) => tree.paint == parent.1.paint).map(((at, _)) => at.child(position))
@@ -119,7 +118,9 @@ fn change_row(edit row: List<Tree>, at: Int, change: Change) {
   if row.any(tree => tree.girth > 9) { fail Refusal.too_many_shares }
 }
 
-fn copy_of(tree: Tree) -> Tree { Tree { ..tree, from: none, inside: tree.inside.map(copy_of) } }
+fn copy_of(tree: Tree) -> Tree {
+  Tree { ..tree, from: none, inside: tree.inside.map(copy_of) }
+}
 
 fn shares(row: [Tree]) -> Int { row.sum(tree => tree.girth) }
 
