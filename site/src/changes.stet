@@ -2,6 +2,7 @@
 import ./backwards { turn_backwards }
 import ./doll { Count, Doll, Girth, Paint, Refusal }
 import ./draft { Draft }
+import ./mirrored { is_turned }
 import ./piece { Piece, Place }
 import ./rearranging { Rearrangement, is_rearranged, rearrange }
 import ./regrouped { have_same_hits }
@@ -31,6 +32,7 @@ pub fn apply(piece: Piece, place: Place, change: Change) -> Piece {
   }
 
   claim if succeeds and change is :rearrange(how) { is_rearranged(piece, result, place, how) }
+  claim if succeeds and change is :backwards { is_turned(piece, result, place) }
 
   // Grouping and ungrouping never add, lose or move a hit, by however little, in any family.
   claim if succeeds and change is :rearrange(:group(_) | :ungroup) { have_same_hits(piece, result) }

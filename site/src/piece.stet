@@ -62,10 +62,20 @@ pub fn paints_in_use(families: [Doll], insides: Map<Paint, Insides>) -> Map<Pain
     every doll in families { is_described(doll, result) }
   }
 
+  claim if succeeds {
+    every _, dolls in result {
+      every doll in dolls { is_described(doll, result) }
+    }
+  }
+
   var used = Map<Paint, Insides>(), waiting: List<Doll> = copy families
   while waiting.pop() is some(doll) {
     invariant every outermost in families {
       is_described(outermost, used) or waiting.has(outermost)
+    }
+
+    invariant every _, dolls in used {
+      every inner in dolls { is_described(inner, used) or waiting.has(inner) }
     }
 
     if doll.paint is some(paint) and not used.has(paint) {
