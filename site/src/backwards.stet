@@ -2,9 +2,10 @@
 import ./doll { Doll, Insides, Paint }
 import ./draft { Draft }
 import ./mirrored {
-  are_kept, are_reversed, families_turn, is_renamed, is_reverse, is_turned, slot_of,
+  are_copied_as_needed, are_turned_apart, are_worn_around, families_turn, has_reverses, her_slot,
+  is_reverse, is_symmetric, is_turned, slot_of, turning_keeps_the_rest,
 }
-import ./paintbox { Paintbox, is_described, level_of }
+import ./paintbox { Paintbox, is_described }
 import ./piece { Piece, Place, paints_in_use }
 
 // Dolls read alike only if they're painted alike, even where two paints have the same insides.
@@ -19,15 +20,6 @@ pub fn reads_both_ways(box: Paintbox, doll: Doll) -> Bool {
   true
 }
 
-spec fn is_symmetric(box: Paintbox, paint: Paint?) -> Bool {
-  decreases level_of(box, Doll { paint })
-
-  dolls = box.inside(Doll { paint })
-  every i, inner in dolls {
-    inner == dolls[dolls.size - 1 - i] and is_symmetric(box, inner.paint)
-  }
-}
-
 pub fn turn_backwards(piece: Piece, place: Place) -> Piece {
   claim if succeeds {
     result.bar_ms == piece.bar_ms and is_turned(piece, result, place)
@@ -35,32 +27,33 @@ pub fn turn_backwards(piece: Piece, place: Place) -> Piece {
 
   her = piece.doll_at(place) else panic("a change is made to a doll of the piece")
 
-  // With her and her echoes closed, the paints that are left are those that are worn elsewhere.
-  var closed = Draft { families: piece.families, insides: piece.box.insides }
-  closed.put(piece, place, Doll {})
-  elsewhere = paints_in_use(closed.families, closed.insides)
-
+  elsewhere = paints_elsewhere(piece, place)
   turned = turned_paints(piece, her, elsewhere)
   var draft = Draft { families: piece.families, insides: with_reverses(piece.box, turned) }
   spec reversed = draft.insides
-  prove every paint, _ in elsewhere {
-    piece.box.insides.get(paint) is some(held) and reversed.get(paint) == held
-  }
-
-  draft.put(piece, place, repainted(her, turned))
+  image = repainted(her, turned)
+  draft.put(piece, place, image)
   spec slot = slot_of(piece, place)
-  prove if slot.paint is some(paint) and elsewhere.has(paint) and turned.get(paint) == paint {
-    repainted(her, turned) == her
-  }
-
-  prove if not (slot.paint is some(paint) and not elsewhere.has(paint)) {
-    are_reversed(piece.box.insides, draft.insides, turned)
-  }
-
-  prove are_kept(piece.box.insides, draft.insides, elsewhere, slot, turned)
+  spec written = draft.insides
+  proof her_slot(piece, place, her)
+  proof turning_keeps_the_rest(piece.box, reversed, written, elsewhere, slot, turned, her, image)
   changed = Piece(draft.families, draft.insides, piece.bar_ms)
-  proof families_turn(piece, changed, place, elsewhere, turned)
+  proof families_turn(piece, changed, place, written, elsewhere, turned)
   changed
+}
+
+// These are the paints that would be left if she and her echoes were closed.
+fn paints_elsewhere(piece: Piece, place: Place) -> Map<Paint, Insides> {
+  claim if succeeds { are_worn_around(piece.box, slot_of(piece, place), result) }
+  claim if succeeds {
+    every family, doll in piece.families {
+      place == Place { family, repeat: place.repeat } or is_described(doll, result)
+    }
+  }
+
+  var closed = Draft { families: piece.families, insides: piece.box.insides }
+  closed.put(piece, place, Doll {})
+  paints_in_use(closed.families, closed.insides)
 }
 
 // Gives each of her paints one to be reversed in, which is itself unless that would show elsewhere.
@@ -70,11 +63,7 @@ fn turned_paints(piece: Piece, her: Doll, elsewhere: Map<Paint, Insides>) -> Map
   }
 
   claim if succeeds { are_turned_apart(piece.box, result) }
-  claim if succeeds {
-    every paint, new in result {
-      (new == paint) == (not elsewhere.has(paint) or is_symmetric(piece.box, paint))
-    }
-  }
+  claim if succeeds { are_copied_as_needed(piece.box, result, elsewhere) }
 
   var draft = Draft { families: piece.families, insides: piece.box.insides }
   var turned = Map<Paint, Paint>()
@@ -98,30 +87,21 @@ fn turned_paints(piece: Piece, her: Doll, elsewhere: Map<Paint, Insides>) -> Map
   turned
 }
 
-// Each paint is turned into itself or into a fresh one of its own, and so is each paint inside it.
-spec fn are_turned_apart(box: Paintbox, turned: Map<Paint, Paint>) -> Bool {
-  every paint, new in turned {
-    box.insides.get(paint) is some(dolls)
-      and (new == paint or not box.insides.has(new))
-      and (every other, other_new in turned { other == paint or other_new != new })
-      and every doll in dolls {
-        if doll.paint is some(inner) { turned.has(inner) }
-      }
-  }
-}
-
 fn with_reverses(box: Paintbox, turned: Map<Paint, Paint>) -> Map<Paint, Insides> {
   proved require are_turned_apart(box, turned)
-  claim every paint, new in turned {
-    result.get(new) is some(holds) and is_reverse(box.insides[paint], holds, turned)
-  }
-
-  claim every paint, dolls in box.insides {
-    turned.get(paint) == paint or result.get(paint) == dolls
-  }
+  claim has_reverses(box, result, turned)
 
   var insides = copy box.insides
   for paint, new in turned {
+    invariant every done, given in turned {
+      _rest.has(done)
+        or insides.get(given) is some(holds) and is_reverse(box.insides[done], holds, turned)
+    }
+
+    invariant every worn, dolls in box.insides {
+      turned.get(worn) == worn or insides.get(worn) == dolls
+    }
+
     insides[new] = box.insides[paint].reversed().map(doll => repainted(doll, turned))
   }
 

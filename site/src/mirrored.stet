@@ -48,7 +48,64 @@ spec fn is_turned_within(was: Paintbox, now: Paintbox, doll: Doll, slot: Slot) -
   }
 }
 
-pub spec fn is_renamed(doll: Doll, image: Doll, turned: Map<Paint, Paint>) -> Bool {
+// A paint's dolls read the same both ways, at every depth.
+pub spec fn is_symmetric(box: Paintbox, paint: Paint?) -> Bool {
+  decreases level_of(box, Doll { paint })
+
+  dolls = box.inside(Doll { paint })
+  every i, inner in dolls {
+    inner == dolls[dolls.size - 1 - i] and is_symmetric(box, inner.paint)
+  }
+}
+
+// Each paint is turned into itself or into a fresh one of its own, and so is each paint inside it.
+pub spec fn are_turned_apart(box: Paintbox, turned: Map<Paint, Paint>) -> Bool {
+  every paint, new in turned {
+    box.insides.get(paint) is some(dolls)
+      and (new == paint or not box.insides.has(new))
+      and (every other, other_new in turned { other == paint or other_new != new })
+      and every doll in dolls {
+        if doll.paint is some(inner) { turned.has(inner) }
+      }
+  }
+}
+
+// A paint gives way to a copy just when it's worn elsewhere and doesn't read the same both ways.
+pub spec fn are_copied_as_needed(
+  box: Paintbox,
+  turned: Map<Paint, Paint>,
+  elsewhere: Map<Paint, Insides>,
+) -> Bool {
+  every paint, new in turned {
+    (new == paint) == (not elsewhere.has(paint) or is_symmetric(box, paint))
+  }
+}
+
+// Every doll in these paints wears one of them too, unless she's in the slot.
+pub spec fn are_worn_around(box: Paintbox, slot: Slot, elsewhere: Map<Paint, Insides>) -> Bool {
+  every paint, _ in elsewhere {
+    box.insides.get(paint) is some(held) and every i, doll in held {
+      (slot.paint == paint and slot.position == i) or is_described(doll, elsewhere)
+    }
+  }
+}
+
+pub spec fn has_reverses(
+  box: Paintbox,
+  insides: Map<Paint, Insides>,
+  turned: Map<Paint, Paint>,
+) -> Bool {
+  (every paint, new in turned {
+    box.insides.get(paint) is some(held)
+      and insides.get(new) is some(holds)
+      and is_reverse(held, holds, turned)
+  })
+    and every paint, dolls in box.insides {
+      turned.get(paint) == paint or insides.get(paint) == dolls
+    }
+}
+
+spec fn is_renamed(doll: Doll, image: Doll, turned: Map<Paint, Paint>) -> Bool {
   image == Doll { ..doll, paint: image.paint }
     and if doll.paint is some(paint) {
       image.paint is some(new) and turned.get(paint) == new
@@ -63,7 +120,7 @@ pub spec fn is_reverse(held: [Doll], holds: [Doll], turned: Map<Paint, Paint>) -
 }
 
 // The paint that each is turned into holds its dolls in reverse, with their paints turned too.
-pub spec fn are_reversed(
+spec fn are_reversed(
   was: Map<Paint, Insides>,
   now: Map<Paint, Insides>,
   turned: Map<Paint, Paint>,
@@ -75,7 +132,7 @@ pub spec fn are_reversed(
 }
 
 // The paints that are worn elsewhere hold what they did, apart from her, and wear no others.
-pub spec fn are_kept(
+spec fn are_kept(
   was: Map<Paint, Insides>,
   now: Map<Paint, Insides>,
   elsewhere: Map<Paint, Insides>,
@@ -96,7 +153,94 @@ pub spec fn are_kept(
   }
 }
 
-pub proof fn renaming_mirrors(
+spec fn stands_in(box: Paintbox, slot: Slot, her: Doll) -> Bool {
+  paint = slot.paint else return true
+  box.insides.get(paint) is some(row) and slot.position is some(at) and row.get(at) == her
+}
+
+pub proof fn her_slot(piece: Piece, place: Place, her: Doll) {
+  require piece.doll_at(place) == her
+  claim stands_in(piece.box, slot_of(piece, place), her)
+
+  if place.parent() is some(parent) and piece.doll_at(parent) is some(outer) {
+    prove parent.path == place.path[..place.path.size - 1]
+    prove piece.box.inside(outer).get(place.path[place.path.size - 1]) == her
+  }
+}
+
+// Reversing a paint where it's worn elsewhere changes nothing, since it reads the same both ways.
+proof fn symmetry_is_kept(
+  box: Paintbox,
+  paint: Paint,
+  holds: [Doll],
+  elsewhere: Map<Paint, Insides>,
+  turned: Map<Paint, Paint>,
+) {
+  spec held = box.inside(Doll { paint })
+
+  require are_copied_as_needed(box, turned, elsewhere),
+    is_symmetric(box, paint),
+    is_reverse(held, holds, turned)
+
+  claim holds == held and every doll in held { is_renamed(doll, doll, turned) }
+
+  prove every i, doll in held { holds[i] == doll and is_renamed(doll, doll, turned) } by {
+    prove doll == held[held.size - 1 - i] and is_symmetric(box, doll.paint)
+    prove is_renamed(held[held.size - 1 - i], holds[i], turned)
+  }
+}
+
+// `written` is `reversed` with her image put in her slot.
+pub proof fn turning_keeps_the_rest(
+  box: Paintbox,
+  reversed: Map<Paint, Insides>,
+  written: Map<Paint, Insides>,
+  elsewhere: Map<Paint, Insides>,
+  slot: Slot,
+  turned: Map<Paint, Paint>,
+  her: Doll,
+  image: Doll,
+) {
+  require are_turned_apart(box, turned), are_copied_as_needed(box, turned, elsewhere)
+  require are_worn_around(box, slot, elsewhere), has_reverses(box, reversed, turned)
+  require stands_in(box, slot, her), is_renamed(her, image, turned)
+  require every paint: Paint {
+    slot.paint == paint or written.get(paint) == reversed.get(paint)
+  }
+
+  require if slot.paint is some(paint) and slot.position is some(at) {
+    reversed.get(paint) is some(row)
+      and written.get(paint) is some(new_row)
+      and 0 <= at < row.size
+      and new_row == row.with_item_at(at, image)
+  }
+
+  claim are_kept(box.insides, written, elsewhere, slot, turned)
+  claim if slot.paint is none { are_reversed(box.insides, written, turned) }
+
+  prove every paint, _ in elsewhere {
+    box.insides.has(paint) and reversed.get(paint) == box.insides.get(paint)
+  } by {
+    if turned.get(paint) == paint {
+      symmetry_is_kept(box, paint, reversed[paint], elsewhere, turned)
+    }
+  }
+
+  prove are_reversed(box.insides, reversed, turned)
+
+  if slot.paint is some(paint) and elsewhere.has(paint) {
+    if turned.get(paint) == paint {
+      symmetry_is_kept(box, paint, reversed[paint], elsewhere, turned)
+      prove image == her
+      prove written[paint] == reversed[paint]
+    }
+
+    prove every _, new in turned { written.get(new) == reversed.get(new) }
+    prove are_reversed(box.insides, written, turned)
+  }
+}
+
+proof fn renaming_mirrors(
   was: Paintbox,
   doll: Doll,
   now: Paintbox,
@@ -115,7 +259,7 @@ pub proof fn renaming_mirrors(
   }
 }
 
-pub proof fn only_she_turns(
+proof fn only_she_turns(
   was: Paintbox,
   now: Paintbox,
   doll: Doll,
@@ -149,15 +293,17 @@ pub proof fn families_turn(
   was: Piece,
   now: Piece,
   place: Place,
+  written: Map<Paint, Insides>,
   elsewhere: Map<Paint, Insides>,
   turned: Map<Paint, Paint>,
 ) {
-  require are_kept(was.box.insides, now.box.insides, elsewhere, slot_of(was, place), turned)
+  require every paint, dolls in now.box.insides { written.get(paint) == dolls }
+  require are_kept(was.box.insides, written, elsewhere, slot_of(was, place), turned)
   require now.families.size == was.families.size
   require every family, doll in was.families {
     if place == Place { family, repeat: place.repeat } {
       is_renamed(doll, now.families[family], turned)
-        and are_reversed(was.box.insides, now.box.insides, turned)
+        and are_reversed(was.box.insides, written, turned)
     } else {
       doll == now.families[family] and is_described(doll, elsewhere)
     }
@@ -165,6 +311,11 @@ pub proof fn families_turn(
 
   claim is_turned(was, now, place)
 
+  prove if are_reversed(was.box.insides, written, turned) {
+    are_reversed(was.box.insides, now.box.insides, turned)
+  }
+
+  prove are_kept(was.box.insides, now.box.insides, elsewhere, slot_of(was, place), turned)
   prove every family, doll in was.families {
     if place == Place { family, repeat: place.repeat } {
       is_mirror(was.box, doll, now.box, now.families[family])

@@ -137,6 +137,7 @@ pub fn Piece.repeats(self, family: Int) -> Int {
 }
 
 pub fn Piece.doll_at(self, place: Place) -> Doll? {
+  claim if result is not none { 0 <= place.family < @families.size }
   claim if result is not none {
     result == doll_along(@box, @families[place.family], place.path)
   }
