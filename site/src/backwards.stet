@@ -2,8 +2,8 @@
 import ./doll { Doll, Insides, Paint }
 import ./draft { Draft }
 import ./mirrored {
-  are_copied_as_needed, are_turned_apart, are_worn_around, families_turn, has_reverses, her_slot,
-  is_reverse, is_symmetric, is_turned, slot_of, turning_keeps_the_rest,
+  are_copied_as_needed, are_turned_apart, are_worn_around, families_turn, has_reverses, is_reverse,
+  is_symmetric, is_turned, slot_of, turning_keeps_the_rest,
 }
 import ./paintbox { Paintbox, is_described }
 import ./piece { Piece, Place, paints_in_use }
@@ -35,7 +35,6 @@ pub fn turn_backwards(piece: Piece, place: Place) -> Piece {
   draft.put(piece, place, image)
   spec slot = slot_of(piece, place)
   spec written = draft.insides
-  proof her_slot(piece, place, her)
   proof turning_keeps_the_rest(piece.box, reversed, written, elsewhere, slot, turned, her, image)
   changed = Piece(draft.families, draft.insides, piece.bar_ms)
   proof families_turn(piece, changed, place, written, elsewhere, turned)

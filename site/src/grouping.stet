@@ -1,6 +1,6 @@
 // Puts some sisters into one doll, or takes them out of one, with every time kept exact.
 import ./doll { Count, Doll, Girth, Paint, Refusal }
-import ./regrouped { cancels, is_spread }
+import ./regrouped { is_spread }
 import ./rhythm { girth_of }
 
 // The row, with `count` dolls from `at` giving way to one of this paint, and then her insides.
@@ -15,6 +15,8 @@ pub fn grouped(row: [Doll], at: Int, count: Count, paint: Paint) -> (List<Doll>,
   shares = girths(before) + [girths(members).sum()] + girths(after)
   outside = with_shares(before + [Doll { paint }] + after, shares)
   inside = with_shares(members, girths(members))
+
+  // A member's part of the group, of the group's part of the row, is the part that she had.
   prove shares.sum() == girth_of(row)
   prove outside[at].girth * girth_of(row) == girth_of(members) * girth_of(outside)
   prove every i, inner in inside {
@@ -40,6 +42,8 @@ pub fn ungrouped(row: [Doll], at: Int, inside: [Doll]) -> List<Doll> {
   shares =
     girths(before, times: cuts) + girths(inside, times: her.girth) + girths(after, times: cuts)
   flat = with_shares(before + freed + after, shares)
+
+  // Those before her, those after her and those inside her each keep their part of the row.
   prove cuts == girth_of(inside) and cuts > 0
   prove girth_of(row) == girth_of(before) + her.girth + girth_of(after)
   prove shares.sum() == cuts * girth_of(row)
@@ -47,14 +51,12 @@ pub fn ungrouped(row: [Doll], at: Int, inside: [Doll]) -> List<Doll> {
     row[i].girth * girth_of(flat) == flat[i].girth * girth_of(row)
   } by {
     prove shares[i] == cuts * row[i].girth
-    cancels(row[i].girth * girth_of(flat), flat[i].girth * girth_of(row), cuts)
   }
 
   prove every i in at + 1..row.size {
     row[i].girth * girth_of(flat) == flat[i + inside.size - 1].girth * girth_of(row)
   } by {
     prove shares[i + inside.size - 1] == cuts * row[i].girth
-    cancels(row[i].girth * girth_of(flat), flat[i + inside.size - 1].girth * girth_of(row), cuts)
   }
 
   prove every i, inner in inside {
@@ -98,9 +100,6 @@ fn with_shares(dolls: [Doll], shares: [Int]) -> List<Doll> {
   for position, doll in dolls {
     invariant girth_of(fitted) * common == shares[..position].sum()
     invariant fitted.size == position
-    invariant every i, done in fitted {
-      done == Doll { ..dolls[i], girth: done.girth } and done.girth * common == shares[i]
-    }
 
     girth = Girth.of(shares[position] / common) else fail Refusal.too_many_shares
     fitted.push(Doll { ..doll, girth })

@@ -158,16 +158,6 @@ spec fn stands_in(box: Paintbox, slot: Slot, her: Doll) -> Bool {
   box.insides.get(paint) is some(row) and slot.position is some(at) and row.get(at) == her
 }
 
-pub proof fn her_slot(piece: Piece, place: Place, her: Doll) {
-  require piece.doll_at(place) == her
-  claim stands_in(piece.box, slot_of(piece, place), her)
-
-  if place.parent() is some(parent) and piece.doll_at(parent) is some(outer) {
-    prove parent.path == place.path[..place.path.size - 1]
-    prove piece.box.inside(outer).get(place.path[place.path.size - 1]) == her
-  }
-}
-
 // Reversing a paint where it's worn elsewhere changes nothing, since it reads the same both ways.
 proof fn symmetry_is_kept(
   box: Paintbox,
@@ -183,11 +173,6 @@ proof fn symmetry_is_kept(
     is_reverse(held, holds, turned)
 
   claim holds == held and every doll in held { is_renamed(doll, doll, turned) }
-
-  prove every i, doll in held { holds[i] == doll and is_renamed(doll, doll, turned) } by {
-    prove doll == held[held.size - 1 - i] and is_symmetric(box, doll.paint)
-    prove is_renamed(held[held.size - 1 - i], holds[i], turned)
-  }
 }
 
 // `written` is `reversed` with her image put in her slot.
@@ -225,19 +210,6 @@ pub proof fn turning_keeps_the_rest(
       symmetry_is_kept(box, paint, reversed[paint], elsewhere, turned)
     }
   }
-
-  prove are_reversed(box.insides, reversed, turned)
-
-  if slot.paint is some(paint) and elsewhere.has(paint) {
-    if turned.get(paint) == paint {
-      symmetry_is_kept(box, paint, reversed[paint], elsewhere, turned)
-      prove image == her
-      prove written[paint] == reversed[paint]
-    }
-
-    prove every _, new in turned { written.get(new) == reversed.get(new) }
-    prove are_reversed(box.insides, written, turned)
-  }
 }
 
 proof fn renaming_mirrors(
@@ -253,7 +225,6 @@ proof fn renaming_mirrors(
   decreases level_of(was, doll)
 
   (held, holds) = (was.inside(doll), now.inside(image))
-  prove is_reverse(held, holds, turned)
   prove every i, inner in held { is_mirror(was, inner, now, holds[held.size - 1 - i]) } by {
     renaming_mirrors(was, inner, now, holds[held.size - 1 - i], turned)
   }
@@ -273,7 +244,6 @@ proof fn only_she_turns(
   decreases level_of(was, doll)
 
   (held, holds) = (was.inside(doll), now.inside(doll))
-  prove holds.size == held.size
   prove every i, inner in held {
     if slot.paint == doll.paint and slot.position == i { is_mirror(was, inner, now, holds[i]) }
   } by {
@@ -311,11 +281,6 @@ pub proof fn families_turn(
 
   claim is_turned(was, now, place)
 
-  prove if are_reversed(was.box.insides, written, turned) {
-    are_reversed(was.box.insides, now.box.insides, turned)
-  }
-
-  prove are_kept(was.box.insides, now.box.insides, elsewhere, slot_of(was, place), turned)
   prove every family, doll in was.families {
     if place == Place { family, repeat: place.repeat } {
       is_mirror(was.box, doll, now.box, now.families[family])

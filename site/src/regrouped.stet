@@ -95,12 +95,6 @@ proof fn families_agree(nested: Piece, flat: Piece, paint: Paint, at: Int, bars:
       count - 1,
       bars / doll.girth,
     )
-    joined(
-      range_list(0, count - 1).flat_map(family => beats_of_family(nested, family, bars)),
-      range_list(0, count - 1).flat_map(family => beats_of_family(flat, family, bars)),
-      beats_of_family(nested, count - 1, bars),
-      beats_of_family(flat, count - 1, bars),
-    )
   }
 }
 
@@ -122,12 +116,6 @@ proof fn rounds_agree(boxes: Regrouping, doll: Doll, family: Int, count: Int) {
     rounds_agree(boxes, doll, family, count - 1)
     time = round_of(family, count - 1, doll.girth)
     dolls_agree(boxes, Pair { nested: doll, nested_time: time, flat: doll, flat_time: time })
-    joined(
-      rounds(boxes.nested, doll, family, count - 1),
-      rounds(boxes.flat, doll, family, count - 1),
-      beats_of_doll(boxes.nested, doll, time),
-      beats_of_doll(boxes.flat, doll, time),
-    )
   }
 }
 
@@ -310,18 +298,6 @@ proof fn group_ends(row: [Doll], at: Int, inside: [Doll], flat_row: [Doll]) {
     == girth_of(flat_row[..at + inside.size]) * girth_of(row)
 
   prove girth_of(inside[..inside.size]) == girth_of(inside) and girth_of(inside) > 0
-  prove girth_of(row[..at + 1]) == girth_of(row[..at]) + row[at].girth
-
-  cancels(
-    girth_of(row[..at + 1]) * girth_of(flat_row),
-    girth_of(flat_row[..at + inside.size]) * girth_of(row),
-    girth_of(inside),
-  )
-}
-
-pub proof fn cancels(a: Int, b: Int, factor: Int) {
-  require factor > 0, a * factor == b * factor
-  claim a == b
 }
 
 // The same fraction of the way through the same time is the same moment.
