@@ -62,8 +62,8 @@ drops the knocks that were due after that. Only changing the piece did so on tha
 
 | Dolls | The slowest change that was measured | What's dropped |
 |-|-|-|
-| up to 100 | 130 ms | nothing |
-| 170 to 800 | 190 to 270 ms | now and then, up to 20 ms of knocks |
+| up to 100 | 140 ms | nothing |
+| 170 to 800 | 180 to 270 ms | now and then, up to 20 ms of knocks |
 | 1,200 to 1,500 | 220 to 340 ms | often, up to 90 ms of knocks |
 
 ### Rearranging

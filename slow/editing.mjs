@@ -12,6 +12,13 @@ const lookaheadMs = 250;
 const mostSafeDolls = 100;
 const edits = ["Silent", "Remove Oak", "Open into 2", "Bare wood", "Fresh paint"];
 
+// These are pressed one after another. Fattening makes sisters differ, so that moving them shows.
+const rearranging = [
+  "Oak 1.1", "Take out", "Twin", "Fatter", "Later", "Earlier", "Start here", "Group 2", "Backwards",
+  "Undo", "Redo", "Ungroup", "Oak", "Backwards", "Undo", "Redo",
+];
+const presses = ["Play", ...edits.flatMap((edit) => [edit, "Undo", "Redo", "Undo"]), ...rearranging];
+
 // Each is a buzz throughout, so that the speaker is sent something whenever the player has a turn.
 const pieces = [
   "500_AAA_A.BBBB_B.ooooooo",
@@ -23,10 +30,12 @@ const pieces = [
 ];
 
 // Runs in the page.
-async function measure(edits) {
+async function measure(presses) {
   const sleep = (ms) => new Promise((resolve) => setTimeout(resolve, ms));
   const find = (label) =>
-    [...document.querySelectorAll("button")].find((b) => (b.ariaLabel ?? b.textContent) === label);
+    [...document.querySelectorAll("button, .doll")].find(
+      (b) => (b.ariaLabel ?? b.textContent) === label,
+    );
   const sentAt = [];
   const start = AudioBufferSourceNode.prototype.start;
   AudioBufferSourceNode.prototype.start = function (...options) {
@@ -36,19 +45,20 @@ async function measure(edits) {
 
   while (!find("Play")) await sleep(20);
   await sleep(1500);
-  for (const label of ["Play", ...edits.flatMap((edit) => [edit, "Undo", "Redo", "Undo"])]) {
-    find(label).click();
+  const dolls = document.querySelectorAll(".doll").length;
+  for (const label of presses) {
+    find(label).dispatchEvent(new MouseEvent("click", { bubbles: true }));
     await sleep(700);
   }
 
   const waits = sentAt.slice(1).map((time, i) => time - sentAt[i]);
-  return { dolls: document.querySelectorAll(".doll").length, longest: Math.max(...waits) };
+  return { dolls, longest: Math.max(...waits) };
 }
 
 await withTab(process.argv[2], "", async (tab) => {
   for (const piece of pieces) {
     await tab.visit(`/?piece=${piece}`);
-    const { dolls, longest } = await tab.run(`(${measure})(${JSON.stringify(edits)})`);
+    const { dolls, longest } = await tab.run(`(${measure})(${JSON.stringify(presses)})`);
     console.log(`With ${dolls} dolls, the speaker waited for up to ${longest.toFixed(0)} ms.`);
     assert(dolls > mostSafeDolls || longest < lookaheadMs, "That drops knocks.");
   }
