@@ -92,7 +92,7 @@ offered for an outermost doll. A button with nothing to act on is disabled, and 
 nothing. A change that would break a limit is refused whole, with the reason, and a row always has
 two to seven dolls.
 
-The ticket left these open:
+These were left open, and are settled this way:
 
 - A change that leaves the piece as it was adds no step to Undo. That's so when she swaps with a
   sister who's just like her, and when Backwards is pressed on a doll who reads the same both ways.
@@ -107,8 +107,8 @@ timeline.stet).
 
 **No doll can contain itself.** It's proved that opening a doll, to any depth, never leads to
 another of the same paint, and that dolls nest at most eight deep. That rests on the paintbox's
-type, so it covers pieces from links and from storage too (paintbox.stet). That harmless paints
-aren't refused is only tested.
+type, so it covers rearranged pieces, and those from links and from storage too (paintbox.stet).
+That harmless paints aren't refused is only tested.
 
 **The hits are those that the dolls describe.** rhythm.stet says plainly what a piece should play:
 each family repeats to fill the loop, each bare doll knocks as her time begins, and nothing is
@@ -135,9 +135,21 @@ right piece that goes, and that nothing else loses one, are only tested.
 **A change leaves the rest alone.** It's proved that a change which isn't refused alters only what
 was asked, so a repainted doll keeps her girth and her silence, and an enclosed one keeps her
 silence and her speed. The tempo, the other families and the other dolls in each paint that remains
-are as they were (changes.stet). A paint remains for as long as any doll wears it, and a new tempo
-changes no doll (paintbox.stet, piece.stet). That doesn't say that unworn paints are freed, which
-changes are refused, or that a button asks for the right one. Those are only tested.
+are as they were (changes.stet). Moving, twinning, taking out, grouping and ungrouping change one
+row as asked, and no other paint that remains (rearranging.stet). Backwards has its own rule, below.
+A paint remains for as long as any doll wears it, and a new tempo changes no doll (paintbox.stet,
+piece.stet). That doesn't say that unworn paints are freed, which changes are offered or refused, or
+that a button asks for the right one. Those are only tested, and so is finding her row.
+
+**Grouping and ungrouping never add, lose or move a hit.** It's proved that if one isn't refused,
+each family has the same hits afterward, one for one, with exactly the same starts and lengths
+(grouping.stet, regrouped.stet). That the girths are the smallest that would do is only tested.
+
+**Backwards changes no hit outside her and her echoes, and twice gives back the same hits.** It's
+proved that if it isn't refused, she and each echo become their mirror images at every depth, girths
+and silences included, and every doll outside them is just as she was (backwards.stet,
+mirrored.stet). That's a proof about the dolls. The two rules about hits are tested on generated
+pieces, and so is which of her dolls end up in which paints.
 
 **The limits keep the fractions from overflowing.** It's proved that working out a score never
 overflows or panics, for any piece, apart from running out of stack or memory. Nor does comparing
@@ -151,6 +163,8 @@ about changes are about calls that return.
 - **Against a plain model** (model.tests), on generated pieces: the loop's length, the warnings and
   near misses, where each bead and thread is drawn, and when each knock is sent to the speaker.
   On those pieces, each hit that has no warning is also loud enough to hear.
+- **Against a plain model of rearranging** (tree_model.tests, following.tests), on generated pieces:
+  the dolls that come out, their paints, what's refused, and where each doll goes.
 - **By listening.** test/listen.mjs plays the built page in Chromium, with its sound rendered to
   memory. It measures each knock's time, pitch, side and accent, and checks that Stop is followed by
   silence and that three families together don't clip. test/dense.mjs compares the densest pieces'
@@ -161,7 +175,8 @@ about changes are about calls that return.
   and tabs that save at the same moment. test/crash.mjs kills the browser three seconds after a
   change.
 - **Mostly by examples:** the limit of 1,500 dolls, Undo, saving and links, the keys, dragging, the
-  close look, a busy page, the bars' numbers, the shelves' names, and drawing the dolls.
+  close look, which doll is chosen next, a busy page, the bars' numbers, the shelves' names, and
+  drawing the dolls.
 
 ## The code
 
@@ -169,19 +184,21 @@ The page is all in site/src, with each file's tests and styles beside it.
 
 | Part | Files |
 |-|-|
-| The rules | fraction, span, doll, paintbox, piece, changes, timeline, threads, runs, kept |
-| What the proofs go by | rhythm, bounds |
-| What's worked out from a piece | score, hearing, notation, frame, layout, walking, words, hints |
+| The rules | fraction, span, doll, paintbox, piece, draft, changes, rearranging, grouping, backwards, timeline, threads, runs, kept |
+| What the proofs go by | rhythm, bounds, regrouped, mirrored |
+| What's worked out from a piece | score, hearing, notation, frame, layout, walking, following, words, hints |
 | Sound | woodblock, transport, rolls, speaker, player |
 | State and input | studio, cupboard, dragging, keyboard, lens |
 | Views | app, toolbar, stage, doll_art, marks, ruler, findings, bench, paint_pots, guide, tidying |
 | Data | palette, examples |
 
 The page uses Stet's look, icons, dialog, menus, toasts, tooltips, shortcuts and extra/undo. It
-leaves out four parts that might seem to fit:
+leaves out five parts that might seem to fit:
 
 - extra/zoomable scales a picture both ways and pans by dragging. A close look here stretches only
   time, as far as the thinnest doll needs, and a drag fattens a doll.
 - extra/tree_view draws nested items as rows, but a doll's width has to show her time.
+- extra/sortable orders a list by dragging, but here a drag fattens a doll, and the dolls are drawn
+  to their times and not as a list.
 - extra/panes would resize the workbench, which has no use for more room.
 - extra/data_table sorts and filters columns, but the kept pieces are a list of titles in one order.
