@@ -30,6 +30,7 @@ plays and stops even when a button has the focus, so press a button with Enter.
 - **Look closer** stretches one doll's time across the stage, and follows her when she moves. It
   ends if she's gone, or if the chosen doll isn't drawn there.
 - **Rearrange** her among her sisters, who are the other dolls in her parent, as below.
+- **Copy** her, and **Paste** her in place of another doll, in this piece or another, as below.
 
 A gold thread joins hits that coincide. A blue ring is a hit with no thread that misses another
 family's by under 20 ms. Hatching warns where one family's hits are under 50 ms apart, and so are
@@ -97,6 +98,35 @@ These were left open, and are settled this way:
 - A change that leaves the piece as it was adds no step to Undo. That's so when she swaps with a
   sister who's just like her, and when Backwards is pressed on a doll who reads the same both ways.
 - Undo and Redo move dolls too, so the choice and a close look follow their dolls through them.
+
+### Copying and pasting
+
+**Copy** (C) remembers the chosen doll as she is now: her girth, her silence and all that's inside
+her. It changes nothing, and says who was copied. The copy lasts until you copy another or leave the
+page, through any changes, Undo, and switches to other pieces.
+
+**Paste** (V) puts the copy in place of the chosen doll, and chooses it. It's disabled until
+something is copied. Neither touches the computer's clipboard.
+
+- She brings her girth, unless just one of the two dolls is outermost. Bars aren't shares, so then
+  the girth that was there stays.
+- She keeps each paint that the piece still has with the same insides, at every depth, so edits echo
+  between her and the original. Each other paint gives way to one fresh paint. The copy wears those
+  from then on, so pasting twice makes two dolls alike.
+- A paste echoes wherever her parent's paint is worn, and in every round. A close look behaves as it
+  does when she's repainted.
+- It's one step to undo, or none if it changes nothing. One that would break a limit is refused
+  whole, with the reason, and leaves the copy as it was too.
+
+These were left open, and are settled this way:
+
+- A doll can't be pasted inside a paint that she keeps, since it would contain itself. So pasting
+  her inside her own unchanged original is refused, as painting is. To nest a figure in itself, copy
+  her, give the original *Fresh paint*, and then paste. That works if no other doll wears her paint.
+- Insides are the same only if their paints are too, as for Backwards.
+- A fresh paint is one that the piece doesn't have. If those run out, it's one that only the
+  replaced doll wore, so a paste is refused for paint only if the result would need more than 24.
+- Undo takes back a paste, but not the copy's change of paints.
 
 ## The rules, and what's proved
 
