@@ -1,11 +1,11 @@
 // Reverses all that's inside a doll, and leaves alone the dolls elsewhere that share her paints.
 import ./doll { Doll, Insides, Paint }
-import ./draft { Draft }
+import ./draft { Draft, paints_elsewhere, repainted }
 import ./mirrored {
-  are_copied_as_needed, are_turned_apart, are_worn_around, families_turn, has_reverses, is_reverse,
-  is_symmetric, is_turned, slot_of, turning_keeps_the_rest,
+  are_copied_as_needed, are_turned_apart, families_turn, has_reverses, is_reverse, is_symmetric,
+  is_turned, slot_of, turning_keeps_the_rest,
 }
-import ./paintbox { Paintbox, is_described }
+import ./paintbox { Paintbox }
 import ./piece { Piece, Place, paints_in_use }
 
 // Dolls read alike only if they're painted alike, even where two paints have the same insides.
@@ -39,20 +39,6 @@ pub fn turn_backwards(piece: Piece, place: Place) -> Piece {
   changed = Piece(draft.families, draft.insides, piece.bar_ms)
   proof families_turn(piece, changed, place, written, elsewhere, turned)
   changed
-}
-
-// These are the paints that would be left if she and her echoes were closed.
-fn paints_elsewhere(piece: Piece, place: Place) -> Map<Paint, Insides> {
-  claim if succeeds { are_worn_around(piece.box, slot_of(piece, place), result) }
-  claim if succeeds {
-    every family, doll in piece.families {
-      place == Place { family, repeat: place.repeat } or is_described(doll, result)
-    }
-  }
-
-  var closed = Draft { families: piece.families, insides: piece.box.insides }
-  closed.put(piece, place, Doll {})
-  paints_in_use(closed.families, closed.insides)
 }
 
 // Gives each of her paints one to be reversed in, which is itself unless that would show elsewhere.
@@ -105,8 +91,4 @@ fn with_reverses(box: Paintbox, turned: Map<Paint, Paint>) -> Map<Paint, Insides
   }
 
   insides
-}
-
-fn repainted(doll: Doll, turned: Map<Paint, Paint>) -> Doll {
-  Doll { ..doll, paint: doll.paint.map(paint => turned[paint]) }
 }
