@@ -34,4 +34,5 @@ pub table Refusal | reason: Str {
   too_long        | "An outermost doll lasts nine bars at most."
   unknown_paint   | "No doll wears that paint."
   out_of_paint    | "All 24 paints are in use. Paint two dolls alike, or close one."
+  too_many_paints | "That would need more than 24 paints. Paint two dolls alike, or close one."
 }
