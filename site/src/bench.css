@@ -19,7 +19,7 @@ output { flex: 1.4; text-align: center; font-size: 0.85rem; white-space: nowrap;
 .choices > button:not(.icon) { flex: 1; min-width: 0; padding-inline: 4px; }
 .choices > button[aria-pressed="true"] { background: var(--gold); color: #2a1407; }
 .rearranging .choices { flex-wrap: wrap; }
-.rearranging .choices > button { flex: auto; }
+.rearranging .choices > :is(button, div) { flex: auto; }
 .choices > span { padding-inline: 4px 8px; font-size: 0.85rem; }
 
 .family { margin-top: auto; padding-top: 11px; border-top: 1px solid var(--border); }

@@ -77,7 +77,7 @@ view Shaping() {
 
 view Rearranging() {
   <section class="rearranging">
-    <h3>"Rearrange her"</h3>
+    <h3>"Rearrange or copy her"</h3>
     <div class="choices">
       <Rearrange how={:earlier}>"Earlier"</Rearrange>
       <Rearrange how={:later}>"Later"</Rearrange>
@@ -90,6 +90,11 @@ view Rearranging() {
       <Rearrange how={:twin}>"Twin"</Rearrange>
       <Rearrange how={:take_out}>"Take out"</Rearrange>
       <Rearrange how={:ungroup}>"Ungroup"</Rearrange>
+      // Where the row is too narrow, these two wrap together.
+      <div class="choices">
+        <button on.click={studio.copy_chosen()}>"Copy"</button>
+        <button disabled={not studio.can_paste} on.click={studio.paste()}>"Paste"</button>
+      </div>
     </div>
     <div class="choices">
       <span data-tip="Her and the sisters just after her, in a new doll">"Group"</span>

@@ -12,6 +12,8 @@ pub type Deed =
   | play
   | make(Change)
   | fatten(Int)
+  | copy_chosen
+  | paste
   | walk(Direction)
   | look_closer
   | show_all
@@ -33,6 +35,8 @@ pub const commands: List<Command<Deed>> = [
   Command { id: Deed.make(:rearrange(:group(2))), label: "Group two", keys: "g" },
   Command { id: Deed.make(:rearrange(:ungroup)), label: "Ungroup", keys: "u" },
   Command { id: Deed.make(:backwards), label: "Backwards", keys: "b" },
+  Command { id: Deed.copy_chosen, label: "Copy", keys: "c" },
+  Command { id: Deed.paste, label: "Paste", keys: "v" },
   Command { id: Deed.walk(:earlier), label: "Doll before", keys: "left" },
   Command { id: Deed.walk(:later), label: "Doll after", keys: "right" },
   Command { id: Deed.walk(:outward), label: "Out, or up a shelf", keys: "up" },
@@ -63,6 +67,8 @@ pub fn press(event: KeyEvent) {
       if change.moves_dolls() { focus_chosen() }
     }
     :fatten(amount) => studio.fatten(amount)
+    :copy_chosen => if not event.repeat { studio.copy_chosen() }
+    :paste => if not event.repeat { studio.paste() }
     :walk(direction) => {
       studio.choose(walk(studio.piece, studio.chosen, direction))
       focus_chosen()

@@ -1,4 +1,6 @@
 import test_tabs { BrowserTab, css, open_tab, role }
+import ./helpers { piece_of }
+import ./score { Score }
 
 pub fn open_piece(text: Str) -> BrowserTab { open_tab("/?piece={text}") }
 
@@ -31,3 +33,19 @@ pub fn shown_in(tab: BrowserTab) -> Text {
   link = tab.copied() else panic("nothing was copied")
   link.cut('=').1 else panic("the link has no piece")
 }
+
+pub fn chosen_in(tab: BrowserTab) -> Text { tab.texts(css("aside h2")).join("") }
+
+pub fn hits_in(tab: BrowserTab, family: Int) -> Text {
+  Score(piece_of(saved_in(tab))).tracks[family].hits.map(hit => hit.time.text()).join(" ")
+}
+
+// The threads of the saved piece, which the key under the stage has to agree with.
+pub fn threads_in(tab: BrowserTab) -> List<Text> {
+  threads = Score(piece_of(saved_in(tab))).threads
+  expect tab.texts(css("#threads"))
+    == ["{threads.size.with_noun("thread", "threads")}, where hits coincide exactly"]
+  threads.map(thread => thread.time.text())
+}
+
+pub fn in_view(tab: BrowserTab) -> Text { tab.texts(css("#in-view")).join("") }

@@ -66,6 +66,16 @@ test "a rearrangement is heard without stopping" with test_tabs, Speaker = Liste
   expect heard() == ["0.00", "1.00", "3.00"] and Speaker.switch_on.calls.size == 1
 }
 
+test "a paste is heard without stopping" with test_tabs, Speaker = Listener {} {
+  tab = open_piece("4000_A_A.Bo_B.oo")
+  tab.click("Play")
+  listen(1500ms)
+  for key in "down c right v".words() { tab.press(key) }
+  tab.hide()
+  listen(2s)
+  expect heard() == ["0.00", "1.00", "2.00", "3.00"] and Speaker.switch_on.calls.size == 1
+}
+
 test "a buzz goes round twenty times in ten seconds, with all 1,029 hits in each"
     with test_tabs, Speaker = Listener {} {
   set_time_limit(2m)

@@ -1,26 +1,16 @@
 // Rearranging dolls, at the workbench and by the keys.
 import test_tabs { BrowserTab, css, open_blank_tab }
 import ./examples { Example }
-import ./helpers { piece_of }
-import ./page_helpers { choose, open_piece, saved_in, shown_in }
+import ./page_helpers {
+  choose, chosen_in, hits_in, in_view, open_piece, saved_in, shown_in, threads_in,
+}
 import ./score { Score }
 
 with test_tabs
 
-fn chosen_in(tab: BrowserTab) -> Text { tab.texts(css("aside h2")).join("") }
-
-fn offered_in(tab: BrowserTab) -> List<Text> { tab.texts(css(".rearranging button:enabled")) }
-
-fn hits_in(tab: BrowserTab, family: Int) -> Text {
-  Score(piece_of(saved_in(tab))).tracks[family].hits.map(hit => hit.time.text()).join(" ")
-}
-
-// The threads of the saved piece, which the key under the stage has to agree with.
-fn threads_in(tab: BrowserTab) -> List<Text> {
-  threads = Score(piece_of(saved_in(tab))).threads
-  expect tab.texts(css("#threads"))
-    == ["{threads.size.with_noun("thread", "threads")}, where hits coincide exactly"]
-  threads.map(thread => thread.time.text())
+// This leaves out Copy and Paste, which are nested further in.
+fn offered_in(tab: BrowserTab) -> List<Text> {
+  tab.texts(css(".rearranging > .choices > button:enabled"))
 }
 
 test "a doll that's moved stays chosen, in the round that she was chosen in" {
@@ -189,8 +179,6 @@ test "case 7: Backwards turns her echo too, but not another doll of her paint" {
   expect saved_in(tab) == "2400_A_A.DB_B.2Co_C.3oo_D.o2E_E.o3o"
   expect hits_in(tab, 0) == "0 1/6 1/4 1/2 3/4 5/6"
 }
-
-fn in_view(tab: BrowserTab) -> Text { tab.texts(css("#in-view")).join("") }
 
 test "case 1: a close look follows its doll when she moves" {
   text = "2400_A_A.BC_B.3o3o2o_C.ooooo"

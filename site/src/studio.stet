@@ -1,4 +1,4 @@
-// The piece that's being made, its history, and the doll that's chosen.
+// The piece that's being made, its history, the doll that's chosen and the one that's copied.
 import json
 import router
 import storage
@@ -9,10 +9,12 @@ import ./cupboard
 import ./following { Move }
 import ./lens
 import ./notation
+import ./pasting { Copied, copy_of }
 import ./piece { BarMs, Piece, Place }
 import ./rearranging { choice_after }
 import ./score { Score }
 import ./timeline { timed_at }
+import ./words
 import ./doll { Girth }
 
 // A step of the history. It has a `move` if dolls were moved to make it from the one before.
@@ -34,6 +36,7 @@ pub var piece = saved_piece()
 pub var chosen = Place { family: 0 }
 var history = undo.History<Version>.new()
 var last_move: Move? = none
+var copied: Copied? = none
 
 // The piece as it was when a drag began, for as long as that lasts.
 var before_trial: Piece? = none
@@ -47,6 +50,7 @@ pub live chosen_doll = @chosen_timed.doll
 pub live echoes = @score.echoes_of(@piece, @chosen)
 pub live can_undo = @history.can_undo()
 pub live can_redo = @history.can_redo()
+pub live can_paste = @copied is not none
 live linked_text = router.query("piece")
 live linked_piece = notation.parse(@linked_text else "")
 
@@ -111,6 +115,24 @@ pub fn fatten(step: Int) {
   }
 
   make(:set_girth(girth))
+}
+
+pub fn copy_chosen() {
+  @copied = copy_of(@piece, @chosen)
+
+  // It's brief, since on a phone it may cover Paste.
+  toasts.show("Copied {words.place_name(@chosen)}.", kind: :success, duration: 2s)
+}
+
+// Puts the copy in place of the chosen doll, or says why it can't.
+pub fn paste() {
+  if edit @copied is some(her) {
+    changed = pasting.paste(@piece, @chosen, edit her) catch refusal {
+      return toasts.show(refusal.reason)
+    }
+
+    commit(changed)
+  }
 }
 
 // Goes on to a piece that isn't made from this one.
