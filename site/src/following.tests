@@ -1,23 +1,14 @@
 // Rearranging on generated pieces: against the plain model, and against the rules that must hold.
-import random
 import ./changes { apply }
 import ./helpers { random_piece }
 import ./model { PlainHit }
 import ./rearranging { choice_after, is_offered }
-import ./tree_model { all_in, echoes_of, is_within, trees_of }
+import ./tree_model { all_in, echoes_of, is_within, some_place, trees_of }
 
 const all_ways: List<Rearrangement> = [
   :earlier, :later, :start_here, :twin, :take_out, :ungroup,
   :group(2), :group(3), :group(4), :group(5), :group(6), :group(7),
 ]
-
-// Shallow dolls are as likely as deep ones, though there are far fewer.
-fn some_place(piece: Piece, seed: u32) -> Place {
-  var dice = random.new(seed)
-  places = all_in(trees_of(piece)).map(it => it.0)
-  place = places[dice.below(places.size)]
-  Place { ..place, path: place.path[..min(place.path.size, dice.below(9))] }
-}
 
 fn expect_as_modeled(piece: Piece, move: Move) {
   expected = tree_model.changed(piece, move.place, move.change) catch refusal {

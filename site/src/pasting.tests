@@ -1,5 +1,7 @@
-import ./helpers { in_every_paint, piece_of }
+import ./changes { Change }
+import ./helpers { in_every_paint, piece_of, random_piece }
 import ./notation
+import ./tree_model { Tree, all_within, broken_by, some_place, tree_at }
 
 // The pieces here are written without their tempo.
 fn copied_from(text: Str, path: [Int], family: Int = 0) -> Copied {
@@ -88,4 +90,77 @@ test "a paste that's refused leaves the copy as she was" {
   var copied = copied_from("4A_A.oo", [])
   expect paste(crowd, Place { family: 1 }, edit copied) fails Refusal.too_many_dolls
   expect copied == copied_from("4A_A.oo", [])
+}
+
+// `original` is the model's copy, which takes her new paints as `copied` does.
+fn paste_as_modeled(piece: Piece, place: Place, edit copied: Copied, edit original: Tree) -> Piece {
+  expected = tree_model.pasted(piece, place, original, copied.is_outermost)
+  changed = paste(piece, place, edit copied) catch refusal {
+    expect broken_by(expected).has(refusal)
+    return piece
+  }
+
+  expect broken_by(expected).is_empty() and changed.families.size == expected.size
+  var paints = Map<Int?, Int?>()
+  for family, outermost in expected {
+    (dolls, actual) = (all_within(outermost), all_within(tree_at(changed, Place { family })))
+    expect actual.size == dolls.size
+    for i, (at, tree) in dolls {
+      (real_at, real) = actual[i]
+      expect (real_at, real.girth, real.is_silent) == (at, tree.girth, tree.is_silent)
+      expect paints.get_or_insert(tree.paint, real.paint) == real.paint
+    }
+  }
+
+  // A paint that isn't fresh keeps its color, and no two paints have become one.
+  expect paints.all((modeled, real) => modeled == real or modeled is some(it) and it >= 24)
+  expect Set.of(paints.values()).size == paints.size
+  original = Tree { ..tree_at(changed, Place { ..place, repeat: 0 }), girth: original.girth }
+  changed
+}
+
+// `kind` picks what happens to the piece before a paste, if anything does.
+data Turn { kind: u8, change: Change, changed_at: u32, pasted_at: u32 }
+
+fn before_paste(piece: Piece, turn: Turn) -> Piece {
+  match turn.kind % 8 {
+    0 => random_piece(turn.changed_at)
+    1 => piece_of("2400_{in_every_paint()}")
+    2..=5 if turn.change is not :add_family | :remove_family => changes.apply(
+      piece,
+      some_place(piece, turn.changed_at),
+      turn.change,
+    ) catch _ {
+      piece
+    }
+    else => piece
+  }
+}
+
+test "whatever happens after a copy, each paste and refusal is as the model has it" (
+  seed: u32,
+  spot: u32,
+  turns: (Turn, Turn, Turn),
+) {
+  set_time_limit(2m)
+  var piece = random_piece(seed)
+  from = some_place(piece, spot)
+  var copied = copy_of(piece, from), original = tree_at(piece, from)
+  for turn in [turns.0, turns.1, turns.2] {
+    piece = before_paste(piece, turn)
+    piece = paste_as_modeled(piece, some_place(piece, turn.pasted_at), edit copied, edit original)
+  }
+}
+
+test "pasting a doll on herself changes nothing, and nor does a second paste in one place" (
+  seed: u32,
+  other_seed: u32,
+  spot: u32,
+) {
+  (piece, other) = (random_piece(seed), random_piece(other_seed))
+  var copied = copy_of(piece, some_place(piece, spot))
+  expect paste(piece, some_place(piece, spot), edit copied) == piece
+  place = Place { ..some_place(other, spot), repeat: 0 }
+  once = paste(other, place, edit copied) catch _ { return }
+  expect paste(once, place, edit copied) == once
 }

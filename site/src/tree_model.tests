@@ -1,5 +1,7 @@
-// A slow, plain account of rearranging, from the ticket's words. It has every doll of a piece
-// standing by herself, and changes each echo separately. It calls none of the code that it checks.
+// A slow, plain account of rearranging and pasting, from the tickets' words. It has every doll of a
+// piece standing by herself, and changes each echo separately. It calls none of the code that it
+// checks.
+import random
 import ./changes { Change }
 import ./doll { Doll, Refusal }
 import ./model
@@ -41,6 +43,14 @@ pub fn all_in(trees: [(Place, Tree)]) -> List<(Place, Tree)> {
     inner = List.filled_by(tree.inside.size, i => (place.child(i), tree.inside[i]))
     [(place, tree)] + all_in(inner)
   })
+}
+
+// Shallow dolls are as likely as deep ones, though there are far fewer.
+pub fn some_place(piece: Piece, seed: u32) -> Place {
+  var dice = random.new(seed)
+  places = all_in(trees_of(piece)).map(it => it.0)
+  place = places[dice.below(places.size)]
+  Place { ..place, path: place.path[..min(place.path.size, dice.below(9))] }
 }
 
 // Returns every doll as she is after the change, or fails with a limit that it breaks.
@@ -143,4 +153,56 @@ fn reading(tree: Tree, is_backwards: Bool = false) -> Text {
   var parts = tree.inside.map(inner => reading(inner, is_backwards: is_backwards))
   if is_backwards { parts.reverse() }
   "{tree.girth} {tree.is_silent} {tree.paint else -1} ({parts.join(", ")})"
+}
+
+// `original` is the doll as she was copied. Returns each family's outermost doll after the paste.
+pub fn pasted(piece: Piece, place: Place, original: Tree, is_outermost: Bool) -> List<Tree> {
+  var trees = trees_of(piece)
+  dolls = all_in(trees)
+  var her = in_paints_of(dolls, original)
+  if is_outermost != place.path.is_empty() { her.girth = tree_at(piece, place).girth }
+  for edit (_, tree) in trees { paste_in(edit tree, echoes_of(dolls, place), her) }
+  trees.filter(((at, _)) => at.repeat == 0).map(it => it.1)
+}
+
+pub fn tree_at(piece: Piece, place: Place) -> Tree {
+  all_in(trees_of(piece)).first_where(((at, _)) => at == place)?.1 else panic("no doll is there")
+}
+
+fn in_paints_of(dolls: [(Place, Tree)], tree: Tree) -> Tree {
+  paint = tree.paint else return tree
+  is_kept = dolls.first_where(((_, other)) => other.paint == paint) is some((_, other))
+    and other.inside.map(inner => reading(inner)) == tree.inside.map(inner => reading(inner))
+  inside = tree.inside.map(inner => in_paints_of(dolls, inner))
+  Tree { ..tree, paint: if is_kept { paint } else { fresh + paint }, inside }
+}
+
+fn paste_in(edit tree: Tree, echoes: [Place], her: Tree) {
+  if tree.from is some(place) and echoes.has(place) {
+    tree = her
+  } else {
+    for edit inner in tree.inside { paste_in(edit inner, echoes, her) }
+  }
+}
+
+// Every rule that a piece with these outermost dolls would break.
+pub fn broken_by(families: [Tree]) -> List<Refusal> {
+  var bars = 1, broken = List<Refusal>()
+  while families.any(tree => bars % tree.girth != 0) { bars += 1 }
+  dolls = families.flat_map(all_within)
+  if dolls.any(((_, tree)) => contains_itself(tree)) { broken.push(:contains_itself) }
+  if Set.of(dolls.filter_map(((_, tree)) => tree.paint)).size > 24 { broken.push(:too_many_paints) }
+  if dolls.any(((at, _)) => at.path.size > 8) { broken.push(:too_deep) }
+  if families.sum(tree => all_within(tree).size * bars / tree.girth) > 1500 {
+    broken.push(:too_many_dolls)
+  }
+
+  broken
+}
+
+// She's among them herself.
+pub fn all_within(tree: Tree) -> List<(Place, Tree)> { all_in([(Place { family: 0 }, tree)]) }
+
+fn contains_itself(tree: Tree) -> Bool {
+  tree.inside.flat_map(all_within).any(((_, inner)) => inner.paint == tree.paint)
 }
