@@ -84,6 +84,9 @@ pub view Help() {
         "A doll can be moved among her sisters, twinned or taken out. Group puts her and the next sisters in a new doll, and Ungroup lets her dolls out, without moving a hit. Backwards reverses all that's inside her."
       </p>
       <p>
+        "Copy remembers a doll as she is now, and Paste puts her in place of the chosen one, even in another piece. She keeps each paint whose insides are still the same, and gets fresh ones for the rest."
+      </p>
+      <p>
         "A gold thread joins hits that fall at exactly the same fraction of the bar. A blue ring is a hit that only nearly does. Hatching marks hits under 50 ms apart, which blur into a buzz."
       </p>
       <p>

@@ -55,6 +55,13 @@ test "the help lists a key for each way to rearrange a doll" {
   for label in labels.split(',') { expect tab.texts(css(".keys dt")).has(label) }
 }
 
+test "the help lists C for Copy and V for Paste" {
+  tab = open_tab("/")
+  tab.click("Help")
+  (labels, keys) = (tab.texts(css(".keys dt")), tab.texts(css(".keys dd")))
+  expect ["Copy", "Paste"].filter_map(label => labels.find(label)).map(at => keys[at]) == ["C", "V"]
+}
+
 test "the help opens at its top, though it's taller than the window" {
   tab = open_tab("/")
   tab.resize(1366, 768)
