@@ -105,7 +105,7 @@ pub spec fn has_reverses(
     }
 }
 
-spec fn is_renamed(doll: Doll, image: Doll, turned: Map<Paint, Paint>) -> Bool {
+pub spec fn is_renamed(doll: Doll, image: Doll, turned: Map<Paint, Paint>) -> Bool {
   image == Doll { ..doll, paint: image.paint }
     and if doll.paint is some(paint) {
       image.paint is some(new) and turned.get(paint) == new

@@ -153,7 +153,7 @@ pub fn Piece.doll_at(self, place: Place) -> Doll? {
   doll
 }
 
-spec fn doll_along(box: Paintbox, outermost: Doll, path: [Int]) -> Doll? {
+pub spec fn doll_along(box: Paintbox, outermost: Doll, path: [Int]) -> Doll? {
   position = path.last() else return outermost
   parent = try doll_along(box, outermost, path[..path.size - 1])
   box.inside(parent).get(position)
