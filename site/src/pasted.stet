@@ -3,6 +3,7 @@ import ./doll { Doll, Insides, Paint }
 import ./mirrored { Slot, are_worn_around, is_renamed, slot_of }
 import ./paintbox { Paintbox, is_described, level_of }
 import ./piece { Piece, Place, doll_along }
+import ./rhythm { Beat, beats_of_doll, beats_of_first, girth_of, share_of }
 
 // They have the same girth and silence, and so do all the dolls inside them, whatever their paints.
 pub spec fn is_alike(was: Paintbox, doll: Doll, now: Paintbox, image: Doll) -> Bool {
@@ -242,5 +243,47 @@ pub proof fn renaming_is_alike(
   (held, holds) = (hers.inside(doll), now.inside(image))
   prove every i, inner in held { is_alike(hers, inner, now, holds[i]) } by {
     renaming_is_alike(hers, inner, now, holds[i], given, parent)
+  }
+}
+
+// Given the same time to fill, dolls that are alike have exactly the same hits.
+pub proof fn alike_dolls_sound_alike(
+  was: Paintbox,
+  doll: Doll,
+  now: Paintbox,
+  image: Doll,
+  whole: Beat,
+) {
+  require is_alike(was, doll, now, image)
+  claim beats_of_doll(was, doll, whole) == beats_of_doll(now, image, whole)
+  decreases (level_of(was, doll), was.inside(doll).size + 1)
+
+  sisters_sound_alike(was, doll, now, image, whole, was.inside(doll).size)
+}
+
+proof fn sisters_sound_alike(
+  was: Paintbox,
+  doll: Doll,
+  now: Paintbox,
+  image: Doll,
+  whole: Beat,
+  count: Int,
+) {
+  spec held = was.inside(doll)
+  spec holds = now.inside(image)
+
+  require is_alike(was, doll, now, image), 0 <= count <= held.size
+
+  claim beats_of_first(was, doll, whole, count) == beats_of_first(now, image, whole, count)
+
+  decreases (level_of(was, doll), count)
+
+  if count > 0 {
+    last = count - 1
+    sisters_sound_alike(was, doll, now, image, whole, last)
+    prove every i, inner in held { inner.girth == holds[i].girth }
+    prove every size in 0..=held.size { girth_of(held[..size]) == girth_of(holds[..size]) }
+    prove share_of(whole, held, last) == share_of(whole, holds, last)
+    alike_dolls_sound_alike(was, held[last], now, holds[last], share_of(whole, held, last))
   }
 }
