@@ -1,6 +1,6 @@
 // What it is for a doll to be pasted, and why renaming her paints does that. None of this runs.
 import ./doll { Doll, Insides, Paint }
-import ./mirrored { Slot, are_worn_around, is_renamed, slot_of }
+import ./mirrored { Slot, is_renamed, slot_of }
 import ./paintbox { Paintbox, is_described, level_of }
 import ./piece { Piece, Place, doll_along }
 import ./rhythm { Beat, beats_of_doll, beats_of_first, girth_of, share_of }
@@ -109,7 +109,7 @@ pub proof fn copies_keep_the_rest(
 }
 
 // The paints that are worn elsewhere hold what they did, apart from her, and wear no others.
-pub spec fn are_kept(
+spec fn are_kept(
   was: Paintbox,
   now: Paintbox,
   elsewhere: Map<Paint, Insides>,
@@ -213,7 +213,7 @@ proof fn way_in_is_kept(
 }
 
 // The paint that each is given holds copies of its dolls, unless it's her parent's.
-pub spec fn are_copied(
+spec fn are_copied(
   hers: Paintbox,
   now: Paintbox,
   given: Map<Paint, Paint>,
@@ -283,7 +283,6 @@ proof fn sisters_sound_alike(
     sisters_sound_alike(was, doll, now, image, whole, last)
     prove every i, inner in held { inner.girth == holds[i].girth }
     prove every size in 0..=held.size { girth_of(held[..size]) == girth_of(holds[..size]) }
-    prove share_of(whole, held, last) == share_of(whole, holds, last)
     alike_dolls_sound_alike(was, held[last], now, holds[last], share_of(whole, held, last))
   }
 }

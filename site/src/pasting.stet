@@ -2,10 +2,10 @@
 import ./doll { Doll, Insides, Paint, Refusal, paint_count }
 import ./draft { Draft, paints_elsewhere, repainted }
 import ./mirrored { slot_of }
-import ./paintbox { Paintbox, is_described }
+import ./paintbox { Paintbox }
 import ./pasted {
-  are_copied, are_given_apart, are_given_as_needed, are_kept, copies_keep_the_rest,
-  families_take_her, has_copies, is_alike, is_copy, is_intact, is_pasted, renaming_is_alike,
+  are_given_apart, are_given_as_needed, copies_keep_the_rest, families_take_her, has_copies,
+  is_alike, is_copy, is_intact, is_pasted, renaming_is_alike,
 }
 import ./piece { Piece, Place, paints_in_use }
 
@@ -49,8 +49,6 @@ pub fn paste(piece: Piece, place: Place, edit copied: Copied) -> Piece {
   draft.put(piece, place, Doll { ..her, girth })
   changed = Piece(draft.families, draft.insides, piece.bar_ms)
   spec slot = slot_of(piece, place)
-  prove are_kept(piece.box, changed.box, elsewhere, slot, Doll { ..her, girth })
-  prove are_copied(copied.box, changed.box, given, slot.paint)
   proof families_take_her(piece, changed, place, elsewhere, Doll { ..her, girth })
   proof renaming_is_alike(copied.box, copied.doll, changed.box, her, given, slot.paint)
   copied = Copied { ..copied, doll: her, box: changed.box }
