@@ -17,7 +17,15 @@ const rearranging = [
   "Oak 1.1", "Take out", "Twin", "Fatter", "Later", "Earlier", "Start here", "Group 2", "Backwards",
   "Undo", "Redo", "Ungroup", "Oak", "Backwards", "Undo", "Redo",
 ];
-const presses = ["Play", ...edits.flatMap((edit) => [edit, "Undo", "Redo", "Undo"]), ...rearranging];
+
+// A whole family is pasted in fresh paints, and then a small doll where she has many echoes.
+const pasting = [
+  "Oak", "Copy", "Oak 1.1", "Silent", "Cherry", "Paste", "Undo", "Redo",
+  "Oak 1.1", "Copy", "Cherry 1.1", "Paste", "Undo", "Redo",
+];
+const presses = [
+  "Play", ...edits.flatMap((edit) => [edit, "Undo", "Redo", "Undo"]), ...rearranging, ...pasting,
+];
 
 // Each is a buzz throughout, so that the speaker is sent something whenever the player has a turn.
 const pieces = [
@@ -55,11 +63,12 @@ async function measure(presses) {
   return { dolls, longest: Math.max(...waits) };
 }
 
-await withTab(process.argv[2], "", async (tab) => {
-  for (const piece of pieces) {
+// A browser is stopped after three minutes, so each piece has its own.
+for (const piece of pieces) {
+  await withTab(process.argv[2], "", async (tab) => {
     await tab.visit(`/?piece=${piece}`);
     const { dolls, longest } = await tab.run(`(${measure})(${JSON.stringify(presses)})`);
     console.log(`With ${dolls} dolls, the speaker waited for up to ${longest.toFixed(0)} ms.`);
     assert(dolls > mostSafeDolls || longest < lookaheadMs, "That drops knocks.");
-  }
-});
+  });
+}
