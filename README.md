@@ -122,7 +122,7 @@ These were left open, and are settled this way:
 
 - A doll can't be pasted inside a paint that she keeps, since it would contain itself. So pasting
   her inside her own unchanged original is refused, as painting is. To nest a figure in itself, copy
-  her, give the original *Fresh paint*, and then paste. That works if no other doll wears her paint.
+  her, give the original *Fresh paint*, and then paste on a doll just inside it.
 - Insides are the same only if their paints are too, as for Backwards.
 - A fresh paint is one that the piece doesn't have. If those run out, it's one that only the
   replaced doll wore, so a paste is refused for paint only if the result would need more than 24.
@@ -137,8 +137,8 @@ timeline.stet).
 
 **No doll can contain itself.** It's proved that opening a doll, to any depth, never leads to
 another of the same paint, and that dolls nest at most eight deep. That rests on the paintbox's
-type, so it covers rearranged pieces, and those from links and from storage too (paintbox.stet).
-That harmless paints aren't refused is only tested.
+type, so it covers rearranged and pasted dolls, and pieces from links and from storage too
+(paintbox.stet). That harmless paints aren't refused is only tested.
 
 **The hits are those that the dolls describe.** rhythm.stet says plainly what a piece should play:
 each family repeats to fill the loop, each bare doll knocks as her time begins, and nothing is
@@ -166,10 +166,11 @@ right piece that goes, and that nothing else loses one, are only tested.
 was asked, so a repainted doll keeps her girth and her silence, and an enclosed one keeps her
 silence and her speed. The tempo, the other families and the other dolls in each paint that remains
 are as they were (changes.stet). Moving, twinning, taking out, grouping and ungrouping change one
-row as asked, and no other paint that remains (rearranging.stet). Backwards has its own rule, below.
-A paint remains for as long as any doll wears it, and a new tempo changes no doll (paintbox.stet,
-piece.stet). That doesn't say that unworn paints are freed, which changes are offered or refused, or
-that a button asks for the right one. Those are only tested, and so is finding her row.
+row as asked, and no other paint that remains (rearranging.stet). Backwards and Paste have their own
+rules, below. A paint remains for as long as any doll wears it, and a new tempo changes no doll
+(paintbox.stet, piece.stet). That doesn't say that unworn paints are freed, which changes are
+offered or refused, or that a button asks for the right one. Those are only tested, and so is
+finding her row.
 
 **Grouping and ungrouping never add, lose or move a hit.** It's proved that if one isn't refused,
 each family has the same hits afterward, one for one, with exactly the same starts and lengths
@@ -180,6 +181,18 @@ proved that if it isn't refused, she and each echo become their mirror images at
 and silences included, and every doll outside them is just as she was (backwards.stet,
 mirrored.stet). That's a proof about the dolls. The two rules about hits are tested on generated
 pieces, and so is which of her dolls end up in which paints.
+
+**What's pasted holds the rhythm that was copied.** It's proved that a copy is the doll as she was,
+and that if a paste isn't refused, the pasted doll has her silence and the same dolls inside, by
+girth and silence at every depth, whatever piece she's pasted in. Such dolls have exactly the same
+hits, given the same time to fill. Her own girth is as the rule above says. The copy still holds
+that rhythm afterward, and a refusal leaves it untouched (pasting.stet, pasted.stet). That the page
+keeps the copy from one press to the next is only tested.
+
+**Pasting changes no doll but the chosen one and her echoes.** It's proved that if a paste isn't
+refused, the copy stands in each of their places, every doll outside them has the paint, girth and
+silence that she had, and the tempo is the same (pasting.stet, pasted.stet). Which paints she ends
+up in, and which pastes are refused, are only tested.
 
 **The limits keep the fractions from overflowing.** It's proved that working out a score never
 overflows or panics, for any piece, apart from running out of stack or memory. Nor does comparing
@@ -195,6 +208,8 @@ about changes are about calls that return.
   On those pieces, each hit that has no warning is also loud enough to hear.
 - **Against a plain model of rearranging** (tree_model.tests, following.tests), on generated pieces:
   the dolls that come out, their paints, what's refused, and where each doll goes.
+- **Against a plain model of pasting** (tree_model.tests, pasting.tests), on generated pieces that
+  are changed or switched between pastes: the dolls that come out, their paints, and what's refused.
 - **By listening.** test/listen.mjs plays the built page in Chromium, with its sound rendered to
   memory. It measures each knock's time, pitch, side and accent, and checks that Stop is followed by
   silence and that three families together don't clip. test/dense.mjs compares the densest pieces'
@@ -214,8 +229,8 @@ The page is all in site/src, with each file's tests and styles beside it.
 
 | Part | Files |
 |-|-|
-| The rules | fraction, span, doll, paintbox, piece, draft, changes, rearranging, grouping, backwards, timeline, threads, runs, kept |
-| What the proofs go by | rhythm, bounds, regrouped, mirrored |
+| The rules | fraction, span, doll, paintbox, piece, draft, changes, rearranging, grouping, backwards, pasting, timeline, threads, runs, kept |
+| What the proofs go by | rhythm, bounds, regrouped, mirrored, pasted |
 | What's worked out from a piece | score, hearing, notation, frame, layout, walking, following, words, hints |
 | Sound | woodblock, transport, rolls, speaker, player |
 | State and input | studio, cupboard, dragging, keyboard, lens |
