@@ -130,76 +130,78 @@ These were left open, and are settled this way:
 
 ## The rules, and what's proved
 
-**The dolls inside add up to exactly their parent's duration.** It's proved that whenever a doll is
-set out in time, those inside her start with her, follow one another with no gap or overlap, add up
-to her length as fractions, and each have the share that their girth gives them (span.stet,
-timeline.stet).
+Three gaps are shared by the rules below:
+
+- The proofs are about the dolls and their times. That the page draws and plays them rightly, and
+  that each button makes the right change to the right doll, are only tested.
+- A proof about a change says what's true once it has been made. Which changes are offered, which
+  are refused and the reason that's given are only tested.
+- Only the last rule says that the code never stops with an error. Elsewhere, a sum or an index that
+  isn't proved safe is checked as the page runs, and so is having one to three families.
+
+**The dolls inside add up to exactly their parent's duration.** It's proved that they start with
+her, follow one another with no gap or overlap, add up to her length as fractions, and each have the
+share that their girth gives them (span.stet, timeline.stet).
 
 **No doll can contain itself.** It's proved that opening a doll, to any depth, never leads to
-another of the same paint, and that dolls nest at most eight deep. That rests on the paintbox's
-type, so it covers rearranged and pasted dolls, and pieces from links and from storage too
-(paintbox.stet). That harmless paints aren't refused is only tested.
+another of the same paint, and that dolls nest at most eight deep. That holds for every piece,
+whether it was made here or came from a link or from storage (paintbox.stet).
 
-**The hits are those that the dolls describe.** rhythm.stet says plainly what a piece should play:
-each family repeats to fill the loop, each bare doll knocks as her time begins, and nothing is
-heard from a silent doll, however far inside her. It's proved that a score has just those hits, at
-exactly those times, and that each family's track has just that family's (timeline.stet,
-score.stet). That the loop is the shortest that would do is only tested. The proof stops at the
-score, so playing it is only tested too.
+**The hits are those that the dolls describe.** It's proved that the page works out just these hits,
+at exactly these times and in the right families: each family repeats to fill the loop, each bare
+doll knocks as her time begins, and nothing inside a silent doll does (rhythm.stet, timeline.stet,
+score.stet). That the loop is the shortest that would do is only tested.
 
-**Threads join only hits that truly coincide.** It's proved that a score's threads are made from
-those same hits, that all the hits on a thread have exactly the same time as fractions, and that
-any two hits with the same time share just one thread (fraction.stet, threads.stet, score.stet).
-Drawing the threads is only tested.
+**Threads join only hits that truly coincide.** It's proved that all the hits on a thread have
+exactly the same time as fractions, and that any two hits with the same time share just one thread
+(fraction.stet, threads.stet, score.stet).
 
-**A warning is of a whole run.** Given which gaps round the loop are too short, it's proved that
-each run of them is found once, from its first moment to its last, even over the loop's end, and
-that nothing else is (runs.stet). Measuring the gaps, merging the families' moments, choosing which
-runs to warn of and marking them are only tested.
+**A warning covers a whole run of fast hits.** Only one step of this is proved. Once the page knows
+which gaps are too short, it finds each run of them once, from first to last and even over the
+loop's end, and finds nothing else (runs.stet). Measuring the gaps, in one family or in all
+together, and choosing which runs to warn of are only tested.
 
-**A kept piece isn't deleted unasked.** It's proved that the page only calls the function that
-deletes one after a yes to a confirmation (app.stet). A new number is above every number that it's
-given to compare with, and two pieces that share one are always noticed (kept.stet). That it's the
-right piece that goes, and that nothing else loses one, are only tested.
+**A kept piece isn't deleted unasked.** It's proved that the page deletes one only after you've said
+yes to a confirmation (app.stet). Among the kept pieces that a tab knows of, it's also proved that a
+new one gets a higher number than the rest, and that two with the same number are noticed
+(kept.stet). That it's the right piece that goes, and that no piece is lost in any other way, are
+only tested.
 
-**A change leaves the rest alone.** It's proved that a change which isn't refused alters only what
-was asked, so a repainted doll keeps her girth and her silence, and an enclosed one keeps her
-silence and her speed. The tempo, the other families and the other dolls in each paint that remains
-are as they were (changes.stet). Moving, twinning, taking out, grouping and ungrouping change one
-row as asked, and no other paint that remains (rearranging.stet). Backwards and Paste have their own
-rules, below. A paint remains for as long as any doll wears it, and a new tempo changes no doll
-(paintbox.stet, piece.stet). That doesn't say that unworn paints are freed, which changes are
-offered or refused, or that a button asks for the right one. Those are only tested, and so is
-finding her row.
+**A change leaves the rest alone.** It's proved that a change alters only what was asked, and never
+the tempo (changes.stet, rearranging.stet). Backwards and Paste have their own rules, below.
 
-**Grouping and ungrouping never add, lose or move a hit.** It's proved that if one isn't refused,
-each family has the same hits afterward, one for one, with exactly the same starts and lengths
-(grouping.stet, regrouped.stet). That the girths are the smallest that would do is only tested.
+- A repainted doll keeps her girth and her silence, and an enclosed one her silence and her speed.
+- Moving, twinning, taking out, grouping and ungrouping change one row of sisters, as asked. That
+  it's her row is only tested.
+- A paint is kept for as long as any doll wears it (paintbox.stet, piece.stet). That it's forgotten
+  afterward is only tested.
+- A new tempo changes no doll (piece.stet).
 
-**Backwards changes no hit outside her and her echoes, and twice gives back the same hits.** It's
-proved that if it isn't refused, she and each echo become their mirror images at every depth, girths
-and silences included, and every doll outside them is just as she was (backwards.stet,
-mirrored.stet). That's a proof about the dolls. The two rules about hits are tested on generated
-pieces, and so is which of her dolls end up in which paints.
+**Grouping and ungrouping never add, lose or move a hit.** It's proved that each family has the same
+hits afterward, with exactly the same starts and lengths (grouping.stet, regrouped.stet). They may
+not sound the same, since a doll who's deeper knocks higher, and the first in a row is louder. That
+the girths are the smallest that would do is only tested.
 
-**What's pasted holds the rhythm that was copied.** It's proved that a copy is the doll as she was,
-and that if a paste isn't refused, the pasted doll has her silence and the same dolls inside, by
-girth and silence at every depth, whatever piece she's pasted in. Such dolls have exactly the same
-hits, given the same time to fill. Her own girth is as the rule above says. The copy still holds
-that rhythm afterward, and a refusal leaves it untouched (pasting.stet, pasted.stet). That the page
-keeps the copy from one press to the next is only tested.
+**Backwards changes no hit outside her and her echoes, and twice gives back the same hits.** What's
+proved is about the dolls: she and each echo become their mirror images at every depth, girths and
+silences included, and every doll outside them is just as she was (backwards.stet, mirrored.stet).
+The two rules about hits are only tested, and so is which paints her dolls end up in.
 
-**Pasting changes no doll but the chosen one and her echoes.** It's proved that if a paste isn't
-refused, the copy stands in each of their places, every doll outside them has the paint, girth and
-silence that she had, and the tempo is the same (pasting.stet, pasted.stet). Which paints she ends
-up in, and which pastes are refused, are only tested.
+**What's pasted holds the rhythm that was copied.** It's proved that a copy is the doll as she was.
+In any piece, the pasted doll has her silence, and the same girths and silences inside at every
+depth, so she has the same hits when she has the same time to fill. She brings her own girth too,
+unless just one of the two dolls is outermost. No paste, made or refused, changes the copy's rhythm
+(pasting.stet, pasted.stet). That the page keeps the copy between presses is only tested, and so is
+which paints she ends up in.
 
-**The limits keep the fractions from overflowing.** It's proved that working out a score never
-overflows or panics, for any piece, apart from running out of stack or memory. Nor does comparing
-two times, or finding where a time falls on the stage (bounds.stet, score.stet, fraction.stet,
-frame.stet). In the rest of the page, a sum or an index that can't be proved safe is checked as it
-runs. So is a change that would leave no family or four, which the buttons don't offer. The proofs
-about changes are about calls that return.
+**Pasting changes no doll but the chosen one and her echoes.** It's proved that the copy stands in
+each of their places, that every doll outside them has the paint, girth and silence that she had,
+and that the tempo is the same (pasting.stet, pasted.stet).
+
+**No piece has fractions too large to work with.** It's proved that working out the hits, threads
+and warnings of any piece never overflows or stops with an error, unless the browser runs out of
+stack or memory. Nor does comparing two times, or finding where a time falls on the stage
+(bounds.stet, score.stet, fraction.stet, frame.stet).
 
 ### What's only tested
 
