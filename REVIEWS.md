@@ -67,3 +67,68 @@ I saw each of these. They look deliberate, or could be wanted, but each could hu
   insides "to change by itself".
 - **Changing a large piece while it plays can drop knocks,** as README.md says. slow/editing.mjs left
   the speaker waiting for up to 270 ms at 1,494 dolls, where 250 is safe.
+
+## 2027-01-08, a second review, at a00e5c4
+
+The code is as it was for the review above, so its bugs are still open. I looked where it didn't, in
+headless Chromium:
+
+- Touch, on emulated phones: taps, swipes, drags and pinches.
+- The sound that leaves the limiter: rates from 8 to 192 kHz, long rests, and the peaks of dense
+  pieces. Also 101 quick presses of Space, and held keys, Help and resizing while it plays.
+- Over 100 generated pieces, some with fractions past 2^53. Their threads, rings, both warnings, the
+  workbench's times and the beads in a close look all agreed with an exact model of my own.
+- Some 5,500 random keys and mouse events, sent in bursts, and 1,000 steps of Undo.
+- Kept pieces: 300 of them, odd names, and a browser that's killed after naming and deleting.
+- Blocked storage, a site in a subfolder, other keyboard layouts and high contrast.
+
+No proved rule failed. I didn't try a real phone, a loudspeaker or another browser either.
+
+### Bugs
+
+**1. On a phone, scrolling to the workbench chooses another doll, and she's the one who's changed.**
+On a touch screen of 390 by 664, open Son clave and tap Oak 1.2. The workbench is below the screen,
+so swipe up to reach it, with the finger starting on Birch 3. Press *Take out*.
+
+- It should take out Oak 1.2, since a swipe that only scrolls isn't a choice. The tickets ask for
+  buttons that work on a phone.
+- It took out Birch 3, and saved `2200_ACE_A.BB_B.3-o3o2o_C.DDDD_D.2ooo_E.3o3o2o4o`. The workbench
+  did read "Birch 3" by then, and Undo is there for someone who notices.
+- Likewise, I copied Oak 1.2, tapped Oak 1.3, swiped from Birch's outermost doll and pressed *Paste*.
+  All of Birch became one bare doll. A pinch to zoom changes the choice too.
+- It's easy to do, since dolls cover 40% of that screen's lower half. It was the same at 360 by 640,
+  390 by 844 and 412 by 780.
+
+**2. Holding Undo or Redo stops the music for seconds.** Open `2400_AAA_A.BBBB_B.CCCC_C.ooooo`, which
+has 303 dolls. Choose Birch, and press S 60 times. Press Play, and hold Ctrl Z for two seconds, at 30
+repeats a second.
+
+- Oak and Cherry don't change, so they should play on. For 170 to 800 dolls, README.md gives the
+  measured limit as "now and then, up to 20 ms of knocks", and a ticket asked for that limit.
+- Every family fell silent for 1.8 to 3.5 seconds at a stretch, in eight tries of eight, half of them
+  with Redo. With only 20 steps it was 0.7 to 1.1 seconds. Single presses dropped nothing.
+
+| Piece | Dolls | README.md says | The longest silence in each try |
+|-|-|-|-|
+| `500_AAA_A.BBBB_B.ooooooo` | 99 | nothing | 36 to 147 ms, in three tries of five |
+| `2400_AAA_A.BBBBBBB_B.ooooooo` | 171 | up to 20 ms | 0.8 to 1.4 s |
+| `2400_AAA_A.BBBBBBB_B.CCCCCCC_C.ooooooo` | 1,200 | up to 90 ms | 4.0 to 5.1 s |
+
+**3. A link with a girth of two digits opens as another rhythm, with no warning.** Open
+`2400_A_A.12o4o`. Only a link that's written by hand has this.
+
+- It should say "That link's rhythm can't be read", as it does for `2400_A_A.10o4o`, since a doll has
+  at most nine shares.
+- It opened with Oak 1 at "2 of 6 shares", so 3 to 1 is played as 1 to 2. Likewise `2400_16o` opened
+  as 6 bars.
+
+### For the owner to decide
+
+- **A swipe that starts on the tempo's slider changes the tempo,** though it's meant to scroll. Son
+  clave went from 2.2 to 5.6 s a bar, and was saved. That's how Chromium's sliders behave.
+- **Clicking a doll at the edge of a close look ends it, though she's drawn there.** In Son clave,
+  look closer at Birch 2 and click Cherry 2.2, who stands whole in the right margin.
+- **In high contrast, the paint pots are all blank,** except the one that she wears. Only their tips
+  tell them apart.
+- **S and X do nothing on a Russian keyboard layout.** Ctrl Z works there, and so do AZERTY's digits
+  and a letter with Caps Lock on.
