@@ -1,5 +1,5 @@
 import test_tabs { css, open_blank_tab, open_tab }
-import ./page_helpers { open_piece, saved_in }
+import ./page_helpers { open_piece, saved_in, shown_in }
 
 with test_tabs
 
@@ -104,4 +104,18 @@ test "a save that this version can't read is reported, and isn't wiped out by th
   tab.click("Fatter")
   expect tab.stored(:unsent, "piece.unread") == `"9000_A_A.ooo"`
   expect tab.is_visible("Your saved rhythm can't be read.")
+}
+
+test "a link with a digit too many says so, and leaves my own piece on the stage" {
+  tab = open_tab("/")
+  tab.click("Open into 7")
+  tab.visit("/?piece={each("2400_A_A.12o4o", "2400_16o", "2400_A_A.2-3oo", "2400_A_A.oo1")}")
+  expect tab.is_visible("That link's rhythm can't be read.") and shown_in(tab) == "2400_A_A.ooooooo"
+}
+
+test "a link may spell out a girth of 1" {
+  tab = open_piece("2400_A_A.1o9o")
+  expect shown_in(tab) == "2400_A_A.o9o"
+  tab.click("Oak 2")
+  expect tab.has_text(css("#timing"), "1/10")
 }
