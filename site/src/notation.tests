@@ -21,3 +21,33 @@ test "a piece that's out of range or incomplete is refused" {
 test "a text can't bring in a doll that contains itself" {
   expect parse(each("2400_A_A.oA", "2400_A_A.oB_B.oC_C.-Ao")) is none
 }
+
+// Every text of up to `size` of these symbols.
+fn all_texts(symbols: Str, size: Int) -> List<Text> {
+  if size == 0 { return [""] }
+  all_texts(symbols, size - 1).flat_map(text => symbols.chars.list().map(it => "{text}{it}")) + [""]
+}
+
+// Each doll is whatever comes before her "o". It's none if that can't be one girth, or if anything
+// is left over.
+fn plainly_read(row: Str) -> List<Doll>? {
+  var marks = row.split('o').list(), dolls = List<Doll>()
+  if marks.pop() != "" { return none }
+  for mark in marks {
+    digits = mark.replace("-", "")
+    if digits.size > 1 { return none }
+    dolls.push(Doll { girth: try Girth.of(digits.to_int() else 1), is_silent: mark.has('-') })
+  }
+
+  dolls
+}
+
+test "any short row of dolls, outermost or inside, is read just as it's written or else refused" {
+  for row in all_texts("012-o", 6) {
+    dolls = plainly_read(row) else []
+    outermost: List<Doll> = parse("2400_{row}")?.families else []
+    inside: List<Doll> = parse("2400_A_A.{row}")?.box.insides.get(0) else []
+    expect (row, outermost) == (row, if 1 <= dolls.size <= 3 { dolls } else { [] })
+    expect (row, inside) == (row, if 2 <= dolls.size <= 7 { dolls } else { [] })
+  }
+}
