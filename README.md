@@ -48,6 +48,9 @@ saved one only when you change it, or go back to it by Redo. Whenever your piece
 link, an example or a fresh start, a copy is kept at the foot of the *Examples* menu.
 Undo keeps 1,000 steps, and forgets them when you leave the page or another tab saves a piece.
 
+A link that can't be read says so, and leaves your own piece on the stage. That includes one in
+which a doll has more than one digit, or a digit has no doll after it.
+
 *Name or delete your pieces*, in that menu, gives a kept piece a name of up to 40 characters, or
 deletes it once you've confirmed. No number is used again, so a deleted piece stays in the browser's
 storage, marked as deleted. If it's still on the stage, it's kept anew when it next gives way. If

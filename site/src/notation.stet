@@ -48,17 +48,19 @@ pub fn parse(text: Str) -> Piece? {
 fn parse_paint(name: u8) -> Paint? { Paint.of(Int(name) - Int('A')) }
 
 fn parse_dolls(text: [u8]) -> List<Doll>? {
-  var dolls = List<Doll>(), next = Doll {}
+  var dolls = List<Doll>(), girth: Girth? = none, is_silent = false
   for symbol in text {
     match symbol {
-      '1'..='9' => next.girth = try Girth.of(symbol - '0')
-      '-' => next.is_silent = true
+      '1'..='9' if girth is not none => return none
+      '1'..='9' => girth = try Girth.of(symbol - '0')
+      '-' => is_silent = true
       else => {
-        if symbol != 'o' { next.paint = try parse_paint(symbol) }
-        dolls.push(replace(edit next, Doll {}))
+        paint = if symbol == 'o' { none } else { some(try parse_paint(symbol)) }
+        dolls.push(Doll { paint, girth: girth.take() else 1, is_silent })
+        is_silent = false
       }
     }
   }
 
-  if next == Doll {} { dolls } else { none }
+  if girth is none and not is_silent { dolls } else { none }
 }
