@@ -2,22 +2,10 @@
 import random
 import test_tabs { BrowserTab, open_tab, role }
 import ./examples { Example }
-import ./page_helpers { pick, saved_in, shown_in }
+import ./page_helpers { Mute, pick, saved_in, shown_in }
 import ./speaker { Speaker }
-import ./woodblock { Knock, Voice }
 
 with test_tabs, Speaker = Mute {}
-
-// An example plays when it's picked, and the real speaker would move these tests to Chromium.
-type Mute {}
-
-Mute is Speaker {
-  fn switch_on(self, _voices: List<Voice>) -> Bool { false }
-  fn switch_off(self) {}
-  fn now(self) -> F64 { 0.0 }
-  fn latency(self) -> F64 { 0.0 }
-  fn play(self, _knocks: List<Knock>) {}
-}
 
 const friends_piece = "900_A_A.ooooo"
 

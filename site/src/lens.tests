@@ -1,8 +1,10 @@
 import test_tabs { BrowserTab, css }
+import ./examples { Example }
 import ./helpers { deep_and_late }
-import ./page_helpers { choose, open_piece }
+import ./page_helpers { Mute, choose, chosen_in, in_view, open_piece, pick }
+import ./speaker { Speaker }
 
-with test_tabs
+with test_tabs, Speaker = Mute {}
 
 fn looking_closely() -> BrowserTab {
   tab = open_piece("2400_AB_A.oBo_B.oo")
@@ -69,4 +71,40 @@ test "a deep doll at the end of a long loop can be seen, at her exact time" {
   expect tab.count(css(".bead")) == 1 and tab.count(css(".bead.near[cx='22.0']")) == 1
   expect tab.texts(css("#sound"))
     == ["Cherry knocks under 0.1 ms later. Birch knocks under 0.1 ms later."]
+}
+
+fn look_at(tab: BrowserTab, name: Str) {
+  choose(tab, name)
+  tab.click("Look closer")
+}
+
+test "a close look ends when an example takes the stage, and when that's undone" {
+  tab = open_piece(Example.clave.text)
+  look_at(tab, "Cherry 2")
+  expect in_view(tab) == "From 1/4 to 1/2"
+  pick(tab, "Three against two")
+  expect in_view(tab) == "A loop of 1 bar"
+  tab.click("Cherry 2")
+  tab.click("Look closer")
+  expect in_view(tab) == "From 1/3 to 2/3"
+  tab.click("Undo")
+  expect tab.is_visible("Birch 5") and in_view(tab) == "A loop of 1 bar"
+}
+
+test "a close look follows its doll up a shelf when a family is removed, and back" {
+  tab = open_piece("2400_ABC_A.oooo_B.ooo_C.oo")
+  for target in ["Cherry 1", "Look closer", "Oak 1", "Remove Oak"] { tab.click(target) }
+  expect in_view(tab) == "From 0 to 1/3" and chosen_in(tab) == "Oak 1"
+  tab.click("Undo")
+  expect in_view(tab) == "From 0 to 1/3" and chosen_in(tab) == "Cherry 1"
+}
+
+test "a close look and the choice follow their doll when enclosing is undone and redone" {
+  tab = open_piece("2400_A_A.Boo_B.oo")
+  for target in ["Twice as long", "Oak 1.2", "Look closer"] { tab.click(target) }
+  expect in_view(tab) == "From 1/3 to 2/3"
+  for (button, chosen) in [("Undo", "Oak 2"), ("Redo", "Oak 1.2")] {
+    tab.click(button)
+    expect in_view(tab) == "From 1/3 to 2/3" and chosen_in(tab) == chosen
+  }
 }

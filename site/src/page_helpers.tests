@@ -1,6 +1,19 @@
 import test_tabs { BrowserTab, css, open_tab, role }
 import ./helpers { piece_of }
 import ./score { Score }
+import ./speaker { Speaker }
+import ./woodblock { Knock, Voice }
+
+// An example plays when it's picked, and the real speaker would move a test to Chromium.
+pub data Mute {}
+
+pub Mute is Speaker {
+  fn switch_on(self, _voices: List<Voice>) -> Bool { false }
+  fn switch_off(self) {}
+  fn now(self) -> F64 { 0.0 }
+  fn latency(self) -> F64 { 0.0 }
+  fn play(self, _knocks: List<Knock>) {}
+}
 
 pub fn open_piece(text: Str) -> BrowserTab { open_tab("/?piece={text}") }
 
