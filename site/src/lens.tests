@@ -1,4 +1,4 @@
-import test_tabs { BrowserTab, css }
+import test_tabs { BrowserTab, css, open_tab }
 import ./examples { Example }
 import ./helpers { deep_and_late }
 import ./page_helpers { Mute, choose, chosen_in, in_view, open_piece, pick }
@@ -73,14 +73,10 @@ test "a deep doll at the end of a long loop can be seen, at her exact time" {
     == ["Cherry knocks under 0.1 ms later. Birch knocks under 0.1 ms later."]
 }
 
-fn look_at(tab: BrowserTab, name: Str) {
-  choose(tab, name)
-  tab.click("Look closer")
-}
-
 test "a close look ends when an example takes the stage, and when that's undone" {
   tab = open_piece(Example.clave.text)
-  look_at(tab, "Cherry 2")
+  choose(tab, "Cherry 2")
+  tab.click("Look closer")
   expect in_view(tab) == "From 1/4 to 1/2"
   pick(tab, "Three against two")
   expect in_view(tab) == "A loop of 1 bar"
@@ -107,4 +103,46 @@ test "a close look and the choice follow their doll when enclosing is undone and
     tab.click(button)
     expect in_view(tab) == "From 1/3 to 2/3" and chosen_in(tab) == chosen
   }
+}
+
+test "a close look keeps its time when enclosing is undone, and ends if Redo fills her round" {
+  tab = open_piece("2400_A4o_A.oo")
+  for target in ["Twice as long", "Oak 1.2, round 2", "Look closer", "Undo"] { tab.click(target) }
+  expect in_view(tab) == "From 5/2 to 3" and chosen_in(tab) == "Oak 2, round 3"
+  for target in ["Show all", "Oak 2, round 2", "Look closer", "Redo"] { tab.click(target) }
+  expect in_view(tab) == "A loop of 4 bars"
+}
+
+test "a close look goes on when Undo or Redo takes away the chosen doll's family" {
+  tab = open_piece("2400_A_A.ooo")
+  for target in ["Oak 2", "Look closer", "Add a family", "Undo"] { tab.click(target) }
+  expect in_view(tab) == "From 1/3 to 2/3" and chosen_in(tab) == "Oak 2"
+  tab.visit("/?piece=2400_AB_A.oo_B.oooo")
+  for target in ["Remove Oak", "Undo", "Cherry 4", "Look closer", "Oak 2", "Redo"] {
+    tab.click(target)
+  }
+
+  expect in_view(tab) == "From 3/4 to 1" and chosen_in(tab) == "Oak 4"
+}
+
+test "a close look at a doll ends when the paint or the paste that brought her is undone" {
+  tab = open_piece("2400_A_A.BC_B.3oo_C.ooo")
+  for key in "down c right".words() { tab.press(key) }
+  for target in [each("Paste", "Paint cobalt"), "Oak 2.2", "Look closer"] { tab.click(target) }
+  expect in_view(tab) == "From 7/8 to 1"
+  tab.click("Undo")
+  expect in_view(tab) == "A loop of 1 bar"
+}
+
+test "another tab's save ends a close look, unless a linked piece stays on the stage" {
+  (own, other, linked) = (open_tab("/"), open_tab("/"), open_piece("900_A_A.oo"))
+  own.click("Open into 2")
+  for tab in [own, linked] {
+    for target in ["Oak 2", "Look closer"] { tab.click(target) }
+  }
+
+  other.click("Open into 3")
+  expect in_view(own) == "A loop of 1 bar" and in_view(linked) == "From 1/2 to 1"
+  linked.click("Undo")
+  expect linked.is_visible("Oak 3") and in_view(linked) == "A loop of 1 bar"
 }
