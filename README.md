@@ -27,8 +27,7 @@ plays and stops even when a button has the focus, so press a button with Enter.
   and the families repeat until they all start together again.
 - **Add a family.** The shelves are Oak, Cherry and Birch, from low to high. If you remove one,
   those below it move up and take the wood and pitch of their new shelves.
-- **Look closer** stretches one doll's time across the stage, and follows her when she moves. It
-  ends if she's gone, or if the chosen doll isn't drawn there.
+- **Look closer** stretches one doll's time across the stage, and follows her, as below.
 - **Rearrange** her among her sisters, who are the other dolls in her parent, as below.
 - **Copy** her, and **Paste** her in place of another doll, in this piece or another, as below.
 
@@ -70,6 +69,23 @@ drops the knocks that were due after that. Only changing the piece did so on tha
 | 170 to 800 | 180 to 270 ms | now and then, up to 20 ms of knocks |
 | 1,200 to 1,500 | 220 to 340 ms | often, up to 90 ms of knocks |
 
+### A close look
+
+It follows its doll through every change, Undo and Redo, and so does the choice through Undo and
+Redo. It ends if she's gone, or if the chosen doll isn't drawn there. She's gone whenever another
+piece takes the stage: an example, a kept piece, a link, a fresh start or another tab's save, and
+Undo or Redo of such a switch.
+
+These were left open, and are settled this way:
+
+- Removing a family chooses an outermost doll, who often isn't drawn in a close look. Then the first
+  doll on that shelf who is drawn is chosen, so that the look goes on. The same holds when Undo or
+  Redo takes a family away.
+- A doll who's given another paint, by a pot or a paste, holds other dolls, so those that she held
+  are gone. *Fresh paint* keeps them.
+- An enclosed doll keeps her time, and not her round's number. The rounds that the new bare dolls
+  fill are gone.
+
 ### Rearranging
 
 | Button | Key | What it does | Who's chosen |
@@ -96,11 +112,8 @@ offered for an outermost doll. A button with nothing to act on is disabled, and 
 nothing. A change that would break a limit is refused whole, with the reason, and a row always has
 two to seven dolls.
 
-These were left open, and are settled this way:
-
-- A change that leaves the piece as it was adds no step to Undo. That's so when she swaps with a
-  sister who's just like her, and when Backwards is pressed on a doll who reads the same both ways.
-- Undo and Redo move dolls too, so the choice and a close look follow their dolls through them.
+A change that leaves the piece as it was adds no step to Undo. That's so when she swaps with a
+sister who's just like her, and when Backwards is pressed on a doll who reads the same both ways.
 
 ### Copying and pasting
 
@@ -215,6 +228,8 @@ stack or memory. Nor does comparing two times, or finding where a time falls on 
   the dolls that come out, their paints, what's refused, and where each doll goes.
 - **Against a plain model of pasting** (tree_model.tests, pasting.tests), on generated pieces that
   are changed or switched between pastes: the dolls that come out, their paints, and what's refused.
+- **That a close look stays with its own doll, or ends** (looking.tests), against a plain model of
+  where each doll goes, on generated changes and generated sessions.
 - **By listening.** test/listen.mjs plays the built page in Chromium, with its sound rendered to
   memory. It measures each knock's time, pitch, side and accent, and checks that Stop is followed by
   silence and that three families together don't clip. test/dense.mjs compares the densest pieces'
@@ -224,8 +239,8 @@ stack or memory. Nor does comparing two times, or finding where a time falls on 
 - **That work isn't lost.** keeping.tests and cupboard.tests try generated sessions in two tabs,
   and tabs that save at the same moment. test/crash.mjs kills the browser three seconds after a
   change.
-- **Mostly by examples:** the limit of 1,500 dolls, Undo, saving and links, the keys, dragging, the
-  close look, which doll is chosen next, a busy page, the bars' numbers, the shelves' names, and
+- **Mostly by examples:** the limit of 1,500 dolls, Undo, saving and links, the keys, dragging,
+  which doll is chosen next, a busy page, the bars' numbers, the shelves' names, and
   drawing the dolls.
 
 ## The code

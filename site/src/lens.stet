@@ -4,7 +4,7 @@ import ./layout { is_around_view }
 import ./piece { Place }
 import ./span { Span }
 import ./studio
-import ./timeline { timed_at }
+import ./timeline { Timed, timed_at }
 import ./words
 
 var subject: Place? = none
@@ -37,6 +37,18 @@ pub fn look_closer() {
 // Keeps the close look on the same doll, given where each doll has gone.
 pub fn follow(destination: fn(Place) -> Place?) {
   if @subject is some(place) { @subject = destination(place) }
+}
+
+// If the chosen doll isn't drawn, this chooses the first one on her shelf who is.
+pub fn choose_in_sight() {
+  if @is_choice_in_sight { return }
+  family = studio.chosen.family
+  studio.choose(first_drawn(studio.score.dolls.filter(it => it.place.family == family), @window))
+}
+
+fn first_drawn(dolls: [Timed], span: Span) -> Place {
+  first = dolls.first_where(it => span.overlaps(it.span)) else panic("a family fills the loop")
+  if is_around_view(first, span) { first_drawn(first.inside, span) } else { first.place }
 }
 
 pub fn show_all() { @subject = none }

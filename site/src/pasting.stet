@@ -106,6 +106,14 @@ fn paints_given(
   given
 }
 
+// Whether the doll at `place` holds the dolls that she did, once she has been pasted over.
+pub fn keeps_her_dolls(was: Piece, now: Piece, place: Place) -> Bool {
+  // Her own round may have gone from the loop.
+  first = Place { ..place, repeat: 0 }
+  (some(replaced), some(her)) = (was.doll_at(first), now.doll_at(first)) else return false
+  her.paint == replaced.paint and is_unchanged(was.box, now.box, replaced)
+}
+
 // Insides are the same only if their paints are too.
 fn is_unchanged(was: Paintbox, now: Paintbox, doll: Doll) -> Bool {
   claim result == is_intact(was, now, doll.paint)

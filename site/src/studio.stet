@@ -6,10 +6,10 @@ import extra/undo
 import widgets/toasts
 import ./changes { Change }
 import ./cupboard
-import ./following { Move }
+import ./following { Move, Step }
 import ./lens
 import ./notation
-import ./pasting { Copied, copy_of }
+import ./pasting { Copied, copy_of, keeps_her_dolls }
 import ./piece { BarMs, Piece, Place }
 import ./rearranging { choice_after }
 import ./score { Score }
@@ -17,8 +17,8 @@ import ./timeline { timed_at }
 import ./words
 import ./doll { Girth }
 
-// A step of the history. It has a `move` if dolls were moved to make it from the one before.
-data Version { piece: Piece, move: Move? }
+// A piece in the history, and the step that led to it from the one before.
+data Version { piece: Piece, step: Step }
 
 // Only the area `:unsent` outlasts a browser that's killed.
 live saved = storage.slot(
@@ -35,7 +35,7 @@ live old_save = storage.slot("piece", "")
 pub var piece = saved_piece()
 pub var chosen = Place { family: 0 }
 var history = undo.History<Version>.new()
-var last_move: Move? = none
+var last_step = Step.switch
 var copied: Copied? = none
 
 // The piece as it was when a drag began, for as long as that lasts.
@@ -60,7 +60,8 @@ task open_link {
 
   if @linked_text is none { return }
   linked = @linked_piece else return toasts.show("That link's rhythm can't be read.")
-  if linked != @piece { record(@piece) }
+  if linked != @piece { record(@piece, :switch) }
+  lens.show_all()
   show(linked)
 }
 
@@ -83,7 +84,9 @@ fn saved_piece() -> Piece {
 fn follow_other_tab() {
   @before_trial = none
   @history.clear()
-  if @linked_piece is none { show(saved_piece()) } else { record(saved_piece()) }
+  if @linked_piece is not none { return record(saved_piece(), :switch) }
+  lens.show_all()
+  show(saved_piece())
 }
 
 pub fn choose(place: Place) { @chosen = @piece.nearest_place(place) }
@@ -101,10 +104,9 @@ pub fn make(change: Change) {
     else => @chosen
   }
 
-  move = Move { place: @chosen, change }
-  lens.follow(place => move.destination(@piece, place))
-  commit(changed, move: if change.moves_dolls() { move } else { none })
+  commit(changed, :move(Move { place: @chosen, change }))
   choose(next)
+  if change is :remove_family { lens.choose_in_sight() }
 }
 
 // This passes over girths that would be refused, as a drag does, unless there's none beyond them.
@@ -131,7 +133,9 @@ pub fn paste() {
       return toasts.show(refusal.reason)
     }
 
-    commit(changed)
+    // If other dolls take the place of hers, hers are as gone as if she'd been closed.
+    closing = Step.move(Move { place: @chosen, change: :repaint(none) })
+    commit(changed, if keeps_her_dolls(@piece, changed, @chosen) { :in_place } else { closing })
   }
 }
 
@@ -139,15 +143,16 @@ pub fn paste() {
 pub fn switch_to(other: Piece) {
   settle()
   cupboard.put_away(saved_piece())
-  commit(other)
+  commit(other, :switch)
   choose(Place { family: 0 })
 }
 
 // Makes this the piece, as one step to undo.
-fn commit(changed: Piece, move: Move? = none) {
+fn commit(changed: Piece, step: Step) {
   settle()
+  lens.follow(place => step.destination(@piece, place))
   try_out(changed)
-  settle(move: move)
+  settle(step: step)
 }
 
 // Shows and plays a piece in the middle of a drag. The whole drag is one step, once it's settled.
@@ -167,25 +172,27 @@ pub fn abandon() {
   if @before_trial.take() is some(before) { show(before) }
 }
 
-pub fn settle(move: Move? = none) {
+pub fn settle(step: Step = :in_place) {
   before = @before_trial.take() else return
   if before == @piece { return }
-  record(before, move: move)
+  record(before, step)
   save()
 }
 
-fn record(before: Piece, move: Move? = none) {
-  @history.record(Version { piece: before, move: @last_move })
-  @last_move = move
+fn record(before: Piece, step: Step) {
+  @history.record(Version { piece: before, step: @last_step })
+  @last_step = step
 }
 
 pub fn step_back() {
   settle()
-  var earlier = Version { piece: @piece, move: @last_move }
+  var earlier = Version { piece: @piece, step: @last_step }
   if not @history.undo(edit earlier) { return }
-  if @last_move is some(move) {
-    lens.follow(place => move.origin(earlier.piece, place))
-    @chosen = move.origin(earlier.piece, @chosen) else move.place
+  lens.follow(place => @last_step.origin(earlier.piece, place))
+  if @last_step.origin(earlier.piece, @chosen) is some(origin) {
+    @chosen = origin
+  } else if @last_step is :move(move) and move.change.moves_dolls() {
+    @chosen = move.place
   }
 
   keep(earlier)
@@ -193,19 +200,18 @@ pub fn step_back() {
 
 pub fn step_forward() {
   settle()
-  var later = Version { piece: @piece, move: @last_move }
+  var later = Version { piece: @piece, step: @last_step }
   if not @history.redo(edit later) { return }
-  if later.move is some(move) {
-    lens.follow(place => move.destination(@piece, place))
-    @chosen = move.destination(@piece, @chosen) else @chosen
-  }
-
+  lens.follow(place => later.step.destination(@piece, place))
+  @chosen = later.step.destination(@piece, @chosen) else @chosen
   keep(later)
 }
 
 fn keep(kept: Version) {
-  @last_move = kept.move
+  loses_family = kept.piece.families.size < @piece.families.size
+  @last_step = kept.step
   show(kept.piece)
+  if loses_family { lens.choose_in_sight() }
   save()
 }
 
