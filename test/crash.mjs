@@ -3,9 +3,7 @@
 import assert from "node:assert/strict";
 import { setTimeout as sleep } from "node:timers/promises";
 import { withTab } from "./lib/browser.mjs";
-
-const controls = `[...document.querySelectorAll("button, .doll")]`;
-const labels = `${controls}.map((control) => control.ariaLabel ?? control.textContent)`;
+import { find, labels, press } from "./lib/controls.mjs";
 
 await withTab(process.env.SITE, "", async (tab, crash) => {
   await tab.visit("/");
@@ -31,18 +29,3 @@ await withTab(process.env.SITE, "", async (tab, crash) => {
   await find(reopened, "Seven");
   assert(!(await reopened.run(labels)).some((label) => label.startsWith("Your piece 3")));
 });
-
-// Waits for a button or a doll, and returns its position among them.
-async function find(tab, label) {
-  for (let tries = 0; tries < 200; tries++) {
-    const position = (await tab.run(labels)).indexOf(label);
-    if (position >= 0) return position;
-    await sleep(100);
-  }
-
-  assert.fail(`The page has no "${label}".`);
-}
-
-async function press(tab, label) {
-  await tab.run(`${controls}[${await find(tab, label)}].click()`);
-}

@@ -119,3 +119,35 @@ test "whatever is done in two tabs, a saved piece is either worked on or can be 
   offered = pieces_offered(open_tab("/"))
   for piece in owed { expect offered.has(piece) }
 }
+
+const seven = "2400_A_A.ooooooo"
+const not_saving = "This piece isn't being saved, as there's no room to keep your last one."
+
+// The seven give way in a full browser, and the piece that takes their place is opened into two.
+fn with_no_room_for_seven(way: Str) -> BrowserTab {
+  tab = open_tab("/")
+  tab.click("Open into 7")
+  tab.set_storage_full(true)
+  if way.starts_with("/") { tab.visit(way) } else { pick(tab, way) }
+  tab.click("Open into 2")
+  tab
+}
+
+const ways_out = ["Start again with one doll", "Three against two", "/?piece=2400_A_A.oooo"]
+
+test "a piece that can't be kept comes back on a reload, and the page says that it isn't saving" {
+  tab = with_no_room_for_seven(ways_out[each(0..3)])
+  expect tab.is_visible("Oak 2") and not tab.is_visible("Oak 3") and tab.is_visible(not_saving)
+  tab.reload()
+  expect shown_in(tab) == seven and not tab.is_visible(not_saving)
+}
+
+test "once there's room, the next change keeps the piece that gave way, and is saved" {
+  tab = with_no_room_for_seven(ways_out[each(0..3)])
+  tab.set_storage_full(false)
+  tab.click("Open into 3")
+  shown = shown_in(tab)
+  expect not tab.is_visible(not_saving)
+  tab.reload()
+  expect shown.contains("A.ooo") and shown_in(tab) == shown and pieces_offered(tab) == [seven]
+}
