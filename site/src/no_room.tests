@@ -1,0 +1,84 @@
+// Whatever is done while the storage fills and empties, a piece that gave way is never lost.
+import json
+import random
+import test_tabs { BrowserTab, css, open_tab }
+import ./examples { Example }
+import ./helpers { piece_of }
+import ./kept { Kept }
+import ./page_helpers { Mute, pick, saved_in }
+import ./speaker { Speaker }
+
+with test_tabs, Speaker = Mute {}
+
+// Every change here is to a tempo that no piece has had, so a tempo tells which piece it is. Those
+// from this one up are the person's own.
+const first_own = 3000
+
+type Deed = change | undo | redo | example | start_again | open_link | reload
+
+fn carry_out(tab: BrowserTab, deed: Deed, tempo: Int) {
+  match deed {
+    :change => tab.type("Length of a bar", "{tempo}")
+    :undo => tab.press("ctrl+z")
+    :redo => tab.press("ctrl+shift+z")
+    :example => pick(tab, Example.hemiola.title)
+    :start_again => pick(tab, "Start again with one doll")
+    :open_link => tab.visit("/?piece=900_A_A.oo")
+    :reload => tab.reload()
+  }
+}
+
+fn shown_in(tab: BrowserTab) -> Int { tab.value("Length of a bar").to_int() else panic("no tempo") }
+
+fn is_linked(tab: BrowserTab) -> Bool { tab.address().contains("piece") }
+
+fn stored_in(tab: BrowserTab) -> Int { piece_of(saved_in(tab)).bar_ms }
+
+fn kept_in(tab: BrowserTab) -> List<Int> {
+  tab.stored_keys(:unsent)
+    .filter_map(key => json.try_decode<Kept>(try tab.stored(:unsent, key)))
+    .map(kept => Int(piece_of(kept.text).bar_ms))
+}
+
+test "a piece that gives way is kept as soon as there's room, and isn't saved over before that" {
+  set_time_limit(2m)
+  var dice = random.new(u32(each(0..12)))
+  tab = open_tab("/")
+  carry_out(tab, :change, first_own)
+  var worked_on = Set<Int>(), owed = Set<Int>()
+  for turn in 1..30 {
+    deed = if dice.below(3) == 0 { Deed.change } else { Deed.all[dice.below(Deed.all.size)] }
+    (shown, stored, was_linked) = (shown_in(tab), stored_in(tab), is_linked(tab))
+    is_full = dice.below(2) == 0
+    tab.set_storage_full(is_full)
+    carry_out(tab, deed, first_own + 100 * turn)
+    now = shown_in(tab)
+    if deed is :reload | :open_link {
+      // What was never stored can't outlast the page.
+      (worked_on, owed) = (Set(), Set())
+    } else if now != shown {
+      if deed is :undo or now >= first_own { worked_on.add(shown) } else { owed.add(shown) }
+      if was_linked { owed.add(stored) }
+      worked_on.swap_remove(now)
+      owed.swap_remove(now)
+    }
+
+    kept = kept_in(tab)
+    expect Set.of(kept).size == kept.size
+    if stored_in(tab) != stored and stored >= first_own {
+      expect worked_on.has(stored) or kept.has(stored)
+    }
+
+    if not is_full and deed is :change {
+      expect stored_in(tab) == now
+      for piece in owed { expect piece < first_own or kept.has(piece) }
+    }
+
+    if now != shown and not is_linked(tab) {
+      says_so = tab.has_text(css("body"), "isn't being saved")
+        or tab.has_text(css("body"), "couldn't be saved")
+      if stored_in(tab) != now { expect says_so }
+      if not is_full { expect not tab.has_text(css("body"), "isn't being saved") }
+    }
+  }
+}
