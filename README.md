@@ -47,6 +47,11 @@ saved one only when you change it, or go back to it by Redo. Whenever your piece
 link, an example or a fresh start, a copy is kept at the foot of the *Examples* menu.
 Undo keeps 1,000 steps, and forgets them when you leave the page or another tab saves a piece.
 
+If there's no room for that copy, nothing is saved over your piece. The new one still opens and can
+be changed, the line above the stage says that it isn't being saved, and a reload brings yours back.
+So does Undo, and then yours is saved as before. Once there's room, the next change keeps yours, and
+any others that have given way meanwhile, and is saved as usual.
+
 A link that can't be read says so, and leaves your own piece on the stage. That includes one in
 which a doll has more than one digit, or a digit has no doll after it.
 
@@ -237,8 +242,9 @@ stack or memory. Nor does comparing two times, or finding where a time falls on 
   scripts in slow/ play against the clock on the wall, so they need a quiet machine, and the gate
   doesn't run them. No test hears a real loudspeaker.
 - **That work isn't lost.** keeping.tests and cupboard.tests try generated sessions in two tabs,
-  and tabs that save at the same moment. test/crash.mjs kills the browser three seconds after a
-  change.
+  and tabs that save at the same moment. no_room.tests tries sessions in which the storage fills and
+  empties, and test/full.mjs fills a real browser's. test/crash.mjs kills the browser three seconds
+  after a change.
 - **Mostly by examples:** the limit of 1,500 dolls, Undo, saving and links, the keys, dragging,
   which doll is chosen next, a busy page, the bars' numbers, the shelves' names, and
   drawing the dolls.

@@ -34,6 +34,7 @@ h2 { font-family: var(--font-heading); }
 dialog.confirm { overflow-wrap: anywhere; }
 
 #hint { margin: 0; font: italic 1.05rem / 1.3 var(--font-heading); color: var(--muted-foreground); }
+#hint[role="alert"] { color: var(--blur); font-style: normal; }
 
 .app > main { display: grid; grid-template: "hint" "stage" / minmax(0, 1fr); gap: 8px; align-content: start; }
 .app > main > footer { display: flex; flex-wrap: wrap; gap: 4px 20px; }

@@ -27,7 +27,13 @@ view Page() {
     <Shapes/>
     <Toolbar/>
     <main>
-      <p id="hint">{hint_for(studio.piece)}</p>
+      if studio.is_held_back {
+        <p id="hint" role="alert">
+          "This piece isn't being saved, as there's no room to keep your last one."
+        </p>
+      } else {
+        <p id="hint">{hint_for(studio.piece)}</p>
+      }
       <Stage/>
       <Welcome/>
       <footer>

@@ -26,29 +26,48 @@ pub live pieces: List<(Kept, Piece)> = @all
   .sorted_by(it => -it.number)
   .filter_map(it => notation.parse(it.text).map(piece => (it, piece)))
 
+// These have given way, but there's been no room to keep them yet. The oldest is first.
+var waiting: List<Piece> = []
+
 task keep_numbers_apart {
   restart on @all
 
   read_again()
-  if renumbered(@all) is some(moved) { _ = store(moved) }
+  if renumbered(@all) is some(moved) { store(moved) }
 }
 
 pub fn put_away(piece: Piece) {
+  if @waiting.has(piece) { return }
+  @waiting.push(piece)
+  keep_waiting()
+  if @waiting.has(piece) { report_no_room() }
+}
+
+// Keeps each waiting piece that there's now room for.
+pub fn keep_waiting() { @waiting = @waiting.filter(piece => not try_to_keep(piece)) }
+
+pub fn is_waiting(piece: Piece) -> Bool { @waiting.has(piece) }
+
+// A piece that's taken back on the stage needs no copy, until it next gives way.
+pub fn take_back(piece: Piece) { @waiting.retain(it => it != piece) }
+
+// Returns false if it needs a copy, and there's no room for one.
+fn try_to_keep(piece: Piece) -> Bool {
   read_again()
-  if is_ready_made(piece) or @pieces.any(it => it.1 == piece) { return }
-  if store(Kept(next_number(@all), notation.write(piece))) {
-    toasts.show("A copy of your piece is kept under Examples.")
-  }
+  if is_ready_made(piece) or @pieces.any(it => it.1 == piece) { return true }
+  is_stored = try_to_store(Kept(next_number(@all), notation.write(piece)))
+  if is_stored { toasts.show("A copy of your piece is kept under Examples.") }
+  is_stored
 }
 
 pub fn rename(id: Str, name: Name) {
   found = find(id) else return toasts.show("That piece has been deleted in another tab.")
-  _ = store(Kept { ..found, name })
+  store(Kept { ..found, name })
 }
 
 pub fn delete(id: Str) {
   found = find(id) else return
-  _ = store(Kept { ..found, name: "", is_deleted: true })
+  store(Kept { ..found, name: "", is_deleted: true })
 }
 
 fn find(id: Str) -> Kept? {
@@ -60,12 +79,16 @@ fn is_ready_made(piece: Piece) -> Bool {
   piece == Piece.one_doll() or Example.all.any(example => example.piece() == piece)
 }
 
-fn store(changed: Kept) -> Bool {
-  is_stored = Storage.set(:unsent, key_prefix + changed.id, json.encode(changed))
-  if not is_stored {
-    toasts.show("This browser couldn't save that.", kind: :error)
-  }
+fn store(changed: Kept) {
+  if not try_to_store(changed) { report_no_room() }
+}
 
+fn report_no_room() {
+  toasts.show("This browser couldn't save that.", kind: :error)
+}
+
+fn try_to_store(changed: Kept) -> Bool {
+  is_stored = Storage.set(:unsent, key_prefix + changed.id, json.encode(changed))
   read_again()
   is_stored
 }

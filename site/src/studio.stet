@@ -41,6 +41,9 @@ var copied: Copied? = none
 // The piece as it was when a drag began, for as long as that lasts.
 var before_trial: Piece? = none
 
+// The saved piece has given way and couldn't be kept, so the one on the stage isn't being saved.
+pub var is_held_back = false
+
 pub live score = Score(@piece)
 
 pub live chosen_timed =
@@ -85,6 +88,8 @@ fn follow_other_tab() {
   @before_trial = none
   @history.clear()
   if @linked_piece is not none { return record(saved_piece(), :switch) }
+  if @is_held_back { give_way() }
+  @is_held_back = false
   lens.show_all()
   show(saved_piece())
 }
@@ -142,9 +147,14 @@ pub fn paste() {
 // Goes on to a piece that isn't made from this one.
 pub fn switch_to(other: Piece) {
   settle()
-  cupboard.put_away(saved_piece())
+  give_way()
   commit(other, :switch)
   choose(Place { family: 0 })
+}
+
+// Puts the person's own piece away. That's the one on the stage, unless it came from a link.
+fn give_way() {
+  cupboard.put_away(if @linked_piece is none { @piece } else { saved_piece() })
 }
 
 // Makes this the piece, as one step to undo.
@@ -195,29 +205,36 @@ pub fn step_back() {
     @chosen = move.place
   }
 
-  keep(earlier)
+  keep(earlier, is_taken_back: @last_step is :switch)
 }
 
 pub fn step_forward() {
   settle()
   var later = Version { piece: @piece, step: @last_step }
   if not @history.redo(edit later) { return }
+  if later.step is :switch { give_way() }
   lens.follow(place => later.step.destination(@piece, place))
   @chosen = later.step.destination(@piece, @chosen) else @chosen
   keep(later)
 }
 
-fn keep(kept: Version) {
+fn keep(kept: Version, is_taken_back: Bool = false) {
   loses_family = kept.piece.families.size < @piece.families.size
   @last_step = kept.step
   show(kept.piece)
   if loses_family { lens.choose_in_sight() }
-  save()
+  save(is_taken_back: is_taken_back)
 }
 
-fn save() {
-  if @linked_piece is not none { cupboard.put_away(saved_piece()) }
-  @saved.set(notation.write(@piece))
+// `is_taken_back` means that the piece had given way, and that Undo has just brought it back.
+fn save(is_taken_back: Bool = false) {
+  if @linked_piece is not none { give_way() }
+  if is_taken_back { cupboard.take_back(@piece) }
+  cupboard.keep_waiting()
+  @is_held_back = cupboard.is_waiting(saved_piece())
+  if not @is_held_back { @saved.set(notation.write(@piece)) }
+
+  // The link goes even so, for a reload to show the saved piece.
   if @linked_text is not none { router.replace("?") }
 }
 
