@@ -1,0 +1,60 @@
+// Scrolling or pinching never changes the piece, or which doll is chosen.
+import test_tabs { BrowserTab, css, open_blank_tab }
+import ./examples { Example }
+import ./page_helpers { chosen_in, saved_in }
+
+with test_tabs
+
+const page = css("html")
+const slider = "Length of a bar"
+
+// Son clave is the person's own piece here, so there's nothing to undo.
+fn on_a_phone() -> BrowserTab {
+  tab = open_blank_tab()
+  tab.add_touch_screen()
+  tab.resize(390, 664)
+  tab.visit("/")
+  tab.store(:unsent, "piece", "\"{Example.clave.text}\"")
+  tab
+}
+
+// Puts a finger on the target's middle, and then takes it by each of these offsets from there.
+fn slide(tab: BrowserTab, target: Str, offsets: [(F64, F64)], finger: Int = 1) {
+  (box, whole) = (tab.bounding_box(target), tab.bounding_box(page))
+  (x, y) = (box.x + box.width / 2.0 - whole.x, box.y + box.height / 2.0 - whole.y)
+  tab.finger_down(page, x, y, finger: finger)
+  for (right, down) in offsets { tab.finger_move(page, x + right, y + down, finger: finger) }
+}
+
+fn is_scrolled(tab: BrowserTab) -> Bool { tab.bounding_box(page).y < 0.0 }
+
+test "a swipe up from another doll scrolls, and the workbench still changes the one I tapped" {
+  tab = on_a_phone()
+  tab.tap("Oak 1.2")
+  slide(tab, "Birch 3", [(0.0, -250.0)])
+  tab.finger_up()
+  expect is_scrolled(tab) and chosen_in(tab) == "Oak 1.2"
+  tab.tap("Take out")
+  expect saved_in(tab) == "2200_ACE_A.BB_B.3-o2o_C.DDDD_D.2ooo_E.3o3o4o2o4o"
+}
+
+test "a swipe up from the slider scrolls, and leaves the tempo" {
+  tab = on_a_phone()
+  slide(tab, slider, [(0.0, -60.0)])
+  tab.finger_up()
+  expect is_scrolled(tab) and tab.texts(css("#tempo")) == ["2.2 s a bar"]
+  expect tab.value(slider) == "2200" and tab.is_disabled("Undo")
+}
+
+test "a pinch chooses nobody, and a sideways drag then chooses and fattens, as one step" {
+  tab = on_a_phone()
+  slide(tab, "Cherry 2.1", [])
+  slide(tab, "Cherry 3.1", [(80.0, 0.0)], finger: 2)
+  for finger in [1, 2] { tab.finger_up(finger: finger) }
+  expect chosen_in(tab) == "Oak" and tab.is_disabled("Undo")
+  slide(tab, "Birch 3", [(52.0, 0.0)])
+  tab.finger_up()
+  expect chosen_in(tab) == "Birch 3" and saved_in(tab).ends_with("_E.3o3o6o2o4o")
+  tab.tap("Undo")
+  expect saved_in(tab) == Example.clave.text and tab.is_disabled("Undo")
+}
