@@ -31,6 +31,10 @@ plays and stops even when a button has the focus, so press a button with Enter.
 - **Rearrange** her among her sisters, who are the other dolls in her parent, as below.
 - **Copy** her, and **Paste** her in place of another doll, in this piece or another, as below.
 
+On a touch screen, a tap chooses a doll or sets the tempo, and a sideways drag fattens her or slides
+it. A touch that scrolls or pinches leaves the choice, the close look, the piece, the tempo and Undo
+as they were. So does a drag that's interrupted, or that a second finger joins.
+
 A gold thread joins hits that coincide. A blue ring is a hit with no thread that misses another
 family's by under 20 ms. Hatching warns where one family's hits are under 50 ms apart, and so are
 heard as a buzz. A violet band warns where the families are too fast together: a run of six moments
@@ -235,6 +239,8 @@ stack or memory. Nor does comparing two times, or finding where a time falls on 
   are changed or switched between pastes: the dolls that come out, their paints, and what's refused.
 - **That a close look stays with its own doll, or ends** (looking.tests), against a plain model of
   where each doll goes, on generated changes and generated sessions.
+- **That scrolling and pinching change nothing** (touching.tests), on generated gestures in
+  Chromium's emulated touch screen. No test uses a real phone or a pen.
 - **By listening.** test/listen.mjs plays the built page in Chromium, with its sound rendered to
   memory. It measures each knock's time, pitch, side and accent, and checks that Stop is followed by
   silence and that three families together don't clip. test/dense.mjs compares the densest pieces'
@@ -259,7 +265,7 @@ The page is all in site/src, with each file's tests and styles beside it.
 | What the proofs go by | rhythm, bounds, regrouped, mirrored, pasted |
 | What's worked out from a piece | score, hearing, notation, frame, layout, walking, following, words, hints |
 | Sound | woodblock, transport, rolls, speaker, player |
-| State and input | studio, cupboard, dragging, keyboard, lens |
+| State and input | studio, cupboard, dragging, touching, keyboard, lens |
 | Views | app, toolbar, stage, doll_art, marks, ruler, findings, bench, paint_pots, guide, tidying |
 | Data | palette, examples |
 

@@ -1,25 +1,40 @@
 // Dragging a doll to the right fattens her, and to the left thins her.
 import ./doll { Girth, max_girth }
+import ./lens
 import ./piece { Piece, Place }
 import ./studio
 
 const pixels_per_girth = 26.0
 
 // `left_as` is the piece and the choice as the drag last left them. If anything else changes
-// either, the drag is over.
-data Grip { pointer: Int, x: F64, girth: Girth, left_as: (Piece, Place) }
+// either, the drag is over. `chosen` and `subject` are the choice and the close look from before
+// it.
+data Grip {
+  pointer: Int,
+  x: F64,
+  girth: Girth,
+  left_as: (Piece, Place),
+  chosen: Place,
+  subject: Place?,
+}
 
 var grip: Grip? = none
 
 pub fn take_hold(place: Place, event: PointerEvent) {
-  if event.button != 0 { return }
+  if event.button == 0 { grasp(place, event.id, event.client_x) }
+}
+
+pub fn grasp(place: Place, pointer: Int, x: F64) {
   let_go()
+  (chosen, subject) = (studio.chosen, lens.subject)
   studio.choose(place)
   @grip = Grip {
-    pointer: event.id,
-    x: event.client_x,
+    pointer,
+    x,
     girth: studio.chosen_doll.girth,
     left_as: (studio.piece, studio.chosen),
+    chosen,
+    subject,
   }
 }
 
@@ -40,4 +55,13 @@ pub fn let_go() {
 
 pub fn cancel() {
   if @grip.take() is not none { studio.abandon() }
+}
+
+// Where `cancel` leaves her chosen, this puts back the choice and the close look too.
+pub fn take_back() {
+  held = @grip else return
+  if held.left_as != (studio.piece, studio.chosen) { return let_go() }
+  cancel()
+  studio.choose(held.chosen)
+  lens.go_back_to(held.subject)
 }

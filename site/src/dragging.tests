@@ -1,5 +1,5 @@
 import test_tabs { BrowserTab, css }
-import ./page_helpers { open_piece, saved_in }
+import ./page_helpers { chosen_in, open_piece, saved_in }
 
 with test_tabs
 
@@ -37,6 +37,8 @@ test "a touch that's interrupted changes nothing" {
   tab.finger_move(css("#stage"), 204.0, 550.0)
   expect tab.texts(css("#girth")) == ["5 of 6 shares"]
   tab.cancel_touch()
+  expect chosen_in(tab) == "Oak"
+  tab.click("Oak 1")
   expect tab.texts(css("#girth")) == ["1 of 2 shares"]
 }
 

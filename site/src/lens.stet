@@ -7,7 +7,7 @@ import ./studio
 import ./timeline { Timed, timed_at }
 import ./words
 
-var subject: Place? = none
+pub var subject: Place? = none
 
 live close_span = if @subject is some(place) {
   timed_at(studio.score.dolls, place)?.span
@@ -50,6 +50,8 @@ fn first_drawn(dolls: [Timed], span: Span) -> Place {
   first = dolls.first_where(it => span.overlaps(it.span)) else panic("a family fills the loop")
   if is_around_view(first, span) { first_drawn(first.inside, span) } else { first.place }
 }
+
+pub fn go_back_to(earlier: Place?) { @subject = earlier }
 
 pub fn show_all() { @subject = none }
 

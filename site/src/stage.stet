@@ -10,6 +10,7 @@ import ./player
 import ./lens
 import ./ruler { Ruler }
 import ./studio
+import ./touching
 import ./words
 
 // A unit of the drawing is about a pixel, given the room that style.css leaves for the stage.
@@ -90,7 +91,7 @@ view StandingDoll(figure: Figure) {
     aria-description={words.doll_kind(figure.doll)}
     aria-pressed={@is_chosen}
     tabindex={if @is_chosen { 0 } else { -1 }}
-    on.pointerdown={dragging.take_hold(figure.place, event)}
+    on.pointerdown={touching.press_doll(figure.place, event)}
     on.keydown.enter={studio.choose(figure.place)}
     on.click={studio.choose(figure.place)}
   >

@@ -7,6 +7,7 @@ import ./notation
 import ./piece { longest_bar, shortest_bar }
 import ./player
 import ./studio
+import ./touching
 
 pub view Toolbar() {
   <header>
@@ -56,7 +57,7 @@ view Transport() {
       max={longest_bar}
       step="100"
       value={bar_ms}
-      on.input={studio.try_tempo(value)}
+      on.input={touching.slide_to(value)}
       on.change={studio.settle()}
       on.keydown={if event.key.starts_with("Arrow") { event.stop_propagation() }}
       on.pointercancel={studio.settle()}
