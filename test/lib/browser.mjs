@@ -93,6 +93,7 @@ async function openTab(send, port, preload) {
   await send("Page.addScriptToEvaluateOnNewDocument", { source: preload }, sessionId);
   return {
     visit: (path) => send("Page.navigate", { url: `http://127.0.0.1:${port}${path}` }, sessionId),
+    send: (method, params) => send(method, params, sessionId),
     allowAnyScript: () => send("Page.setBypassCSP", { enabled: true }, sessionId),
     async run(expression) {
       const options = { expression, awaitPromise: true, returnByValue: true, userGesture: true };

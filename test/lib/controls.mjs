@@ -17,5 +17,6 @@ export async function find(tab, label) {
 }
 
 export async function press(tab, label) {
-  await tab.run(`${controls}[${await find(tab, label)}].click()`);
+  const click = `new MouseEvent("click", { bubbles: true, cancelable: true })`;
+  await tab.run(`${controls}[${await find(tab, label)}].dispatchEvent(${click})`);
 }
