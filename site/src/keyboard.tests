@@ -1,4 +1,4 @@
-import test_tabs { css, open_tab }
+import test_tabs { BrowserTab, css, open_tab, wait }
 import ./notation
 import ./page_helpers { open_piece, saved_in }
 
@@ -65,4 +65,74 @@ test "the keys step through every length that a piece may have, up and then down
       expect tab.texts(css("#girth")) == [bars.with_noun("bar", "bars")]
     }
   }
+}
+
+// There are steps to undo and to redo, and room for each key to act several times.
+fn ready_to_hold(browser: Str, focus: Str) -> BrowserTab {
+  tab = open_tab("/?piece=2400_A_A.BBBBBB_B.CC_C.oo", browser: browser)
+  for key in "down right right c f f f f f f f f ctrl+z ctrl+z ctrl+z ctrl+z".words() {
+    tab.press(key)
+  }
+
+  tab.focus(focus)
+  tab
+}
+
+// Presses the last of these keys with the others down, and has it repeat after each gap.
+fn hold(tab: BrowserTab, keys: Str, repeats: Int, gap: Duration) {
+  held = keys.replace("mod", "ctrl").split('+').list()
+  for key in held { tab.key_down(key) }
+  for _ in 0..repeats {
+    if gap > 0s { wait(gap) }
+    tab.key_repeat(held[held.size - 1])
+  }
+
+  for key in reverse held { tab.key_up(key) }
+}
+
+fn made_in(tab: BrowserTab) -> List<Text> { tab.texts(css("aside, #tempo, #in-view")) }
+
+const chosen = css(".doll[aria-pressed=true]")
+const slider = "Length of a bar"
+
+// Space is left out, since it would need a speaker.
+const holds: List<(Text, Text)> = commands[1..].map(command => (chosen, "{command.keys}"))
+  + [(slider, "left"), (slider, "up"), ("Fatter", "enter"), ("Undo", "enter")]
+
+// Repeats pile up like this behind a step that's slow to draw, and the player waits behind them.
+test "whichever key is held, repeats that come before the page has drawn do no more than one press" {
+  set_time_limit(2m)
+  (focus, keys) = holds[each(0..holds.size)]
+  (pressed, held) = (ready_to_hold("pressed", focus), ready_to_hold("held", focus))
+  hold(pressed, keys, 0, 0s)
+  hold(held, keys, 3, 0s)
+  wait(1s)
+  expect made_in(held) == made_in(pressed)
+}
+
+test "a key that repeats goes on stepping while it's held, and stops when it's let go" {
+  set_time_limit(2m)
+  (focus, keys) = each(
+    (chosen, "mod+z"),
+    (chosen, "mod+shift+z"),
+    (chosen, "f"),
+    (chosen, "t"),
+    (chosen, "right"),
+    (slider, "left"),
+  )
+  (pressed, held) = (ready_to_hold("pressed", focus), ready_to_hold("held", focus))
+  for _ in 0..3 { hold(pressed, keys, 0, 0s) }
+  hold(held, keys, 2, 200ms)
+  wait(1s)
+  expect made_in(held) == made_in(pressed)
+}
+
+test "Undo that's held for two seconds undoes many steps, and so does Redo" {
+  set_time_limit(2m)
+  tab = open_piece("2400_o")
+  for step in 1..=20 { tab.type(slider, "{2400 + 100 * step}") }
+  hold(tab, "mod+z", 60, 33ms)
+  expect saved_in(tab) == "2400_o"
+  hold(tab, "mod+shift+z", 60, 33ms)
+  expect saved_in(tab) == "4400_o"
 }
