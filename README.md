@@ -78,6 +78,11 @@ drops the knocks that were due after that. Only changing the piece did so on tha
 | 170 to 800 | 180 to 270 ms | now and then, up to 20 ms of knocks |
 | 1,200 to 1,500 | 220 to 340 ms | often, up to 90 ms of knocks |
 
+A held key steps only as fast as the page can draw, so that it costs the music no more than single
+presses do. With 300 dolls that's about ten steps a second, and with 1,500 two or three. Its steps
+are heard up to 400 ms later, where a single one is heard within 250. It stops when it's let go, and
+each separate press counts, however quick.
+
 ### A close look
 
 It follows its doll through every change, Undo and Redo, and so does the choice through Undo and
@@ -247,6 +252,8 @@ stack or memory. Nor does comparing two times, or finding where a time falls on 
   sound with a plain account of every knock, and checks that it's quicker to make than to hear. The
   scripts in slow/ play against the clock on the wall, so they need a quiet machine, and the gate
   doesn't run them. No test hears a real loudspeaker.
+- **That a held key doesn't stop the music.** keyboard.tests holds each shortcut, to see that its
+  repeats don't pile up. slow/holding.mjs times held keys against single presses.
 - **That work isn't lost.** keeping.tests and cupboard.tests try generated sessions in two tabs,
   and tabs that save at the same moment. no_room.tests tries sessions in which the storage fills and
   empties, and test/full.mjs fills a real browser's. test/crash.mjs kills the browser three seconds

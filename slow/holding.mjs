@@ -9,13 +9,9 @@ import { withTab } from "../test/lib/browser.mjs";
 import { find, press } from "../test/lib/controls.mjs";
 import { densest } from "../test/lib/pieces.mjs";
 
-// Knocks are dropped if the speaker waits for longer than this.
-const lookaheadMs = 250;
+// Knocks are dropped if the speaker waits for longer than the player's lookahead.
+const lookaheadMs = { single: 250, held: 400 };
 
-// Two measurements of the same step can differ by this much.
-const noise = 1.25;
-
-// Oak and Cherry buzz throughout, so that the speaker is sent something whenever the player has a turn.
 const pieces = ["500_AAA_A.BBBB_B.ooooooo", "2400_AAA_A.BBBB_B.CCCC_C.ooooo", densest["most hits"]];
 
 // Each has the element that's to have the focus, and the key.
@@ -28,12 +24,17 @@ const holds = {
 
 // Runs in the page.
 function watch() {
-  window.seen = { sentAt: [], savedAt: [] };
-  const { start } = AudioBufferSourceNode.prototype;
-  AudioBufferSourceNode.prototype.start = function (...options) {
-    seen.sentAt.push(1000 * this.context.currentTime);
-    start.apply(this, options);
-  };
+  window.seen = { turnAt: [], savedAt: [] };
+
+  // The player reads the speaker's clock whenever it has a turn.
+  const { get } = Object.getOwnPropertyDescriptor(BaseAudioContext.prototype, "currentTime");
+  Object.defineProperty(BaseAudioContext.prototype, "currentTime", {
+    get() {
+      seen.turnAt.push(performance.now());
+      return get.call(this);
+    },
+  });
+
   const { setItem } = Storage.prototype;
   Storage.prototype.setItem = function (key, text) {
     if (text.includes("_A.") && key.endsWith("piece")) seen.savedAt.push(Date.now());
@@ -59,14 +60,14 @@ async function hold(tab, key) {
 }
 
 async function measure(tab, act) {
-  await tab.run("seen = { sentAt: [], savedAt: [] }");
+  await tab.run("seen = { turnAt: [], savedAt: [] }");
   await sleep(200);
   await act();
   const endedAt = Date.now();
   await sleep(1000);
   await tab.run("new Promise((resolve) => setTimeout(resolve, 200))");
-  const { sentAt, savedAt } = await tab.run("seen");
-  const wait = Math.max(...sentAt.slice(1).map((time, i) => time - sentAt[i]));
+  const { turnAt, savedAt } = await tab.run("seen");
+  const wait = Math.max(...turnAt.slice(1).map((time, i) => time - turnAt[i]));
   return { wait, steps: savedAt.length, late: savedAt.filter((at) => at > endedAt + 100).length };
 }
 
@@ -89,7 +90,8 @@ for (const piece of pieces) {
         `  Holding ${name} made ${held.steps} steps, and the speaker waited for up to ` +
           `${held.wait.toFixed(0)} ms. For single presses it was ${single.wait.toFixed(0)} ms.`,
       );
-      assert(held.wait < Math.max(lookaheadMs, noise * single.wait), "That drops more knocks.");
+      const droppedMs = Math.max(single.wait - lookaheadMs.single, 0);
+      assert(held.wait - lookaheadMs.held <= droppedMs, "That drops more knocks.");
       assert(held.steps >= 3, "It doesn't go on stepping.");
       assert(held.late <= 1, "It doesn't stop when it's let go.");
     }

@@ -50,15 +50,23 @@ pub const commands: List<Command<Deed>> = [
 // These are kept apart, so that the help can cover all six in one sentence.
 const openings = [2, 3, 4, 5, 6, 7].map(count => opening(count))
 
+const quick_step_ms = 35.0
+const longest_rest_ms = 300.0
+
 var listener = shortcuts.Listener()
+
+// A held key makes its next step only after this time, on the clock of events and frames.
+var ready_at = 0.0
 
 fn opening(count: Count) -> Command<Deed> {
   Command { id: Deed.make(:open(count)), label: "Open into {count}", keys: "{count}" }
 }
 
 pub fn press(event: KeyEvent) {
+  player.keep_ahead_of(event)
   if event.key == "Escape" { return dragging.cancel() }
   deed = @listener.press(event, commands + openings) else return
+  if not may_step(event) { return }
   dragging.let_go()
   match deed {
     :play => if not event.repeat { player.toggle() }
@@ -78,6 +86,32 @@ pub fn press(event: KeyEvent) {
     :undo => studio.step_back()
     :redo => studio.step_forward()
   }
+}
+
+// The slider keeps its arrows, and acts on these keys by itself.
+pub fn press_on_slider(event: KeyEvent) {
+  if not event.key.starts_with("Arrow") and not event.key.starts_with("Page") { return }
+  event.stop_propagation()
+  player.keep_ahead_of(event)
+  if not may_step(event) { event.prevent_default() }
+}
+
+// A held key's repeats are dropped until its last step is drawn. A separate press never is.
+fn may_step(event: KeyEvent) -> Bool {
+  if event.repeat and (let_page_draw.running or event.time_stamp <= @ready_at) { return false }
+  let_page_draw(event.time_stamp)
+  true
+}
+
+// The second frame can't begin until the first is drawn, and the player has a turn in each. A slow
+// step leaves the browser more to paint after that, so it's given as long again. That doesn't go by
+// a timer, which a held key could keep waiting too.
+action let_page_draw(pressed_at: F64) {
+  restart if running
+
+  _ = await Window.next_frame()
+  drawn_at = await Window.next_frame()
+  @ready_at = drawn_at + (drawn_at - pressed_at - quick_step_ms).clamp(0.0, longest_rest_ms)
 }
 
 fn focus_chosen() { Window.focus_match(".doll[aria-pressed=true]", 0) }

@@ -9,6 +9,9 @@ import ./woodblock { voice_for }
 // Knocks are handed to the speaker this many seconds early, so that a busy page keeps time.
 const lookahead = 0.25
 
+// A held key's steps are slower to draw than single ones, in a large piece.
+const held_lookahead = 0.4
+
 // The speaker gets this long to wake before the first knock.
 const lead_in = 0.1
 
@@ -42,9 +45,16 @@ fn stop() {
   @playhead = none
 }
 
-fn play_due_knocks() {
+// A browser hands over keys ahead of timers and frames, so each one has to give the player a turn.
+pub fn keep_ahead_of(key: KeyEvent) {
+  if @is_playing {
+    play_due_knocks(ahead: if key.repeat { held_lookahead } else { lookahead })
+  }
+}
+
+fn play_due_knocks(ahead: F64 = lookahead) {
   now = Speaker.now()
-  Speaker.play(@transport.advance(studio.score, now, now + lookahead))
+  Speaker.play(@transport.advance(studio.score, now, now + ahead))
 }
 
 // This goes by a timer, since a hidden tab gets no frames.

@@ -100,6 +100,20 @@ test "a page that's busy for 200 ms drops no knock"
     == List.filled_by(16, i => (1.0 + 0.0625 * F64(i)).to_fixed(4))
 }
 
+test "a held key has knocks sent further ahead, and none is sent twice or left out"
+    with test_tabs, Speaker = Listener {} {
+  tab = open_piece("1000_A_A.BBBB_B.oooo")
+  tab.click("Play")
+  listen(500ms)
+  tab.key_down("a")
+  sent = played().size
+  tab.key_repeat("a")
+  expect played().size >= sent + 2
+  tab.key_up("a")
+  listen(1s)
+  expect heard()[..16] == List.filled_by(16, i => (0.0625 * F64(i)).to_fixed(2))
+}
+
 test "dolls hop and their thread shines as they knock" with test_tabs, Speaker = Listener {} {
   tab = open_piece("4000_AB_A.oooo_B.o3o")
   tab.resize(1412, 776)

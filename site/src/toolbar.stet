@@ -3,6 +3,7 @@ import browser
 import icons { Icon }
 import widgets/toasts
 import ./guide { ExampleMenu, Help }
+import ./keyboard
 import ./notation
 import ./piece { longest_bar, shortest_bar }
 import ./player
@@ -59,7 +60,7 @@ view Transport() {
       value={bar_ms}
       on.input={touching.slide_to(value)}
       on.change={studio.settle()}
-      on.keydown={if event.key.starts_with("Arrow") { event.stop_propagation() }}
+      on.keydown={keyboard.press_on_slider(event)}
       on.pointercancel={studio.settle()}
       on.pointerup={studio.settle()}
     />
