@@ -252,15 +252,17 @@ stack or memory. Nor does comparing two times, or finding where a time falls on 
   sound with a plain account of every knock, and checks that it's quicker to make than to hear. The
   scripts in slow/ play against the clock on the wall, so they need a quiet machine, and the gate
   doesn't run them. No test hears a real loudspeaker.
-- **That a held key doesn't stop the music.** keyboard.tests holds each shortcut, to see that its
-  repeats don't pile up. slow/holding.mjs times held keys against single presses.
+- **That a held key doesn't stop the music.** keyboard.tests holds each shortcut but Space, to see
+  that its repeats don't pile up. slow/holding.mjs times held keys against single presses.
 - **That work isn't lost.** keeping.tests and cupboard.tests try generated sessions in two tabs,
   and tabs that save at the same moment. no_room.tests tries sessions in which the storage fills and
   empties, and test/full.mjs fills a real browser's. test/crash.mjs kills the browser three seconds
   after a change.
+- **That a link's girths and silences are read as they're written** (notation.tests), for every row
+  of bare dolls in up to six symbols, with the digits 0 to 2.
 - **Mostly by examples:** the limit of 1,500 dolls, Undo, saving and links, the keys, dragging,
-  which doll is chosen next, a busy page, the bars' numbers, the shelves' names, and
-  drawing the dolls.
+  which doll is chosen next, a busy page, the bars' numbers, the shelves' names, and drawing the
+  dolls.
 
 ## The code
 
