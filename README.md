@@ -67,7 +67,7 @@ two tabs give different pieces the same number at once, one of those takes the n
 There's room for 1,500 dolls in a loop, nested eight deep, in 24 paints. A doll has at most nine
 shares, or nine bars if she's outermost.
 
-Every hit is played, however dense the buzz, and none is dropped while the page is busy for up to
+No hit is left out because the buzz is dense, and none is dropped while the page is busy for up to
 200 ms at a stretch, drawing included. On a four-core machine with no GPU, pieces as dense as the
 limits allow keep time, at over 2,500 knocks a second. But a change that takes over 250 ms to draw
 drops the knocks that were due after that. Only changing the piece did so on that machine:
@@ -82,6 +82,16 @@ A held key steps only as fast as the page can draw, so that it costs the music n
 presses do. With 300 dolls that's about ten steps a second, and with 1,500 two or three. Its steps
 are heard up to 400 ms later, where a single one is heard within 250. It stops when it's let go, and
 each separate press counts, however quick.
+
+### Known limits
+
+- A hidden tab can drop knocks after a rest of over 30 seconds.
+- Backwards says "All 24 paints are in use" when it would need more than 24, even if fewer are in
+  use.
+- *Fresh paint* frees only one level, so deeper paints still echo.
+- Deleting a kept piece frees almost no storage.
+- In high contrast the paint pots are blank, and on a Russian keyboard layout keys such as S and X
+  do nothing.
 
 ### A close look
 
