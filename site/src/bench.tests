@@ -32,6 +32,18 @@ test "a change inside one doll echoes in another that's painted alike, until she
   expect saved_in(tab) == "2400_A_A.2BC_B.o-o_C.o-oo"
 }
 
+test "Fresh paint frees only one level, and Backwards then copies the paint that's still shared" {
+  tab = open_piece("2400_A_A.BB_B.Co_C.2oo")
+  choose(tab, "Oak 1")
+  tab.click("Fresh paint")
+  choose(tab, "Oak 1.1")
+  tab.click("Open into 3")
+  expect saved_in(tab) == "2400_A_A.DB_B.Co_C.2ooo_D.Co" and tab.is_visible("Oak 2.1.3")
+  choose(tab, "Oak 1")
+  tab.click("Backwards")
+  expect saved_in(tab) == "2400_A_A.DB_B.Co_C.2ooo_D.oE_E.oo2o"
+}
+
 test "dolls of the same length count as one speed" {
   tab = open_piece("2400_BA_A.2BBB_B.oo")
   expect tab.texts(css("#echo")) == ["4 cobalt dolls share insides, at 3 speeds."]

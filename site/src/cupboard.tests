@@ -1,7 +1,9 @@
 // Naming and deleting the pieces that are kept.
 import random
 import test_tabs { BrowserTab, css, open_tab, role }
-import ./page_helpers { pick, saved_in, shown_in }
+import ./examples { Example }
+import ./page_helpers { Mute, pick, saved_in, shown_in }
+import ./speaker { Speaker }
 
 with test_tabs
 
@@ -128,6 +130,18 @@ test "naming and deleting the piece on the stage change neither it nor its Undo,
   expect shown_in(tab) == "2400_A_A.ooooo" and saved_in(tab) == "2400_A_A.ooooo"
   for _ in 0..2 { tab.click("Undo") }
   expect saved_in(tab) == "2400_A_A.ooo"
+}
+
+test "a deleted piece is kept anew when Redo has it give way again" with Speaker = Mute {} {
+  tab = open_tab("/")
+  tab.click("Open into 7")
+  pick(tab, "Son clave")
+  tab.click("Undo")
+  throw_out(tab, 1)
+  tab.click("Redo")
+  expect shown_in(tab) == Example.clave.text and menu(tab) == [label(2)]
+  pick(tab, label(2))
+  expect shown_in(tab) == "2400_A_A.ooooooo"
 }
 
 test "a piece can be named and deleted by the keys alone, which leave the dolls as they are" {

@@ -69,3 +69,28 @@ test "whatever is pressed in the middle of a drag, a tremble afterward changes n
   tab.pointer_up()
   expect tab.texts(css("aside")) == bench
 }
+
+// Takes hold of the second of three dolls, and drags her two girths to the right.
+fn drag_middle_doll(tab: BrowserTab) {
+  tab.point_at(css("#stage"), 400.0, 550.0)
+  tab.pointer_down()
+  tab.point_at(css("#stage"), 452.0, 550.0)
+  expect chosen_in(tab) == "Oak 2" and tab.texts(css("#girth")) == ["3 of 5 shares"]
+}
+
+test "Escape leaves her chosen, and another key ends a drag as a step of its own" {
+  tab = open_piece("2400_A_A.ooo")
+  drag_middle_doll(tab)
+  tab.press("escape")
+  tab.pointer_up()
+  expect chosen_in(tab) == "Oak 2" and tab.texts(css("#girth")) == ["1 of 3 shares"]
+  drag_middle_doll(tab)
+  tab.press("s")
+  tab.point_at(css("#stage"), 530.0, 550.0)
+  tab.pointer_up()
+  expect saved_in(tab) == "2400_A_A.o3-oo"
+  for earlier in ["2400_A_A.o3oo", "2400_A_A.ooo"] {
+    tab.click("Undo")
+    expect saved_in(tab) == earlier
+  }
+}

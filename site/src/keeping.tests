@@ -178,3 +178,15 @@ test "a piece that isn't being saved is kept too, if another tab's save takes it
   expect tab.is_visible("Oak 6") and not tab.is_visible(not_saving)
   expect pieces_offered(tab).sorted() == ["2400_A_A.oo", seven]
 }
+
+test "Redo of a link saves the linked piece, and mine is kept once" {
+  tab = open_tab("/")
+  for target in ["Open into 3", "Oak 1", "Fatter"] { tab.click(target) }
+  tab.visit("/?piece=900_A_A.oo")
+  tab.click("Undo")
+  expect shown_in(tab) == "2400_A_A.2ooo"
+  tab.click("Redo")
+  expect shown_in(tab) == "900_A_A.oo"
+  tab.reload()
+  expect shown_in(tab) == "900_A_A.oo" and pieces_offered(tab) == ["2400_A_A.2ooo"]
+}

@@ -1,7 +1,7 @@
 import test_tabs { BrowserTab, css, open_tab }
 import ./examples { Example }
 import ./helpers { deep_and_late }
-import ./page_helpers { Mute, choose, chosen_in, in_view, open_piece, pick }
+import ./page_helpers { Mute, choose, chosen_in, in_view, open_piece, pick, saved_in }
 import ./speaker { Speaker }
 
 with test_tabs, Speaker = Mute {}
@@ -145,4 +145,51 @@ test "another tab's save ends a close look, unless a linked piece stays on the s
   expect in_view(own) == "A loop of 1 bar" and in_view(linked) == "From 1/2 to 1"
   linked.click("Undo")
   expect linked.is_visible("Oak 3") and in_view(linked) == "A loop of 1 bar"
+}
+
+fn pasted_around_look(text: Str) -> BrowserTab {
+  tab = open_piece(text)
+  choose(tab, "Oak 2")
+  for target in ["Copy", "Cherry 1.1", "Look closer"] { tab.click(target) }
+  choose(tab, "Oak 1")
+  expect in_view(tab) == "From 0 to 1/4"
+  tab.click("Paste")
+  tab
+}
+
+test "a close look goes on through a paste that keeps its doll's parent's paint, and its Undo" {
+  tab = pasted_around_look("2400_A2A_A.B3B_B.oo")
+  expect saved_in(tab) == "2400_A2A_A.3B3B_B.oo" and in_view(tab) == "From 0 to 1/2"
+  tab.click("Undo")
+  expect in_view(tab) == "From 0 to 1/4"
+}
+
+test "a close look ends when a paste gives its doll's parent another paint" {
+  tab = pasted_around_look("2400_A2A_A.B3C_B.oo_C.ooo")
+  expect saved_in(tab) == "2400_A2A_A.3C3C_C.ooo" and in_view(tab) == "A loop of 2 bars"
+}
+
+test "removing the chosen family chooses a doll who's drawn, through Undo and Redo too" {
+  tab = open_piece("2400_ABC_A.oo_B.ooo_C.oooo")
+  for target in ["Birch 4", "Look closer", "Cherry 3"] { tab.click(target) }
+  for (button, chosen) in [
+    ("Remove Cherry", "Cherry 4"), ("Undo", "Birch 4"), ("Redo", "Cherry 4"),
+  ] {
+    tab.click(button)
+    expect chosen_in(tab) == chosen and in_view(tab) == "From 3/4 to 1"
+    expect saved_in(tab)
+      == if button == "Undo" { "2400_ABC_A.oo_B.ooo_C.oooo" } else { "2400_AC_A.oo_C.oooo" }
+  }
+}
+
+test "a close look follows a new girth and its Undo, and a new tempo leaves it alone" {
+  tab = open_piece("2400_A_A.oo")
+  for target in ["Oak 2", "Look closer", "Fatter"] { tab.click(target) }
+  expect in_view(tab) == "From 1/3 to 1"
+  tab.press_in("Length of a bar", "right")
+  expect tab.texts(css("#tempo")) == ["2.5 s a bar"] and in_view(tab) == "From 1/3 to 1"
+  for view in ["From 1/3 to 1", "From 1/2 to 1"] {
+    tab.click("Undo")
+    expect in_view(tab) == view
+  }
 }

@@ -119,3 +119,9 @@ test "a link may spell out a girth of 1" {
   tab.click("Oak 2")
   expect tab.has_text(css("#timing"), "1/10")
 }
+
+test "a link may have a paint that no doll wears, and a silence before its girth" {
+  tab = open_piece("2400_C_B.oo_C.-2oo")
+  for target in ["Oak 2", "Open into 2"] { tab.click(target) }
+  expect saved_in(tab) == "2400_C_A.oo_C.2-oA"
+}
