@@ -8,7 +8,7 @@ fn after(text: Str, path: [Int], family: Int = 0) -> Text {
     .replace("2400_", "")
 }
 
-test "case 6: paints that only she wears are reversed, and keep their colors" {
+test "paints that only she wears are reversed, and keep their colors" {
   expect after("A_A.3B2CB_B.2oo_C.ooo", []) == "A_A.B2C3B_B.o2o_C.ooo"
 }
 

@@ -1,4 +1,4 @@
-import ./helpers { Step, built_by, in_every_paint, piece_of, random_piece }
+import ./helpers { Edit, built_by, in_every_paint, piece_of, random_piece }
 import ./model
 import ./notation
 
@@ -73,8 +73,8 @@ test "the paints run out after 24" {
   expect after(text, [], :open(5)).starts_with("A_A.BCDoo_")
 }
 
-test "whatever can be built can be saved and read back" (steps: List<Step>) {
-  piece = built_by(steps)
+test "whatever can be built can be saved and read back" (edits: List<Edit>) {
+  piece = built_by(edits)
   expect notation.parse(notation.write(piece)) == piece
 }
 

@@ -114,7 +114,7 @@ test "the pieces that an earlier version kept can be named and deleted too" {
 
 test "a tab that was asleep goes by what the others have kept since" {
   (tab, asleep) = (with_three_kept(), open_tab("/", browser: "asleep"))
-  for key, text in stored_in(tab) { asleep.store(:unsent, key, text, is_heard: false) }
+  for key, text in storage_of(tab) { asleep.store(:unsent, key, text, is_heard: false) }
   keep(asleep, 7)
   expect menu(asleep) == [label(4), label(3), label(2), label(1)]
   pick(asleep, label(4))
@@ -209,19 +209,19 @@ test "whatever two tabs do in turn, both menus have just the pieces that weren't
   }
 }
 
-fn stored_in(tab: BrowserTab) -> Map<Text, Text?> {
+fn storage_of(tab: BrowserTab) -> Map<Text, Text?> {
   Map.of(tab.stored_keys(:unsent), key => (key, tab.stored(:unsent, key)))
 }
 
 // A browser has no lock on its storage, so two tabs can both act before either hears of the other.
 // Here the second is in a browser of its own, and what it wrote arrives afterward.
 fn at_the_same_moment(tab: BrowserTab, first: fn(BrowserTab), second: fn(BrowserTab)) {
-  before = stored_in(tab)
+  before = storage_of(tab)
   other = open_tab("/", browser: "unheard")
   for key, text in before { other.store(:unsent, key, text) }
   first(tab)
   second(other)
-  for key, text in stored_in(other) {
+  for key, text in storage_of(other) {
     if before.get(key) != some(text) { tab.store(:unsent, key, text) }
   }
 }

@@ -1,5 +1,5 @@
 import ./fraction { Fraction }
-import ./helpers { Step, built_by, piece_of }
+import ./helpers { Edit, built_by, piece_of }
 import ./timeline
 
 fn frame_of(window: Span, shelves: Int) -> Frame {
@@ -19,8 +19,8 @@ test "a close look leaves out the dolls around and beside" {
   expect (figures[0].left, figures[0].right) == (22.0, 1022.0)
 }
 
-test "every doll is drawn, inside its parent's belly and under the next shelf" (steps: List<Step>) {
-  piece = built_by(steps)
+test "every doll is drawn, inside its parent's belly and under the next shelf" (edits: List<Edit>) {
+  piece = built_by(edits)
   frame = frame_of(Span { from: 0, to: piece.loop_bars() }, piece.families.size)
   dolls = timeline.unfold(piece)
   figures = Map.of(lay_out(dolls, frame), figure => (figure.place, figure))

@@ -28,11 +28,13 @@ fn carry_out(tab: BrowserTab, deed: Deed, tempo: Int) {
   }
 }
 
-fn shown_in(tab: BrowserTab) -> Int { tab.value("Length of a bar").to_int() else panic("no tempo") }
+fn shown_tempo(tab: BrowserTab) -> Int {
+  tab.value("Length of a bar").to_int() else panic("no tempo")
+}
 
 fn is_linked(tab: BrowserTab) -> Bool { tab.address().contains("piece") }
 
-fn stored_in(tab: BrowserTab) -> Int { piece_of(saved_in(tab)).bar_ms }
+fn saved_tempo(tab: BrowserTab) -> Int { piece_of(saved_in(tab)).bar_ms }
 
 fn kept_in(tab: BrowserTab) -> List<Int> {
   tab.stored_keys(:unsent)
@@ -48,11 +50,11 @@ test "a piece that gives way is kept as soon as there's room, and isn't saved ov
   var worked_on = Set<Int>(), owed = Set<Int>()
   for turn in 1..30 {
     deed = if dice.below(3) == 0 { Deed.change } else { Deed.all[dice.below(Deed.all.size)] }
-    (shown, stored, was_linked) = (shown_in(tab), stored_in(tab), is_linked(tab))
+    (shown, stored, was_linked) = (shown_tempo(tab), saved_tempo(tab), is_linked(tab))
     is_full = dice.below(2) == 0
     tab.set_storage_full(is_full)
     carry_out(tab, deed, first_own + 100 * turn)
-    now = shown_in(tab)
+    now = shown_tempo(tab)
     if deed is :reload | :open_link {
       // What was never stored can't outlast the page.
       (worked_on, owed) = (Set(), Set())
@@ -65,19 +67,19 @@ test "a piece that gives way is kept as soon as there's room, and isn't saved ov
 
     kept = kept_in(tab)
     expect Set.of(kept).size == kept.size
-    if stored_in(tab) != stored and stored >= first_own {
+    if saved_tempo(tab) != stored and stored >= first_own {
       expect worked_on.has(stored) or kept.has(stored)
     }
 
     if not is_full and deed is :change {
-      expect stored_in(tab) == now
+      expect saved_tempo(tab) == now
       for piece in owed { expect piece < first_own or kept.has(piece) }
     }
 
     if now != shown and not is_linked(tab) {
       says_so = tab.has_text(css("body"), "isn't being saved")
         or tab.has_text(css("body"), "couldn't be saved")
-      if stored_in(tab) != now { expect says_so }
+      if saved_tempo(tab) != now { expect says_so }
       if not is_full { expect not tab.has_text(css("body"), "isn't being saved") }
     }
   }

@@ -49,12 +49,12 @@ pub fn shown_in(tab: BrowserTab) -> Text {
 
 pub fn chosen_in(tab: BrowserTab) -> Text { tab.texts(css("aside h2")).join("") }
 
-pub fn hits_in(tab: BrowserTab, family: Int) -> Text {
+pub fn hit_times_in(tab: BrowserTab, family: Int) -> Text {
   Score(piece_of(saved_in(tab))).tracks[family].hits.map(hit => hit.time.text()).join(" ")
 }
 
 // The threads of the saved piece, which the key under the stage has to agree with.
-pub fn threads_in(tab: BrowserTab) -> List<Text> {
+pub fn thread_times_in(tab: BrowserTab) -> List<Text> {
   threads = Score(piece_of(saved_in(tab))).threads
   expect tab.texts(css("#threads"))
     == ["{threads.size.with_noun("thread", "threads")}, where hits coincide exactly"]

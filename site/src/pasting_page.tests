@@ -1,7 +1,7 @@
 // Copying and pasting a doll, at the workbench and by the keys.
 import test_tabs { BrowserTab, css, open_blank_tab, open_tab, wait }
 import ./page_helpers {
-  choose, chosen_in, hits_in, in_view, open_piece, pick, saved_in, shown_in, threads_in,
+  choose, chosen_in, hit_times_in, in_view, open_piece, pick, saved_in, shown_in, thread_times_in,
 }
 
 with test_tabs
@@ -15,33 +15,33 @@ fn press_keys(tab: BrowserTab, keys: Str) {
   for key in keys.words() { tab.press(key) }
 }
 
-test "case 1: she brings her girth and silence, and a paste that changes nothing adds no step" {
+test "she brings her girth and silence, and a paste that changes nothing adds no step" {
   text = "2400_AB_A.3o2-Co_B.oo_C.2oo"
   tab = open_piece(text)
   expect tab.is_disabled("Paste")
   press_on(tab, "Oak 2", "Copy")
   press_on(tab, "Cherry 1", "Paste")
   expect saved_in(tab) == "2400_AB_A.3o2-Co_B.2-Co_C.2oo" and chosen_in(tab) == "Cherry 1"
-  expect hits_in(tab, 1) == "2/3"
+  expect hit_times_in(tab, 1) == "2/3"
   for button in ["Paste", "Undo"] { tab.click(button) }
   expect saved_in(tab) == text and not tab.is_disabled("Paste")
 }
 
-test "case 2: a paste echoes wherever her parent's paint is worn" {
+test "a paste echoes wherever her parent's paint is worn" {
   tab = open_piece("2400_A_A.BBC_B.oo_C.3oo")
   press_on(tab, "Oak 3.1", "Copy")
   press_on(tab, "Oak 1.2", "Paste")
   expect saved_in(tab) == "2400_A_A.BBC_B.o3o_C.3oo"
-  expect hits_in(tab, 0) == "0 1/12 1/3 5/12 2/3 11/12"
+  expect hit_times_in(tab, 0) == "0 1/12 1/3 5/12 2/3 11/12"
 }
 
-test "case 3: she's pasted as she was copied, though the original has changed" {
+test "she's pasted as she was copied, though the original has changed" {
   tab = open_piece("2400_A_A.Bo_B.2oo")
   press_keys(tab, "down c 3 right v")
-  expect saved_in(tab) == "2400_A_A.BC_B.2ooo_C.2oo" and hits_in(tab, 0) == "0 1/4 3/8 1/2 5/6"
+  expect saved_in(tab) == "2400_A_A.BC_B.2ooo_C.2oo" and hit_times_in(tab, 0) == "0 1/4 3/8 1/2 5/6"
 }
 
-test "case 4: only changed paints give way, and pasting twice makes two dolls alike" {
+test "only changed paints give way, and pasting twice makes two dolls alike" {
   tab = open_piece("2400_A_A.Boo_B.CD_C.oo_D.ooo")
   press_on(tab, "Oak 1", "Copy")
   press_on(tab, "Oak 1.1.2", "Silent")
@@ -49,28 +49,28 @@ test "case 4: only changed paints give way, and pasting twice makes two dolls al
   expect saved_in(tab) == "2400_A_A.BEE_B.CD_C.o-o_D.ooo_E.FD_F.oo"
 }
 
-test "case 5: a doll is brought from an example into another piece" {
+test "a doll is brought from an example into another piece" {
   tab = open_tab("/")
   pick(tab, "Son clave")
   tab.click("Copy")
   pick(tab, "Start again with one doll")
   for button in ["Open into 3", "Add a family", "Paste"] { tab.click(button) }
   expect saved_in(tab) == "2400_AB_A.ooo_B.CC_C.3-o3o2o"
-  expect hits_in(tab, 0) == "0 1/3 2/3" and hits_in(tab, 1) == "3/16 3/8 11/16 7/8"
+  expect hit_times_in(tab, 0) == "0 1/3 2/3" and hit_times_in(tab, 1) == "3/16 3/8 11/16 7/8"
 }
 
-test "case 6: bars aren't shares" {
+test "an outermost doll's bars are pasted as bars, and never as shares" {
   tab = open_piece("2400_2AB_A.3oo_B.o3o")
   tab.click("Copy")
   press_on(tab, "Cherry", "Paste")
-  expect saved_in(tab) == "2400_2A2A_A.3oo" and threads_in(tab) == ["0", "3/2"]
+  expect saved_in(tab) == "2400_2A2A_A.3oo" and thread_times_in(tab) == ["0", "3/2"]
   tab.click("Undo")
   press_on(tab, "Cherry 2", "Paste")
   expect saved_in(tab) == "2400_2AB_A.3oo_B.o3A"
-  expect hits_in(tab, 1) == "0 1/4 13/16 1 5/4 29/16"
+  expect hit_times_in(tab, 1) == "0 1/4 13/16 1 5/4 29/16"
 }
 
-test "case 7: a paste that would make too many dolls is refused, and changes nothing" {
+test "a paste that would make too many dolls is refused, and changes nothing" {
   set_time_limit(2m)
   text = "2400_AAD_A.BBBBBBB_B.CCCCCCC_C.ooooooo_D.oo"
   tab = open_piece(text)

@@ -2,7 +2,7 @@
 import test_tabs { BrowserTab, css, open_blank_tab }
 import ./examples { Example }
 import ./page_helpers {
-  choose, chosen_in, hits_in, in_view, open_piece, saved_in, shown_in, threads_in,
+  choose, chosen_in, hit_times_in, in_view, open_piece, saved_in, shown_in, thread_times_in,
 }
 import ./score { Score }
 
@@ -54,17 +54,17 @@ test "the keys move her, and the focus goes with her" {
   expect saved_in(tab) == "2400_A_A.4o5o3o2o" and tab.is_focused("Oak 1")
 }
 
-test "case 2: Earlier, Twin and Take out echo in every doll of her parent's paint" {
+test "Earlier, Twin and Take out echo in every doll of her parent's paint" {
   tab = open_piece("2400_AB_A.3o-o2o_B.AA")
   tab.click("Cherry 2.3")
   tab.click("Earlier")
-  expect saved_in(tab) == "2400_AB_A.3o2o-o_B.AA" and threads_in(tab) == ["0", "1/2"]
+  expect saved_in(tab) == "2400_AB_A.3o2o-o_B.AA" and thread_times_in(tab) == ["0", "1/2"]
   tab.click("Twin")
   expect saved_in(tab) == "2400_AB_A.3o2o2o-o_B.AA" and chosen_in(tab) == "Cherry 2.3"
   tab.click("Cherry 2.4")
   tab.click("Take out")
   expect saved_in(tab) == "2400_AB_A.3o2o2o_B.AA" and chosen_in(tab) == "Cherry 2.3"
-  expect threads_in(tab) == ["0", "5/7"]
+  expect thread_times_in(tab) == ["0", "5/7"]
 }
 
 test "the keys twin her and take her out, which chooses the next sister" {
@@ -75,7 +75,7 @@ test "the keys twin her and take her out, which chooses the next sister" {
   expect saved_in(tab) == "2400_A_A.2o4o" and chosen_in(tab) == "Oak 2"
 }
 
-test "case 3: Son clave is turned from 3-2 into 2-3" {
+test "Son clave is turned from 3-2 into 2-3" {
   tab = open_piece(Example.clave.text)
   tab.click("Birch 3")
   tab.click("Open into 2")
@@ -84,13 +84,13 @@ test "case 3: Son clave is turned from 3-2 into 2-3" {
   choose(tab, "Birch 3")
   tab.click("Ungroup")
   expect saved_in(tab).ends_with("_E.3o3o2o2-o2o4o") and chosen_in(tab) == "Birch 3"
-  expect threads.size == 7 and threads_in(tab) == threads
+  expect threads.size == 7 and thread_times_in(tab) == threads
   for target in ["Birch 4", "Start here"] { tab.click(target) }
   expect saved_in(tab).ends_with("_E.2-o2o4o3o3o2o")
-  expect hits_in(tab, 2) == "1/8 1/4 1/2 11/16 7/8"
+  expect hit_times_in(tab, 2) == "1/8 1/4 1/2 11/16 7/8"
 }
 
-test "case 4: grouping and ungrouping move no hit" {
+test "the keys group and ungroup her, and move no hit" {
   tab = open_piece("2400_A_A.oooo")
   tab.click("Oak 1")
   steps = [
@@ -101,7 +101,7 @@ test "case 4: grouping and ungrouping move no hit" {
   for (keys, insides, chosen) in steps {
     for key in keys.words() { tab.press(key) }
     expect saved_in(tab) == "2400_A_A.{insides}" and chosen_in(tab) == chosen
-    expect hits_in(tab, 0) == "0 1/4 1/2 3/4"
+    expect hit_times_in(tab, 0) == "0 1/4 1/2 3/4"
   }
 }
 
@@ -115,17 +115,17 @@ test "I pick how many go into a group" {
   expect saved_in(tab) == "2400_A_A.4Bo_B.oooo"
 }
 
-test "case 5: a silent doll's dolls come out silent, and Cherry is as she was" {
+test "a silent doll's dolls come out silent, and Cherry is as she was" {
   tab = open_piece("2400_AB_A.-Bo_B.3o3o2o")
   choose(tab, "Oak 1")
   tab.click("Ungroup")
   expect saved_in(tab) == "2400_AB_A.3-o3-o2-o8o_B.3o3o2o"
-  expect hits_in(tab, 0) == "1/2" and hits_in(tab, 1) == "0 3/8 3/4"
+  expect hit_times_in(tab, 0) == "1/2" and hit_times_in(tab, 1) == "0 3/8 3/4"
 }
 
 const eight_deep = "3200_A_A.ooB_B.oC_C.oD_D.oE_E.oF_F.oG_G.oH_H.oo"
 
-test "case 8: a refusal gives its reason, changes nothing and adds no step to Undo" {
+test "a refusal gives its reason, changes nothing and adds no step to Undo" {
   (text, keys, button, reason) = each(
     ("2400_A_A.5o5oo", "down", "Group 2", "more than nine shares"),
     ("2400_A_A.B2o_B.3o3o2o", "down", "Ungroup", "more than nine shares"),
@@ -145,13 +145,13 @@ test "case 8: a refusal gives its reason, changes nothing and adds no step to Un
   expect tab.is_disabled("Undo")
 }
 
-test "case 8: a piece that's eight deep can be grouped where it's shallow" {
+test "a piece that's eight deep can be grouped where it's shallow" {
   tab = open_piece(eight_deep)
   for target in ["Oak 1", "Group 2"] { tab.click(target) }
   expect saved_in(tab) == eight_deep.replace("A.ooB", "A.2IB") + "_I.oo"
 }
 
-test "case 8: a group is refused if her echoes would make too many dolls" {
+test "a group is refused if her echoes would make too many dolls" {
   set_time_limit(2m)
   tab = open_piece("2400_AAA_A.BBBBBBB_B.CCCCCCC_C.ooooooo")
   for key in "down down down g right right g right".words() { tab.press(key) }
@@ -161,26 +161,27 @@ test "case 8: a group is refused if her echoes would make too many dolls" {
   expect saved_in(tab) == "2400_AAA_A.BBBBBBB_B.CCCCCCC_C.2Do2Eoo_D.oo_E.oo"
 }
 
-test "case 6: one family plays against its own reverse, and Backwards again brings it back" {
+test "one family plays against its own reverse, and Backwards again brings it back" {
   tab = open_piece("2400_AA_A.3B2CB_B.2oo_C.ooo")
   choose(tab, "Cherry")
   tab.click("Backwards")
   expect saved_in(tab) == "2400_AD_A.3B2CB_B.2oo_C.ooo_D.E2C3E_E.o2o" and chosen_in(tab) == "Cherry"
-  expect hits_in(tab, 1) == "0 1/18 1/6 5/18 7/18 1/2 2/3" and threads_in(tab) == ["0", "1/2"]
+  expect hit_times_in(tab, 1) == "0 1/18 1/6 5/18 7/18 1/2 2/3"
+    and thread_times_in(tab) == ["0", "1/2"]
   tab.press("b")
-  expect hits_in(tab, 1) == hits_in(tab, 0) and threads_in(tab).size == 7
+  expect hit_times_in(tab, 1) == hit_times_in(tab, 0) and thread_times_in(tab).size == 7
 }
 
-test "case 7: Backwards turns her echo too, but not another doll of her paint" {
+test "Backwards turns her echo too, but not another doll of her paint" {
   tab = open_piece("2400_A_A.BB_B.2Co_C.3oo")
   for key in "down down b".words() { tab.press(key) }
   expect saved_in(tab) == "2400_A_A.BB_B.2Co_C.o3o"
   for key in "ctrl+z up b".words() { tab.press(key) }
   expect saved_in(tab) == "2400_A_A.DB_B.2Co_C.3oo_D.o2E_E.o3o"
-  expect hits_in(tab, 0) == "0 1/6 1/4 1/2 3/4 5/6"
+  expect hit_times_in(tab, 0) == "0 1/6 1/4 1/2 3/4 5/6"
 }
 
-test "case 1: a close look follows its doll when she moves" {
+test "a close look follows its doll when she moves" {
   text = "2400_A_A.BC_B.3o3o2o_C.ooooo"
   tab = open_piece(text)
   choose(tab, "Oak 1")

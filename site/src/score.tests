@@ -1,4 +1,4 @@
-import ./helpers { Step, built_by, crowded_piece, piece_of, random_piece }
+import ./helpers { Edit, built_by, crowded_piece, piece_of, random_piece }
 import ./model
 
 fn blurs_in(text: Str) -> List<(F64, F64, F64)> {
@@ -58,8 +58,8 @@ test "the nearest hit may be in the loop before or after" {
   expect tracks[2].ms_to_nearest(Fraction(1, 10)) is none
 }
 
-test "a hit has a thread exactly when another family's is 0 ms away" (steps: List<Step>) {
-  score = Score(built_by(steps))
+test "a hit has a thread exactly when another family's is 0 ms away" (edits: List<Edit>) {
+  score = Score(built_by(edits))
   for hit in score.tracks.flat_map(track => track.hits) {
     together = score.tracks.count(track => track.ms_to_nearest(hit.time) == 0.0)
     expect score.threaded.has(hit.place) == (together > 1)

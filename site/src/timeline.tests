@@ -1,7 +1,7 @@
-import ./helpers { Step, built_by, deep_and_late, hits_in, piece_of, random_piece }
+import ./helpers { Edit, built_by, deep_and_late, hits_of_piece, piece_of, random_piece }
 import ./model
 
-fn times(text: Str) -> List<Text> { hits_in(text).map(hit => hit.time.text()) }
+fn times(text: Str) -> List<Text> { hits_of_piece(text).map(hit => hit.time.text()) }
 
 test "a fat doll takes a larger share, and a shared paint is heard at each size" {
   expect times("2400_A_A.2BB_B.3oo") == ["0", "1/2", "2/3", "11/12"]
@@ -27,7 +27,7 @@ test "the thinnest doll that there can be is still exact" {
     text.add("_{Char("ABCDEFGH"[i])}.9o9o9o9o9o9o{Char("BCDEFGHo"[i])}")
   }
 
-  last = hits_in(text).last() else panic("there are hits")
+  last = hits_of_piece(text).last() else panic("there are hits")
 
   // That's 55 to the power of 8.
   expect last.length.text() == "1/83733937890625"
@@ -35,7 +35,7 @@ test "the thinnest doll that there can be is still exact" {
 }
 
 test "a deep doll at the end of a long loop is still exact" {
-  last = hits_in(deep_and_late()).last_where(hit => hit.place.family == 0)
+  last = hits_of_piece(deep_and_late()).last_where(hit => hit.place.family == 0)
   expect last?.time.text() == "34507316287627371/191707312997281"
 }
 
@@ -46,8 +46,8 @@ test "a doll's span is found by its place" {
   expect timed_at(dolls, Place { family: 1, path: [0] }) is none
 }
 
-test "each family's bare dolls fill the loop from end to end" (steps: List<Step>) {
-  piece = built_by(steps)
+test "each family's bare dolls fill the loop from end to end" (edits: List<Edit>) {
+  piece = built_by(edits)
   var reached = piece.families.map(_ => Fraction(0, 1))
   visit_all(unfold(piece), timed => {
     if timed.doll.paint is not none { return }
