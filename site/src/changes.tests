@@ -1,12 +1,6 @@
-import ./helpers { Edit, built_by, in_every_paint, piece_of, random_piece }
+import ./helpers { Edit, after, built_by, in_every_paint, random_piece }
 import ./model
 import ./notation
-
-// The pieces here are written without their tempo.
-fn after(text: Str, path: [Int], change: Change, family: Int = 0) -> Text {
-  changed = apply(piece_of("2400_{text}"), Place { family, path }, change)
-  notation.write(changed).replace("2400_", "")
-}
 
 test "opening a bare doll gives it the first paint that's free" {
   expect after("o", [], :open(3)) == "A_A.ooo"

@@ -3,7 +3,7 @@ import ./changes { apply }
 import ./helpers { random_piece }
 import ./model { PlainHit }
 import ./rearranging { choice_after, is_offered }
-import ./tree_model { all_in, echoes_of, is_within, some_place, trees_of }
+import ./tree_model { all_in, echoes_of, expect_same_dolls, is_within, some_place, trees_of }
 
 const all_ways: List<Rearrangement> = [
   :earlier, :later, :start_here, :twin, :take_out, :ungroup,
@@ -16,20 +16,13 @@ fn expect_as_modeled(piece: Piece, move: Move) {
     return
   }
 
-  actual = all_in(trees_of(apply(piece, move.place, move.change)))
-  expect actual.size == expected.size
-  var paints = Map<Int?, Int?>(), went = Map<Place, Place>()
-  for i, (place, tree) in expected {
-    (real_place, real) = actual[i]
-    expect (real_place, real.girth, real.is_silent) == (place, tree.girth, tree.is_silent)
-    expect paints.get_or_insert(tree.paint, real.paint) == real.paint
+  expect_same_dolls(expected, all_in(trees_of(apply(piece, move.place, move.change))))
+  var went = Map<Place, Place>()
+  for (place, tree) in expected {
     expect move.origin(piece, place) == tree.from
     if tree.from is some(from) { went[from] = place }
   }
 
-  // A paint that isn't fresh keeps its color, and no two paints have become one.
-  expect paints.all((modeled, real) => modeled == real or modeled is some(it) and it >= 24)
-  expect Set.of(paints.values()).size == paints.size
   for (from, _) in all_in(trees_of(piece)) {
     expect move.destination(piece, from) == went.get(from)
   }

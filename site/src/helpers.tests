@@ -7,6 +7,16 @@ import ./timeline { Hit }
 
 pub fn piece_of(text: Str) -> Piece { notation.parse(text) else panic("can't read {text}") }
 
+// Where the tempo doesn't matter, a piece is written without it.
+pub fn piece_of_dolls(text: Str) -> Piece { piece_of("2400_{text}") }
+
+pub fn dolls_of(piece: Piece) -> Text { notation.write(piece).replace("2400_", "") }
+
+// The dolls that a change leaves, both written without a tempo.
+pub fn after(text: Str, path: [Int], change: Change, family: Int = 0) -> Text {
+  dolls_of(changes.apply(piece_of_dolls(text), Place { family, path }, change))
+}
+
 pub fn hits_of_piece(text: Str) -> List<Hit> { timeline.hits_of(timeline.unfold(piece_of(text))) }
 
 // Its last doll is eight deep, at the end of 180 bars. Within 1,500 dolls, a time's top can't get

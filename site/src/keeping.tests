@@ -3,11 +3,10 @@ import random
 import test_tabs { BrowserTab, open_tab, role }
 import ./examples { Example }
 import ./page_helpers { Mute, pick, saved_in, shown_in }
+import ./sessions { Act, carry_out, friends_piece, random_act }
 import ./speaker { Speaker }
 
 with test_tabs, Speaker = Mute {}
-
-const friends_piece = "900_A_A.ooooo"
 
 // Brings back each of their own pieces that the menu offers.
 fn pieces_offered(tab: BrowserTab) -> List<Text> {
@@ -78,21 +77,6 @@ test "a full browser says that it couldn't keep a piece" {
   expect tab.is_visible("This browser couldn't save that.") and pieces_offered(tab).is_empty()
 }
 
-type Deed = change | undo | redo | example | start_again | open_link | open_bad_link | reload
-
-fn carry_out(tab: BrowserTab, deed: Deed, count: Int) {
-  match deed {
-    :change => tab.click("Open into {count}")
-    :undo => tab.press("ctrl+z")
-    :redo => tab.press("ctrl+shift+z")
-    :example => pick(tab, Example.hemiola.title)
-    :start_again => pick(tab, "Start again with one doll")
-    :open_link => tab.visit("/?piece={friends_piece}")
-    :open_bad_link => tab.visit("/?piece=900_A")
-    :reload => tab.reload()
-  }
-}
-
 test "whatever is done in two tabs, a saved piece is either worked on or can be had back" {
   set_time_limit(2m)
   var dice = random.new(u32(each(0..12)))
@@ -103,14 +87,15 @@ test "whatever is done in two tabs, a saved piece is either worked on or can be 
   var changes = Set<(Text, Text)>(), owed = Set<Text>()
   for _ in 0..30 {
     tab = tabs[dice.below(2)]
-    deed = if dice.below(3) == 0 { Deed.change } else { Deed.all[dice.below(Deed.all.size)] }
+    act = random_act(edit dice, Act.all)
     (shown, before) = (shown_in(tab), saved_in(tab))
 
     // Only a friend's link may show anything but the latest save.
     if not tab.address().ends_with(friends_piece) and before != "" { expect shown == before }
-    carry_out(tab, deed, 2 + dice.below(6))
+    count = 2 + dice.below(6)
+    carry_out(tab, act, () => tab.click("Open into {count}"))
     after = saved_in(tab)
-    if deed is :change { changes.add((shown, after)) }
+    if act is :change { changes.add((shown, after)) }
     is_worked_on = changes.has((before, after)) or changes.has((after, before))
     if after != before and not is_worked_on and not not_their_own.has(before) { owed.add(before) }
   }

@@ -2,10 +2,10 @@
 import json
 import random
 import test_tabs { BrowserTab, css, open_tab }
-import ./examples { Example }
 import ./helpers { piece_of }
 import ./kept { Kept }
-import ./page_helpers { Mute, pick, saved_in }
+import ./page_helpers { Mute, saved_in }
+import ./sessions { Act, carry_out, random_act }
 import ./speaker { Speaker }
 
 with test_tabs, Speaker = Mute {}
@@ -14,19 +14,7 @@ with test_tabs, Speaker = Mute {}
 // from this one up are the person's own.
 const first_own = 3000
 
-type Deed = change | undo | redo | example | start_again | open_link | reload
-
-fn carry_out(tab: BrowserTab, deed: Deed, tempo: Int) {
-  match deed {
-    :change => tab.type("Length of a bar", "{tempo}")
-    :undo => tab.press("ctrl+z")
-    :redo => tab.press("ctrl+shift+z")
-    :example => pick(tab, Example.hemiola.title)
-    :start_again => pick(tab, "Start again with one doll")
-    :open_link => tab.visit("/?piece=900_A_A.oo")
-    :reload => tab.reload()
-  }
-}
+fn set_tempo(tab: BrowserTab, tempo: Int) { tab.type("Length of a bar", "{tempo}") }
 
 fn shown_tempo(tab: BrowserTab) -> Int {
   tab.value("Length of a bar").to_int() else panic("no tempo")
@@ -46,20 +34,20 @@ test "a piece that gives way is kept as soon as there's room, and isn't saved ov
   set_time_limit(2m)
   var dice = random.new(u32(each(0..12)))
   tab = open_tab("/")
-  carry_out(tab, :change, first_own)
+  set_tempo(tab, first_own)
   var worked_on = Set<Int>(), owed = Set<Int>()
   for turn in 1..30 {
-    deed = if dice.below(3) == 0 { Deed.change } else { Deed.all[dice.below(Deed.all.size)] }
+    act = random_act(edit dice, Act.all.filter(it => it != :open_bad_link))
     (shown, stored, was_linked) = (shown_tempo(tab), saved_tempo(tab), is_linked(tab))
     is_full = dice.below(2) == 0
     tab.set_storage_full(is_full)
-    carry_out(tab, deed, first_own + 100 * turn)
+    carry_out(tab, act, () => set_tempo(tab, first_own + 100 * turn))
     now = shown_tempo(tab)
-    if deed is :reload | :open_link {
+    if act is :reload | :open_link {
       // What was never stored can't outlast the page.
       (worked_on, owed) = (Set(), Set())
     } else if now != shown {
-      if deed is :undo or now >= first_own { worked_on.add(shown) } else { owed.add(shown) }
+      if act is :undo or now >= first_own { worked_on.add(shown) } else { owed.add(shown) }
       if was_linked { owed.add(stored) }
       worked_on.swap_remove(now)
       owed.swap_remove(now)
@@ -71,7 +59,7 @@ test "a piece that gives way is kept as soon as there's room, and isn't saved ov
       expect worked_on.has(stored) or kept.has(stored)
     }
 
-    if not is_full and deed is :change {
+    if not is_full and act is :change {
       expect saved_tempo(tab) == now
       for piece in owed { expect piece < first_own or kept.has(piece) }
     }

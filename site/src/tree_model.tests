@@ -45,6 +45,21 @@ pub fn all_in(trees: [(Place, Tree)]) -> List<(Place, Tree)> {
   })
 }
 
+// They have to be the same in all but the colors of the model's fresh paints.
+pub fn expect_same_dolls(modeled: [(Place, Tree)], actual: [(Place, Tree)]) {
+  expect actual.size == modeled.size
+  var paints = Map<Int?, Int?>()
+  for i, (place, tree) in modeled {
+    (real_place, real) = actual[i]
+    expect (real_place, real.girth, real.is_silent) == (place, tree.girth, tree.is_silent)
+    expect paints.get_or_insert(tree.paint, real.paint) == real.paint
+  }
+
+  // A paint that isn't fresh keeps its color, and no two paints have become one.
+  expect paints.all((paint, real) => paint == real or paint is some(it) and it >= fresh)
+  expect Set.of(paints.values()).size == paints.size
+}
+
 // Shallow dolls are as likely as deep ones, though there are far fewer.
 pub fn some_place(piece: Piece, seed: u32) -> Place {
   var dice = random.new(seed)
