@@ -1,5 +1,8 @@
+import ./changes { apply }
 import ./doll { Refusal }
-import ./helpers { after, in_every_paint }
+import ./helpers { after, in_every_paint, random_piece }
+import ./model { PlainHit }
+import ./tree_model { all_in, echoes_of, is_within, some_place, trees_of }
 
 test "paints that only she wears are reversed, and keep their colors" {
   expect after("A_A.3B2CB_B.2oo_C.ooo", [], :backwards) == "A_A.B2C3B_B.o2o_C.ooo"
@@ -41,4 +44,20 @@ test "it's refused whole unless there's a fresh paint for each that needs one" {
 
 test "it needs no fresh paint for what only she wears" {
   expect after(in_every_paint(), [], :backwards).starts_with("A_A.oDCB_B.KJIHGFE_")
+}
+
+test "Backwards changes no hit outside her and her echoes, and twice changes none" (
+  seed: u32,
+  spot: u32,
+) {
+  piece = random_piece(seed)
+  place = some_place(piece, spot)
+  echoes = echoes_of(all_in(trees_of(piece)), place)
+  once = apply(piece, place, :backwards)
+  expect hits_outside(once, echoes) == hits_outside(piece, echoes)
+  expect model.hits(apply(once, place, :backwards)) == model.hits(piece)
+}
+
+fn hits_outside(piece: Piece, dolls: [Place]) -> List<PlainHit> {
+  model.hits(piece).filter(hit => not dolls.any(doll => is_within(hit.place, doll)))
 }

@@ -3,6 +3,7 @@ import ./changes { Change }
 import ./doll { Count }
 import ./notation
 import ./piece { Piece, Place, max_families }
+import ./rearranging { Rearrangement }
 import ./timeline { Hit }
 
 pub fn piece_of(text: Str) -> Piece { notation.parse(text) else panic("can't read {text}") }
@@ -102,3 +103,8 @@ fn random_doll(edit dice: random.Rng, paint: Int, paints: Int, fattest: Int) -> 
 }
 
 fn letter(paint: Int) -> Char { Char("ABCDEFGH"[paint]) }
+
+pub const rearrangements: List<Rearrangement> = [
+  :earlier, :later, :start_here, :twin, :take_out, :ungroup,
+  :group(2), :group(3), :group(4), :group(5), :group(6), :group(7),
+]

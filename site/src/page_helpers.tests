@@ -62,3 +62,19 @@ pub fn thread_times_in(tab: BrowserTab) -> List<Text> {
 }
 
 pub fn in_view(tab: BrowserTab) -> Text { tab.texts(css("#in-view")).join("") }
+
+// Chooses a doll, however little of her shows, and presses a button.
+pub fn press_on(tab: BrowserTab, doll: Str, button: Str) {
+  tab.press_in(css(".doll[aria-label='{doll}']"), "enter")
+  tab.click(button)
+}
+
+pub fn press_keys(tab: BrowserTab, keys: Str) {
+  for key in keys.words() { tab.press(key) }
+}
+
+// The ways to rearrange her that can be pressed. This leaves out Copy and Paste, which are
+// nested further in.
+pub fn offered_in(tab: BrowserTab) -> List<Text> {
+  tab.texts(css(".rearranging > .choices > button:enabled"))
+}

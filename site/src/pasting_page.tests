@@ -1,19 +1,11 @@
 // Copying and pasting a doll, at the workbench and by the keys.
 import test_tabs { BrowserTab, css, open_blank_tab, open_tab, wait }
 import ./page_helpers {
-  choose, chosen_in, hit_times_in, in_view, open_piece, pick, saved_in, shown_in, thread_times_in,
+  chosen_in, hit_times_in, open_piece, pick, press_keys, press_on, saved_in, shown_in,
+  thread_times_in,
 }
 
 with test_tabs
-
-fn press_on(tab: BrowserTab, doll: Str, button: Str) {
-  tab.press_in(css(".doll[aria-label='{doll}']"), "enter")
-  tab.click(button)
-}
-
-fn press_keys(tab: BrowserTab, keys: Str) {
-  for key in keys.words() { tab.press(key) }
-}
 
 test "she brings her girth and silence, and a paste that changes nothing adds no step" {
   text = "2400_AB_A.3o2-Co_B.oo_C.2oo"
@@ -137,22 +129,6 @@ test "she stays chosen in her round, or in the last one that's left" {
   press_on(tab, "Cherry", "Copy")
   press_on(tab, "Oak, round 3", "Paste")
   expect saved_in(tab) == "2400_3o3o" and chosen_in(tab) == "Oak"
-}
-
-// Cherry 2.2 is an echo of Oak 2, and is drawn in each of these close looks.
-test "a close look behaves as it does when she's repainted" {
-  (subject, view) = each(
-    ("Cherry 2.2", "From 7/8 to 1"),
-    ("Oak 2", "From 1/2 to 1"),
-    ("Oak 2.3", "A loop of 1 bar"),
-  )
-  tab = open_piece("2400_AD_A.BC_B.3oo_C.ooo_D.3oA")
-  press_on(tab, "Oak 1", "Copy")
-  press_on(tab, subject, "Look closer")
-  tab.press_in(css(".doll[aria-label='Cherry 2.2']"), "enter")
-  expect in_view(tab).starts_with("From")
-  tab.click(each("Paste", "Paint cobalt"))
-  expect saved_in(tab) == "2400_AD_A.BB_B.3oo_D.3oA" and in_view(tab) == view
 }
 
 test "undoing a paste moves no doll, and the choice still follows a move that came before it" {

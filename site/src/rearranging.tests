@@ -1,4 +1,7 @@
-import ./helpers { after, in_every_paint }
+import ./changes { Change, apply }
+import ./helpers { after, in_every_paint, random_piece, rearrangements }
+import ./model { PlainHit }
+import ./tree_model { all_in, expect_same_dolls, some_place, trees_of }
 
 test "a doll that's moved takes her girth, paint and silence with her" {
   text = "A_A.2o3-B4o5o_B.oo"
@@ -60,4 +63,46 @@ test "the shares aren't rounded to fit, and a row that's too long is refused as 
   expect after("A_A.5o5oo", [0], :rearrange(:group(2))) fails Refusal.too_many_shares
   expect after("A_A.B2o_B.3o3o2o", [0], :rearrange(:ungroup)) fails Refusal.too_many_shares
   expect after("A_A.B2o_B.ooooooo", [0], :rearrange(:ungroup)) fails Refusal.row_too_long
+}
+
+fn expect_as_modeled(piece: Piece, place: Place, change: Change) {
+  expected = tree_model.changed(piece, place, change) catch refusal {
+    expect changes.refusal_of(piece, place, change) == refusal
+    return
+  }
+
+  expect_same_dolls(expected, all_in(trees_of(apply(piece, place, change))))
+}
+
+test "each rearrangement and its refusals are as the model has them" (seed: u32, spot: u32) {
+  set_time_limit(2m)
+  piece = random_piece(seed)
+  place = some_place(piece, spot)
+  for how in rearrangements { expect_as_modeled(piece, place, :rearrange(how)) }
+  expect_as_modeled(piece, place, :backwards)
+}
+
+fn expect_same_hits(was: [PlainHit], now: [PlainHit]) {
+  expect now.size == was.size
+  for i, hit in now {
+    expect hit.place.family == was[i].place.family and hit.coincides_with(was[i])
+    expect hit.length * was[i].scale == was[i].length * hit.scale
+  }
+}
+
+test "grouping and ungrouping never add, lose or move a hit" (seed: u32, spot: u32) {
+  piece = random_piece(seed)
+  place = some_place(piece, spot)
+  hits = model.hits(piece)
+  for how in rearrangements.filter(
+    how => how is :group(_) | :ungroup and is_offered(piece, place, how)
+  ) {
+    regrouped = apply(piece, place, :rearrange(how)) catch _ { continue }
+    expect_same_hits(hits, model.hits(regrouped))
+
+    // What has just been grouped can always be ungrouped.
+    if how is :group(_) {
+      expect_same_hits(hits, model.hits(apply(regrouped, place, :rearrange(:ungroup))))
+    }
+  }
 }

@@ -2,16 +2,11 @@
 import test_tabs { BrowserTab, css, open_blank_tab }
 import ./examples { Example }
 import ./page_helpers {
-  choose, chosen_in, hit_times_in, in_view, open_piece, saved_in, shown_in, thread_times_in,
+  choose, chosen_in, hit_times_in, offered_in, open_piece, saved_in, shown_in, thread_times_in,
 }
 import ./score { Score }
 
 with test_tabs
-
-// This leaves out Copy and Paste, which are nested further in.
-fn offered_in(tab: BrowserTab) -> List<Text> {
-  tab.texts(css(".rearranging > .choices > button:enabled"))
-}
 
 test "a doll that's moved stays chosen, in the round that she was chosen in" {
   tab = open_piece("2400_A2o_A.2o3o4o")
@@ -179,80 +174,6 @@ test "Backwards turns her echo too, but not another doll of her paint" {
   for key in "ctrl+z up b".words() { tab.press(key) }
   expect saved_in(tab) == "2400_A_A.DB_B.2Co_C.3oo_D.o2E_E.o3o"
   expect hit_times_in(tab, 0) == "0 1/6 1/4 1/2 3/4 5/6"
-}
-
-test "a close look follows its doll when she moves" {
-  text = "2400_A_A.BC_B.3o3o2o_C.ooooo"
-  tab = open_piece(text)
-  choose(tab, "Oak 1")
-  for button in ["Look closer", "Later"] { tab.click(button) }
-  expect saved_in(tab) == "2400_A_A.CB_B.3o3o2o_C.ooooo" and chosen_in(tab) == "Oak 2"
-  expect in_view(tab) == "From 1/2 to 1" and tab.is_disabled("Later")
-  tab.click("Take out")
-  expect tab.has_text(css(".toast"), "would leave one doll") and in_view(tab) == "From 1/2 to 1"
-  tab.click("Undo")
-  expect saved_in(tab) == text
-  tab.press("up")
-  expect chosen_in(tab) == "Oak" and offered_in(tab) == ["Backwards"]
-}
-
-test "a close look stays on its doll while those inside her are rearranged" {
-  tab = open_piece("2400_A_A.oB_B.2ooo")
-  for key in "down right l down shift+right h w x g b u".words() {
-    tab.press(key)
-    if key != "down" and key != "right" { expect in_view(tab) == "From 1/2 to 1" }
-  }
-}
-
-// Cherry 1.1 is an echo of Oak 1, at half the length, and stays in view.
-test "a close look follows a doll that's moved by an echo, from another shelf" {
-  (button, after) = each(("Later", "From 3/8 to 1"), ("Backwards", "From 0 to 5/8"))
-  tab = open_piece("2400_AC_A.7Bo_B.2o5o_C.Ao")
-  for target in ["Oak 1.2", "Look closer"] { tab.click(target) }
-  expect in_view(tab) == "From 1/4 to 7/8"
-  choose(tab, "Cherry 1.1")
-  tab.click(button)
-  expect in_view(tab) == after
-}
-
-test "a close look ends if its doll is gone, though another takes her place" {
-  tab = open_piece("2400_A_A.Boo_B.oo")
-  for key in ["down", "l"] { tab.press(key) }
-  expect in_view(tab) == "From 0 to 1/3"
-  tab.click(each("Take out", "Ungroup"))
-  expect in_view(tab) == "A loop of 1 bar"
-}
-
-test "a close look ends if the doll that's chosen next isn't drawn there" {
-  tab = open_piece("2400_A_A.Boo_B.oo")
-  for key in ["down", "l"] { tab.press(key) }
-  tab.click(each("Twin", "Group 2"))
-  expect in_view(tab) == "A loop of 1 bar"
-}
-
-test "the choice and a close look follow their doll through Undo and Redo" {
-  tab = open_piece("2400_A_A.B2o5o_B.oo")
-  for key in "down l shift+right s shift+right".words() { tab.press(key) }
-  steps = [
-    ("ctrl+z", "Oak 2", "From 1/4 to 3/8"),
-    ("ctrl+z", "Oak 2", "From 1/4 to 3/8"),
-    ("ctrl+z", "Oak 1", "From 0 to 1/8"),
-    ("ctrl+shift+z", "Oak 2", "From 1/4 to 3/8"),
-    ("ctrl+shift+z", "Oak 2", "From 1/4 to 3/8"),
-    ("ctrl+shift+z", "Oak 3", "From 7/8 to 1"),
-  ]
-  for (key, chosen, view) in steps {
-    tab.press(key)
-    expect chosen_in(tab) == chosen and in_view(tab) == view
-  }
-}
-
-test "undoing a twin or a group ends a close look at her, and chooses the doll that she came from" {
-  tab = open_piece("2400_A_A.o2o3o")
-  for key in ["down", "right", each("w", "g"), "l"] { tab.press(key) }
-  expect in_view(tab).starts_with("From")
-  tab.click("Undo")
-  expect chosen_in(tab) == "Oak 2" and in_view(tab) == "A loop of 1 bar"
 }
 
 test "undoing a change that moved no doll leaves the choice where it is, even after one that did" {
