@@ -39,11 +39,6 @@ const pieces = [
 
 // Runs in the page.
 async function measure(presses) {
-  const sleep = (ms) => new Promise((resolve) => setTimeout(resolve, ms));
-  const find = (label) =>
-    [...document.querySelectorAll("button, .doll")].find(
-      (b) => (b.ariaLabel ?? b.textContent) === label,
-    );
   const sentAt = [];
   const start = AudioBufferSourceNode.prototype.start;
   AudioBufferSourceNode.prototype.start = function (...options) {
@@ -51,11 +46,11 @@ async function measure(presses) {
     start.apply(this, options);
   };
 
-  while (!find("Play")) await sleep(20);
+  await waitForControl("Play");
   await sleep(1500);
   const dolls = document.querySelectorAll(".doll").length;
   for (const label of presses) {
-    find(label).dispatchEvent(new MouseEvent("click", { bubbles: true }));
+    pressControl(label);
     await sleep(700);
   }
 

@@ -1,8 +1,6 @@
 // Runs in the page, and records what a real AudioContext gives its limiter. The recorder is on the
 // audio thread, so a busy page can't disturb it.
 {
-  const sleep = (ms) => new Promise((resolve) => setTimeout(resolve, ms));
-  const find = (label) => [...document.querySelectorAll("button")].find((b) => b.textContent === label);
   const recorder = `registerProcessor("recorder", class extends AudioWorkletProcessor {
     at = 0;
     sound = [0, 1].map(() => new Float32Array(20 * sampleRate));
@@ -27,16 +25,16 @@
       return tap;
     };
 
-    while (!find("Play")) await sleep(20);
+    await waitForControl("Play");
     await sleep(1500);
     const [clockAtPlay, timeAtPlay] = [context.currentTime, performance.now()];
-    find("Play").click();
+    pressControl("Play");
     meanwhile();
     await sleep(1000 * seconds + 300);
     const speed = (1000 * (context.currentTime - clockAtPlay)) / (performance.now() - timeAtPlay);
     tap.port.postMessage("");
     const { data } = await new Promise((resolve) => (tap.port.onmessage = resolve));
-    find("Stop").click();
+    pressControl("Stop");
 
     // The player starts 100 ms after one of the clock's steps, which are 128 samples apart.
     const onset = data[0].findIndex((level) => Math.abs(level) > 1e-4);

@@ -3,7 +3,7 @@
 import assert from "node:assert/strict";
 import { setTimeout as sleep } from "node:timers/promises";
 import { withTab } from "./lib/browser.mjs";
-import { find, labels, press } from "./lib/controls.mjs";
+import { find, labelsIn, press } from "./lib/controls.mjs";
 
 await withTab(process.env.SITE, "", async (tab, crash) => {
   await tab.visit("/");
@@ -27,5 +27,5 @@ await withTab(process.env.SITE, "", async (tab, crash) => {
   await press(reopened, "Examples");
   await find(reopened, "Your piece 1: 1 family, 1 paint");
   await find(reopened, "Seven");
-  assert(!(await reopened.run(labels)).some((label) => label.startsWith("Your piece 3")));
+  assert(!(await labelsIn(reopened)).some((label) => label.startsWith("Your piece 3")));
 });

@@ -1,16 +1,17 @@
 // Serves the built site on the loopback address, and drives Chromium through its debugging pipe.
 import { spawn } from "node:child_process";
 import { once } from "node:events";
-import { existsSync } from "node:fs";
+import { existsSync, readFileSync } from "node:fs";
 import { mkdtemp, readFile, rm } from "node:fs/promises";
 import { createServer } from "node:http";
 import { tmpdir } from "node:os";
 import { delimiter, extname, join } from "node:path";
 
 const contentTypes = { ".html": "text/html", ".js": "text/javascript", ".css": "text/css" };
+const finder = readFileSync(new URL("finder.js", import.meta.url), "utf8");
 
-// Calls `use` with a tab, in which `preload` runs before each page's own scripts. It's also given
-// a function that kills the browser, starts it again, and returns a new tab.
+// Calls `use` with a tab, in which finder.js and `preload` run before each page's own scripts. It's
+// also given a function that kills the browser, starts it again, and returns a new tab.
 export async function withTab(site, preload, use) {
   const server = await serve(site);
   const profile = await mkdtemp(join(tmpdir(), "dolls-"));
@@ -18,7 +19,7 @@ export async function withTab(site, preload, use) {
   const start = () => {
     chromium = launch(profile);
     closed = once(chromium, "close");
-    return openTab(connect(chromium), server.address().port, preload);
+    return openTab(connect(chromium), server.address().port, finder + preload);
   };
   const crash = async () => {
     // This kills its whole process group, or its storage process would live to finish writing.

@@ -1,15 +1,13 @@
-// Finds and presses the page's buttons and dolls.
+// Waits for the page's buttons and dolls, and presses them, by way of finder.js.
 import assert from "node:assert/strict";
 import { setTimeout as sleep } from "node:timers/promises";
 
-const controls = `[...document.querySelectorAll("button, .doll")]`;
-export const labels = `${controls}.map((control) => control.ariaLabel ?? control.textContent)`;
+export const labelsIn = (tab) => tab.run("controlLabels()");
 
-// Waits for a button or a doll, and returns its position among them.
+// This waits outside the page, which may be about to give way to the next.
 export async function find(tab, label) {
   for (let tries = 0; tries < 200; tries++) {
-    const position = (await tab.run(labels)).indexOf(label);
-    if (position >= 0) return position;
+    if ((await labelsIn(tab)).includes(label)) return;
     await sleep(100);
   }
 
@@ -17,6 +15,6 @@ export async function find(tab, label) {
 }
 
 export async function press(tab, label) {
-  const click = `new MouseEvent("click", { bubbles: true, cancelable: true })`;
-  await tab.run(`${controls}[${await find(tab, label)}].dispatchEvent(${click})`);
+  await find(tab, label);
+  await tab.run(`pressControl(${JSON.stringify(label)})`);
 }

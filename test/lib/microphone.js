@@ -1,15 +1,12 @@
 // Runs in the page, and gives it an AudioContext that renders to memory in place of a loudspeaker.
 // The nodes are the browser's own. The clock waits for the page, so a busy machine hears the same.
 {
-  const sleep = (ms) => new Promise((resolve) => setTimeout(resolve, ms));
-
   const press = async (label) => {
-    const find = () => [...document.querySelectorAll("button")].find((b) => b.textContent === label);
-    while (!find()) await sleep(20);
+    await waitForControl(label);
 
     // The page opens its link in a task, just after it first draws.
     await sleep(50);
-    find().click();
+    pressControl(label);
   };
 
   // Presses Play, and later Stop, and returns the left and right channels. It leaves how long
