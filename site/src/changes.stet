@@ -19,13 +19,14 @@ pub type Change =
   | rearrange(Rearrangement)
   | backwards
 
-pub fn Change.moves_dolls(self) -> Bool { self is :rearrange(_) | :backwards }
+// Backwards counts as one, as it does at the workbench.
+pub fn Change.is_rearrangement(self) -> Bool { self is :rearrange(_) | :backwards }
 
 // Changes the doll at `place`, or its family.
 pub fn apply(piece: Piece, place: Place, change: Change) -> Piece {
   // A change does what's asked, and leaves every other doll and the tempo as they were.
   claim if succeeds { result.bar_ms == piece.bar_ms }
-  claim if succeeds and not change.moves_dolls() {
+  claim if succeeds and not change.is_rearrangement() {
     are_families_as_asked(piece, result, place, change)
       and are_insides_as_asked(piece, result, place, change)
       and is_fresh_paint_as_asked(piece, result, place, change)

@@ -93,7 +93,7 @@ test "a change does what it says to the chosen doll" (
   turns: List<u8>,
   change: Change,
 ) {
-  if change is :add_family | :remove_family | :enclose(_) or change.moves_dolls() { return }
+  if change is :add_family | :remove_family | :enclose(_) or change.is_rearrangement() { return }
   piece = random_piece(seed)
   place = place_in(piece, family, turns)
   changed = apply(piece, place, change) catch _ { return }

@@ -1,132 +1,164 @@
 // Where each doll of a piece goes, from one step of its history to the next.
 import ./backwards { reads_both_ways }
 import ./changes { Change }
-import ./doll { Doll, Paint }
+import ./doll { Count }
+import ./pasting { keeps_her_dolls }
 import ./piece { Piece, Place }
 import ./rearranging { Rearrangement, is_offered, row_of }
 
-// How a piece led to the next. Its dolls stay `in_place` under a drag or a new tempo, and a
-// `switch` to another piece leaves none of them.
-pub type Step = move(Move) | in_place | switch
+// What a step does to the dolls' places. Each has an opposite, which is what its Undo does.
+pub type Step =
+  // Every doll that's left stands where she did.
+  | in_place
+  // Another piece takes the stage, so none is left.
+  | switch
+  // She and her echoes hold other dolls than they did.
+  | refill(Place)
+  // All that's inside her and her echoes is reversed.
+  | turn(Place)
+  // Her row changes, wherever her parent's paint is worn.
+  | shuffle(Place, Shuffle)
+  | enclose(family: Int, count: Count)
+  | unwrap(family: Int, count: Count)
+  | add_family(Int)
+  | remove_family(Int)
 
+// What happens to the positions in a row.
+pub type Shuffle =
+  | swap(first: Int)
+  | rotate(first: Int, size: Int)
+  | insert(at: Int)
+  | remove(at: Int)
+  | gather(at: Int, count: Int)
+  | spread(at: Int, count: Int)
+
+// Every change is listed, so that a new one has to say what becomes of the dolls.
+pub fn step_of(piece: Piece, place: Place, change: Change) -> Step {
+  match change {
+    :open(_) | :set_girth(_) | :toggle_silence | :give_own_paint => :in_place
+    :repaint(paint) if piece.doll_at(place)?.paint == paint => :in_place
+    :repaint(_) => :refill(place)
+    :backwards => :turn(place)
+    :rearrange(how) if not is_offered(piece, place, how) => :in_place
+    :rearrange(how) => :shuffle(place, shuffle_of(piece, place, how))
+    :enclose(count) => :enclose(place.family, count)
+    :add_family => :add_family(piece.families.size)
+    :remove_family => :remove_family(place.family)
+  }
+}
+
+pub fn step_of_paste(was: Piece, now: Piece, place: Place) -> Step {
+  if keeps_her_dolls(was, now, place) { :in_place } else { :refill(place) }
+}
+
+fn shuffle_of(piece: Piece, place: Place, how: Rearrangement) -> Shuffle {
+  row = row_of(piece, place) else panic("she has sisters")
+  match how {
+    :earlier => :swap(row.at - 1)
+    :later => :swap(row.at)
+    :start_here => :rotate(row.at, row.dolls.size)
+    :twin => :insert(row.at + 1)
+    :take_out => :remove(row.at)
+    :group(count) => :gather(row.at, count)
+    :ungroup => :spread(row.at, piece.box.inside(row.dolls[row.at]).size)
+  }
+}
+
+pub fn Step.opposite(self) -> Step {
+  match self {
+    :in_place | :switch | :refill(_) | :turn(_) => self
+    :shuffle(place, shuffle) => :shuffle(place, shuffle.opposite())
+    :enclose(family, count) => :unwrap(family, count)
+    :unwrap(family, count) => :enclose(family, count)
+    :add_family(family) => :remove_family(family)
+    :remove_family(family) => :add_family(family)
+  }
+}
+
+fn Shuffle.opposite(self) -> Shuffle {
+  match self {
+    :swap(_) => self
+    :rotate(first, size) => :rotate(size - first, size)
+    :insert(at) => :remove(at)
+    :remove(at) => :insert(at)
+    :gather(at, count) => :spread(at, count)
+    :spread(at, count) => :gather(at, count)
+  }
+}
+
+// Where the doll who stands at `from` in `piece` stands once this step is taken from it. If she's
+// gone, it's none or an empty place.
 pub fn Step.destination(self, piece: Piece, from: Place) -> Place? {
   match self {
-    :move(move) => move.destination(piece, from)
     :in_place => from
     :switch => none
-  }
-}
-
-pub fn Step.origin(self, piece: Piece, to: Place) -> Place? {
-  match self {
-    :move(move) => move.origin(piece, to)
-    :in_place => to
-    :switch => none
-  }
-}
-
-// A change to the doll at `place`. Its methods take the piece as it was before.
-pub data Move { place: Place, change: Change }
-
-// Where the doll that stood at `from` stands afterward. If she's gone, it's none or an empty place.
-// Every change is listed, so that a new one has to say what becomes of the dolls.
-pub fn Move.destination(self, piece: Piece, from: Place) -> Place? {
-  match @change {
-    :rearrange(how) if is_offered(piece, @place, how) => Place {
-      ..from,
-      path: try rearranged_path(piece, @place, how, from),
+    :refill(place) => if echo_around(piece, place, from) is none { from } else { none }
+    :turn(place) => {
+      echo = echo_around(piece, place, from) else return from
+      Place { ..from, path: echo.path + turned_path(piece, echo, from.path[echo.path.size..]) }
     }
-    :backwards => Place { ..from, path: turned_path(piece, @place, from) }
-    :repaint(paint) if piece.doll_at(@place)?.paint != paint and is_in_her(piece, @place, from) =>
-      none
+    :shuffle(place, shuffle) => {
+      echo = echo_on_the_way(piece, place, from) else return from
+      depth = echo.path.size - 1
+      Place { ..from, path: from.path[..depth] + try shuffle.path_after(from.path[depth..]) }
+    }
+    :enclose(family, _) | :unwrap(family, _) if family != from.family => from
 
     // She keeps her time, so the rounds that the new bare dolls fill are gone.
-    :enclose(count) if from.family == @place.family and from.repeat % count != 0 => none
-    :enclose(count) if from.family == @place.family => Place {
-      ..from,
-      repeat: from.repeat / count,
-      path: [0] + from.path,
-    }
-    :remove_family if from.family == @place.family => none
-    :remove_family if from.family > @place.family => Place { ..from, family: from.family - 1 }
-    :rearrange(_) | :repaint(_) | :enclose(_) | :remove_family => from
-    :open(_) | :set_girth(_) | :toggle_silence | :give_own_paint | :add_family => from
+    :enclose(_, count) if from.repeat % count != 0 => none
+    :enclose(_, count) => Place { ..from, repeat: from.repeat / count, path: [0] + from.path }
+    :unwrap(_, _) if from.path.first() != 0 => none
+    :unwrap(_, count) => Place { ..from, repeat: from.repeat * count, path: from.path[1..] }
+    :add_family(family) | :remove_family(family) if from.family < family => from
+    :add_family(_) => Place { ..from, family: from.family + 1 }
+    :remove_family(family) if from.family == family => none
+    :remove_family(_) => Place { ..from, family: from.family - 1 }
   }
 }
 
-// Where the doll that stands at `to` afterward stood before. If she's new, it's none or an empty
-// place.
-pub fn Move.origin(self, piece: Piece, to: Place) -> Place? {
-  if @change is :enclose(count) and to.family == @place.family {
-    if to.path.first() != 0 { return none }
-    return Place { ..to, repeat: to.repeat * count, path: to.path[1..] }
-  }
-
-  if @change is :remove_family and to.family >= @place.family {
-    return Place { ..to, family: to.family + 1 }
-  }
-
-  var waiting: List<Place> = [Place { ..to, path: [] }]
-  while waiting.pop() is some(from) {
-    doll = piece.doll_at(from) else continue
-    reached = @destination(piece, from)
-    if reached == to { return from }
-
-    // She came from inside a doll that's still around her, or from one that's gone.
-    if reached is some(outer) and not to.path.starts_with(outer.path) { continue }
-    for position in 0..piece.box.inside(doll).size { waiting.push(from.child(position)) }
+// The doll at `place` or an echo of her, in a row that the way in to `other` passes through. No
+// doll contains herself, so there's one at most. An outermost doll's echoes are her other rounds.
+fn echo_on_the_way(piece: Piece, place: Place, other: Place) -> Place? {
+  var outer = Place { ..other, path: [] }
+  parent = place.parent() else return if other.family == place.family { outer } else { none }
+  paint = piece.doll_at(parent)?.paint
+  for position in other.path {
+    if piece.doll_at(outer)?.paint == paint { return outer.child(place.path[parent.path.size]) }
+    outer = outer.child(position)
   }
 
   none
 }
 
-// No doll contains itself, so the way in to a doll passes through her row or its echo once at most.
-fn rearranged_path(piece: Piece, place: Place, how: Rearrangement, from: Place) -> List<Int>? {
-  row = try row_of(piece, place)
-  depth = paints_around(piece, from).find(row.paint) else return from.path
-  (at, position, deeper) = (row.at, from.path[depth], from.path[depth + 1..])
-  from.path[..depth] + match how {
-    :earlier => [swapped(position, at - 1)] + deeper
-    :later => [swapped(position, at)] + deeper
-    :start_here => [(position - at).floor_mod(row.dolls.size)] + deeper
-    _ if position < at => [position] + deeper
-    :twin => [if position == at { at } else { position + 1 }] + deeper
-    :take_out if position == at => return none
-    :take_out => [position - 1] + deeper
-    :group(count) if position < at + count => [at, position - at] + deeper
-    :group(count) => [position - count + 1] + deeper
-    :ungroup if position == at => [at + try deeper.first()] + deeper[1..]
-    :ungroup => [position + piece.box.inside(row.dolls[at]).size - 1] + deeper
+// The doll at `place` or an echo of her, who has `other` inside her.
+fn echo_around(piece: Piece, place: Place, other: Place) -> Place? {
+  echo = try echo_on_the_way(piece, place, other)
+  if echo != other and other.path.starts_with(echo.path) { echo } else { none }
+}
+
+// `path` leads in from the doll at `outer`. Each row is reversed unless its paint is left alone.
+fn turned_path(piece: Piece, outer: Place, path: [Int]) -> List<Int> {
+  (some(position), some(doll)) = (path.first(), piece.doll_at(outer)) else return path
+  last = piece.box.inside(doll).size - 1
+  turned = if reads_both_ways(piece.box, doll) { position } else { last - position }
+  [turned] + turned_path(piece, outer.child(position), path[1..])
+}
+
+// `path` begins with a position in the row.
+fn Shuffle.path_after(self, path: [Int]) -> List<Int>? {
+  (position, deeper) = (path[0], path[1..])
+  match self {
+    :swap(first) if position == first => [first + 1] + deeper
+    :swap(first) if position == first + 1 => [first] + deeper
+    :swap(_) => path
+    :rotate(first, size) => [(position - first).floor_mod(size)] + deeper
+    :insert(at) | :remove(at) | :gather(at, _) | :spread(at, _) if position < at => path
+    :insert(_) => [position + 1] + deeper
+    :remove(at) if position == at => none
+    :remove(_) => [position - 1] + deeper
+    :gather(at, count) if position < at + count => [at, position - at] + deeper
+    :gather(_, count) => [position - count + 1] + deeper
+    :spread(at, _) if position == at => [at + try deeper.first()] + deeper[1..]
+    :spread(_, count) => [position + count - 1] + deeper
   }
-}
-
-fn swapped(position: Int, first: Int) -> Int {
-  if position == first { first + 1 } else if position == first + 1 { first } else { position }
-}
-
-// Inside her or an echo of her, each row is reversed unless its paint is left alone.
-fn turned_path(piece: Piece, place: Place, from: Place) -> List<Int> {
-  row = row_of(piece, place)
-  var is_inside = row is none and from.family == place.family, path = List<Int>()
-  for depth, paint in paints_around(piece, from) {
-    (parent, position) = (Doll { paint }, from.path[depth])
-    is_reversed = is_inside and not reads_both_ways(piece.box, parent)
-    path.push(if is_reversed { piece.box.inside(parent).size - 1 - position } else { position })
-    if row?.paint == paint and row?.at == position { is_inside = true }
-  }
-
-  path
-}
-
-// Whether `from` is inside the doll at `place`, or inside an echo of her.
-fn is_in_her(piece: Piece, place: Place, from: Place) -> Bool {
-  row = row_of(piece, place) else return from.family == place.family and not from.path.is_empty()
-  depth = paints_around(piece, from).find(row.paint) else return false
-  from.path[depth] == row.at and depth + 1 < from.path.size
-}
-
-// The paint of each doll that she's in, from the outermost inward.
-fn paints_around(piece: Piece, place: Place) -> List<Paint> {
-  (some(parent), some(row)) = (place.parent(), row_of(piece, place)) else return []
-  paints_around(piece, parent) + [row.paint]
 }

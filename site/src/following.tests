@@ -10,17 +10,20 @@ test "every change takes each doll where the plain model has her, and Undo bring
 ) {
   set_time_limit(2m)
   was = random_piece(seed)
-  move = Move { place: some_place(was, spot), change }
+  place = some_place(was, spot)
   if change is :add_family and was.families.size == 3 { return }
   if change is :remove_family and was.families.size == 1 { return }
-  now = changes.apply(was, move.place, change) catch _ { return }
-  went = went_by(was, now, move.place, change)
+  now = changes.apply(was, place, change) catch _ { return }
+  went = went_by(was, now, place, change)
   (forward, back) = (Map.of(went, it => it), Map.of(went, it => (it.1, it.0)))
+  step = step_of(was, place, change)
   for from in places_in(was) {
-    expect if_in(now, move.destination(was, from)) == forward.get(from)
+    expect if_in(now, step.destination(was, from)) == forward.get(from)
   }
 
-  for to in places_in(now) { expect if_in(was, move.origin(was, to)) == back.get(to) }
+  for to in places_in(now) {
+    expect if_in(was, step.opposite().destination(now, to)) == back.get(to)
+  }
 }
 
 fn if_in(piece: Piece, place: Place?) -> Place? {
@@ -36,14 +39,14 @@ test "each rearrangement takes each doll where the tree model has her, and no ot
   place = some_place(piece, spot)
   for change in rearrangements.map(how => Change.rearrange(how)) + [Change.backwards] {
     expected = tree_model.changed(piece, place, change) catch _ { continue }
-    move = Move { place, change }
+    (step, now) = (step_of(piece, place, change), changes.apply(piece, place, change))
     var went = Map<Place, Place>()
     for (to, tree) in expected {
-      expect move.origin(piece, to) == tree.from
+      expect step.opposite().destination(now, to) == tree.from
       if tree.from is some(from) { went[from] = to }
     }
 
-    for from in places_in(piece) { expect move.destination(piece, from) == went.get(from) }
+    for from in places_in(piece) { expect step.destination(piece, from) == went.get(from) }
   }
 }
 
@@ -51,7 +54,7 @@ test "a doll who's moved stays chosen" (seed: u32, spot: u32) {
   piece = random_piece(seed)
   place = some_place(piece, spot)
   for how in rearrangements[..3] {
-    move = Move { place, change: :rearrange(how) }
-    expect move.destination(piece, place) == choice_after(piece, place, how)
+    step = step_of(piece, place, :rearrange(how))
+    expect step.destination(piece, place) == choice_after(piece, place, how)
   }
 }

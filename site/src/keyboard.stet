@@ -72,7 +72,7 @@ pub fn press(event: KeyEvent) {
     :play => if not event.repeat { player.toggle() }
     :make(change) => if not event.repeat {
       studio.make(change)
-      if change.moves_dolls() { focus_chosen() }
+      if change.is_rearrangement() { focus_chosen() }
     }
     :fatten(amount) => studio.fatten(amount)
     :copy_chosen => if not event.repeat { studio.copy_chosen() }

@@ -17,7 +17,7 @@ fn with_insides(dolls: [Timed]) -> List<Timed> {
 }
 
 pub fn went_by(was: Piece, now: Piece, place: Place, change: Change) -> Went {
-  if change.moves_dolls() {
+  if change.is_rearrangement() {
     after = tree_model.changed(was, place, change) catch _ { return stayed(was, now) }
     return after.filter_map(((to, tree)) => tree.from.map(from => (from, to)))
   }

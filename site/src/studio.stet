@@ -6,10 +6,10 @@ import extra/undo
 import widgets/toasts
 import ./changes { Change }
 import ./cupboard
-import ./following { Move, Step }
+import ./following { Step, step_of, step_of_paste }
 import ./lens
 import ./notation
-import ./pasting { Copied, copy_of, keeps_her_dolls }
+import ./pasting { Copied, copy_of }
 import ./piece { BarMs, Piece, Place }
 import ./rearranging { choice_after }
 import ./score { Score }
@@ -109,7 +109,7 @@ pub fn make(change: Change) {
     else => @chosen
   }
 
-  commit(changed, :move(Move { place: @chosen, change }))
+  commit(changed, step_of(@piece, @chosen, change))
   choose(next)
   if change is :remove_family { lens.choose_in_sight() }
 }
@@ -138,9 +138,7 @@ pub fn paste() {
       return toasts.show(refusal.reason)
     }
 
-    // If other dolls take the place of hers, hers are as gone as if she'd been closed.
-    closing = Step.move(Move { place: @chosen, change: :repaint(none) })
-    commit(changed, if keeps_her_dolls(@piece, changed, @chosen) { :in_place } else { closing })
+    commit(changed, step_of_paste(@piece, changed, @chosen))
   }
 }
 
@@ -198,11 +196,12 @@ pub fn step_back() {
   settle()
   var earlier = Version { piece: @piece, step: @last_step }
   if not @history.undo(edit earlier) { return }
-  lens.follow(place => @last_step.origin(earlier.piece, place))
-  if @last_step.origin(earlier.piece, @chosen) is some(origin) {
+  back = @last_step.opposite()
+  lens.follow(place => back.destination(@piece, place))
+  if back.destination(@piece, @chosen) is some(origin) {
     @chosen = origin
-  } else if @last_step is :move(move) and move.change.moves_dolls() {
-    @chosen = move.place
+  } else if back is :shuffle(place, _) {
+    @chosen = place
   }
 
   keep(earlier, is_taken_back: @last_step is :switch)
