@@ -1,6 +1,5 @@
 // Dragging a doll to the right fattens her, and to the left thins her.
 import ./doll { Girth, max_girth }
-import ./lens
 import ./piece { Piece, Place }
 import ./studio
 
@@ -26,7 +25,7 @@ pub fn take_hold(place: Place, event: PointerEvent) {
 
 pub fn grasp(place: Place, pointer: Int, x: F64) {
   let_go()
-  (chosen, subject) = (studio.chosen, lens.subject)
+  (chosen, subject) = (studio.chosen, studio.subject)
   studio.choose(place)
   @grip = Grip {
     pointer,
@@ -63,5 +62,5 @@ pub fn take_back() {
   if held.left_as != (studio.piece, studio.chosen) { return let_go() }
   cancel()
   studio.choose(held.chosen)
-  lens.go_back_to(held.subject)
+  studio.look_at(held.subject)
 }

@@ -1,6 +1,5 @@
 import ./helpers { random_piece, rearrangements }
 import ./place_model { places_in, went_by }
-import ./rearranging { choice_after }
 import ./tree_model { some_place }
 
 test "every change takes each doll where the plain model has her, and Undo brings her back" (
@@ -47,14 +46,5 @@ test "each rearrangement takes each doll where the tree model has her, and no ot
     }
 
     for from in places_in(piece) { expect step.destination(piece, from) == went.get(from) }
-  }
-}
-
-test "a doll who's moved stays chosen" (seed: u32, spot: u32) {
-  piece = random_piece(seed)
-  place = some_place(piece, spot)
-  for how in rearrangements[..3] {
-    step = step_of(piece, place, :rearrange(how))
-    expect step.destination(piece, place) == choice_after(piece, place, how)
   }
 }

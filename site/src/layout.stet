@@ -52,6 +52,10 @@ pub fn is_around_view(timed: Timed, window: Span) -> Bool {
   timed.inside.any(inner => inner.span.covers(window))
 }
 
+pub fn is_drawn(timed: Timed, window: Span) -> Bool {
+  window.overlaps(timed.span) and not is_around_view(timed, window)
+}
+
 fn Shelf.add_outermost(edit self, timed: Timed) {
   if not @frame.window.overlaps(timed.span) { return }
   if is_around_view(timed, @frame.window) {

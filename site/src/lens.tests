@@ -4,13 +4,15 @@ import test_tabs { BrowserTab, css, open_tab }
 import ./changes { Change }
 import ./examples { Example }
 import ./helpers { deep_and_late, piece_of }
+import ./layout { is_around_view }
 import ./page_helpers {
   Mute, choose, chosen_in, in_view, offered_in, open_piece, pick, press_on, saved_in,
 }
 import ./palette { paint_name, wood_of }
-import ./piece { Piece }
+import ./piece { Piece, Place }
 import ./place_model { Went, dolls_in, stayed, stayed_outside, went_by }
 import ./speaker { Speaker }
+import ./timeline { Timed }
 
 with test_tabs, Speaker = Mute {}
 
@@ -314,7 +316,8 @@ const buttons: List<(Text, Change)> = [
   ("Backwards", :backwards),
 ]
 
-fn is_drawn(doll: Timed, window: Span) -> Bool {
+// This is the model's own, apart from the page's `is_drawn`.
+fn is_in_sight(doll: Timed, window: Span) -> Bool {
   window.overlaps(doll.span) and not is_around_view(doll, window)
 }
 
@@ -327,7 +330,7 @@ fn press(tab: BrowserTab, button: Str) -> Bool {
 
 // Chooses one of the dolls that are drawn in `window`.
 fn choose_any(tab: BrowserTab, piece: Piece, window: Span, edit dice: random.Rng) -> Timed {
-  drawn = dolls_in(piece).filter(doll => is_drawn(doll, window))
+  drawn = dolls_in(piece).filter(doll => is_in_sight(doll, window))
   doll = drawn[dice.below(drawn.size)]
   tab.press_in(css(".doll[aria-label='{words.place_name(doll.place)}']"), "enter")
   doll
@@ -337,7 +340,7 @@ fn expect_look_at(tab: BrowserTab, watched: Place?) {
   dolls = dolls_in(piece_of(saved_in(tab)))
   chosen =
     dolls.first_where(it => words.place_name(it.place) == chosen_in(tab)) else panic("nobody")
-  if dolls.first_where(it => it.place == watched) is some(her) and is_drawn(chosen, her.span) {
+  if dolls.first_where(it => it.place == watched) is some(her) and is_in_sight(chosen, her.span) {
     expect in_view(tab) == "From {her.span.start().text()} to {her.span.end().text()}"
   } else {
     expect in_view(tab).starts_with("A loop of")

@@ -131,14 +131,6 @@ test "she stays chosen in her round, or in the last one that's left" {
   expect saved_in(tab) == "2400_3o3o" and chosen_in(tab) == "Oak"
 }
 
-test "undoing a paste moves no doll, and the choice still follows a move that came before it" {
-  tab = open_piece("2400_A_A.o2o3o")
-  press_keys(tab, "down right c left shift+right v v ctrl+z")
-  expect saved_in(tab) == "2400_A_A.2oo3o" and chosen_in(tab) == "Oak 2"
-  tab.click("Undo")
-  expect saved_in(tab) == "2400_A_A.o2o3o" and chosen_in(tab) == "Oak 1"
-}
-
 test "V does nothing before a copy, and the computer's clipboard and its keys are left alone" {
   tab = open_piece("2400_A_A.2oo")
   press_keys(tab, "down v ctrl+c")

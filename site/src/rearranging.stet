@@ -119,16 +119,3 @@ spec fn is_row_as_asked(
 fn swapped(dolls: [Doll], first: Int) -> List<Doll> {
   dolls[..first] + [dolls[first + 1], dolls[first]] + dolls[first + 2..]
 }
-
-// Which doll to choose, once the one at `place` has been rearranged.
-pub fn choice_after(piece: Piece, place: Place, how: Rearrangement) -> Place {
-  (some(parent), some(row)) = (place.parent(), row_of(piece, place)) else return place
-  if not is_offered(piece, place, how) { return place }
-  parent.child(match how {
-    :earlier => row.at - 1
-    :later | :twin => row.at + 1
-    :start_here => 0
-    :take_out => min(row.at, row.dolls.size - 2)
-    :group(_) | :ungroup => row.at
-  })
-}

@@ -176,14 +176,6 @@ test "Backwards turns her echo too, but not another doll of her paint" {
   expect hit_times_in(tab, 0) == "0 1/6 1/4 1/2 3/4 5/6"
 }
 
-test "undoing a change that moved no doll leaves the choice where it is, even after one that did" {
-  tab = open_piece("2400_A_A.o2o3o")
-  for key in ["down", "shift+right"] { tab.press(key) }
-  tab.type("Length of a bar", "1100")
-  tab.click("Undo")
-  expect chosen_in(tab) == "Oak 2" and saved_in(tab) == "2400_A_A.2oo3o"
-}
-
 test "each button fits the narrowest phone, and works by touch" {
   set_time_limit(2m)
   tab = open_blank_tab()

@@ -5,13 +5,12 @@ import storage
 import extra/undo
 import widgets/toasts
 import ./changes { Change }
+import ./choosing
 import ./cupboard
 import ./following { Step, step_of, step_of_paste }
-import ./lens
 import ./notation
 import ./pasting { Copied, copy_of }
 import ./piece { BarMs, Piece, Place }
-import ./rearranging { choice_after }
 import ./score { Score }
 import ./timeline { timed_at }
 import ./words
@@ -33,7 +32,11 @@ live saved = storage.slot(
 live old_save = storage.slot("piece", "")
 
 pub var piece = saved_piece()
-pub var chosen = Place { family: 0 }
+pub var chosen = choosing.first_doll
+
+// The doll whose time fills the stage, in a close look.
+pub var subject: Place? = none
+
 var history = undo.History<Version>.new()
 var last_step = Step.switch
 var copied: Copied? = none
@@ -51,6 +54,13 @@ pub live chosen_timed =
 
 pub live chosen_doll = @chosen_timed.doll
 pub live echoes = @score.echoes_of(@piece, @chosen)
+
+pub live subject_span = if @subject is some(place) {
+  timed_at(@score.dolls, place)?.span
+} else {
+  none
+}
+
 pub live can_undo = @history.can_undo()
 pub live can_redo = @history.can_redo()
 pub live can_paste = @copied is not none
@@ -64,8 +74,7 @@ task open_link {
   if @linked_text is none { return }
   linked = @linked_piece else return toasts.show("That link's rhythm can't be read.")
   if linked != @piece { record(@piece, :switch) }
-  lens.show_all()
-  show(linked)
+  show(linked, :switch, @chosen)
 }
 
 task report_unreadable_save {
@@ -90,11 +99,12 @@ fn follow_other_tab() {
   if @linked_piece is not none { return record(saved_piece(), :switch) }
   if @is_held_back { give_way() }
   @is_held_back = false
-  lens.show_all()
-  show(saved_piece())
+  show(saved_piece(), :switch, @chosen)
 }
 
 pub fn choose(place: Place) { @chosen = @piece.nearest_place(place) }
+
+pub fn look_at(place: Place?) { @subject = place }
 
 // Changes the chosen doll, or says why it can't.
 pub fn make(change: Change) {
@@ -102,16 +112,7 @@ pub fn make(change: Change) {
     return toasts.show(refusal.reason)
   }
 
-  next = match change {
-    :add_family => Place { family: changed.families.size - 1 }
-    :enclose(_) | :remove_family => Place { family: @chosen.family }
-    :rearrange(how) => choice_after(@piece, @chosen, how)
-    else => @chosen
-  }
-
-  commit(changed, step_of(@piece, @chosen, change))
-  choose(next)
-  if change is :remove_family { lens.choose_in_sight() }
+  commit(changed, step_of(@piece, @chosen, change), choosing.after_change(@piece, @chosen, change))
 }
 
 // This passes over girths that would be refused, as a drag does, unless there's none beyond them.
@@ -138,7 +139,7 @@ pub fn paste() {
       return toasts.show(refusal.reason)
     }
 
-    commit(changed, step_of_paste(@piece, changed, @chosen))
+    commit(changed, step_of_paste(@piece, changed, @chosen), @chosen)
   }
 }
 
@@ -146,8 +147,7 @@ pub fn paste() {
 pub fn switch_to(other: Piece) {
   settle()
   give_way()
-  commit(other, :switch)
-  choose(Place { family: 0 })
+  commit(other, :switch, choosing.first_doll)
 }
 
 // Puts the person's own piece away. That's the one on the stage, unless it came from a link.
@@ -156,17 +156,17 @@ fn give_way() {
 }
 
 // Makes this the piece, as one step to undo.
-fn commit(changed: Piece, step: Step) {
+fn commit(changed: Piece, step: Step, choice: Place) {
   settle()
-  lens.follow(place => step.destination(@piece, place))
-  try_out(changed)
+  @before_trial = @piece
+  show(changed, step, choice)
   settle(step: step)
 }
 
 // Shows and plays a piece in the middle of a drag. The whole drag is one step, once it's settled.
 fn try_out(tried: Piece) {
   if @before_trial is none { @before_trial = @piece }
-  show(tried)
+  show(tried, :in_place, @chosen)
 }
 
 pub fn try_tempo(bar_ms: BarMs) { try_out(@piece.at_tempo(bar_ms)) }
@@ -177,7 +177,7 @@ pub fn try_girth(girth: Girth) {
 }
 
 pub fn abandon() {
-  if @before_trial.take() is some(before) { show(before) }
+  if @before_trial.take() is some(before) { show(before, :in_place, @chosen) }
 }
 
 pub fn settle(step: Step = :in_place) {
@@ -196,15 +196,9 @@ pub fn step_back() {
   settle()
   var earlier = Version { piece: @piece, step: @last_step }
   if not @history.undo(edit earlier) { return }
-  back = @last_step.opposite()
-  lens.follow(place => back.destination(@piece, place))
-  if back.destination(@piece, @chosen) is some(origin) {
-    @chosen = origin
-  } else if back is :shuffle(place, _) {
-    @chosen = place
-  }
-
-  keep(earlier, is_taken_back: @last_step is :switch)
+  undone = replace(edit @last_step, earlier.step)
+  show(earlier.piece, undone.opposite(), choosing.after_undo(@piece, @chosen, undone))
+  save(is_taken_back: undone is :switch)
 }
 
 pub fn step_forward() {
@@ -212,17 +206,9 @@ pub fn step_forward() {
   var later = Version { piece: @piece, step: @last_step }
   if not @history.redo(edit later) { return }
   if later.step is :switch { give_way() }
-  lens.follow(place => later.step.destination(@piece, place))
-  @chosen = later.step.destination(@piece, @chosen) else @chosen
-  keep(later)
-}
-
-fn keep(kept: Version, is_taken_back: Bool = false) {
-  loses_family = kept.piece.families.size < @piece.families.size
-  @last_step = kept.step
-  show(kept.piece)
-  if loses_family { lens.choose_in_sight() }
-  save(is_taken_back: is_taken_back)
+  @last_step = later.step
+  show(later.piece, later.step, choosing.after_redo(@piece, @chosen, later.step))
+  save()
 }
 
 // `is_taken_back` means that the piece had given way, and that Undo has just brought it back.
@@ -237,7 +223,13 @@ fn save(is_taken_back: Bool = false) {
   if @linked_text is not none { router.replace("?") }
 }
 
-fn show(shown: Piece) {
-  @chosen = shown.nearest_place(@chosen)
-  @piece = shown
+// Every piece comes to the stage this way, so that a close look always follows its doll.
+fn show(next: Piece, step: Step, choice: Place) {
+  loses_family = next.families.size < @piece.families.size
+  if @subject is some(place) { @subject = step.destination(@piece, place) }
+  @piece = next
+  choose(choice)
+  if loses_family and @subject_span is some(window) {
+    choose(choosing.in_sight(@score.dolls, @chosen_timed, window))
+  }
 }
