@@ -11,6 +11,7 @@ import ./hints { hint_for }
 import ./studio
 import ./keyboard
 import ./lens { Lens }
+import ./saving
 import ./speaker { Speaker, WebSpeaker }
 import ./stage { Stage }
 import ./toolbar { Toolbar }
@@ -27,7 +28,7 @@ view Page() {
     <Shapes/>
     <Toolbar/>
     <main>
-      if studio.is_held_back {
+      if saving.is_held_back {
         <p id="hint" role="alert">
           "This piece isn't being saved, as there's no room to keep your last one."
         </p>

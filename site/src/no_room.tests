@@ -4,13 +4,92 @@ import random
 import test_tabs { BrowserTab, css, open_tab }
 import ./helpers { piece_of }
 import ./kept { Kept }
-import ./page_helpers { Mute, saved_in }
-import ./sessions { Act, carry_out, random_act }
+import ./page_helpers { Mute, pick, saved_in, shown_in }
+import ./sessions { Act, carry_out, pieces_offered, random_act }
 import ./speaker { Speaker }
 
 with test_tabs, Speaker = Mute {}
 
-// Every change here is to a tempo that no piece has had, so a tempo tells which piece it is. Those
+test "a full browser says that it couldn't keep a piece" {
+  tab = open_tab("/")
+  tab.click("Open into 7")
+  tab.set_storage_full(true)
+  pick(tab, "Start again with one doll")
+  expect tab.is_visible("This browser couldn't save that.") and pieces_offered(tab).is_empty()
+}
+
+const seven = "2400_A_A.ooooooo"
+const not_saving = "This piece isn't being saved, as there's no room to keep your last one."
+
+// The seven give way in a full browser, and the piece that takes their place is changed twice.
+fn with_no_room_for_seven(way: Str) -> BrowserTab {
+  tab = open_tab("/")
+  tab.click("Open into 7")
+  tab.set_storage_full(true)
+  if way.starts_with("/") { tab.visit(way) } else { pick(tab, way) }
+  for count in [3, 2] { tab.click("Open into {count}") }
+  tab
+}
+
+const ways_out = ["Start again with one doll", "Three against two", "/?piece=2400_A_A.oo"]
+
+test "a piece that can't be kept comes back on a reload, and the page says that it isn't saving" {
+  tab = with_no_room_for_seven(ways_out[each(0..3)])
+  expect tab.is_visible("Oak 2") and not tab.is_visible("Oak 3") and tab.is_visible(not_saving)
+  tab.reload()
+  expect shown_in(tab) == seven and not tab.is_visible(not_saving)
+}
+
+test "once there's room, the next change keeps the piece that gave way, and is saved" {
+  tab = with_no_room_for_seven(ways_out[each(0..3)])
+  tab.set_storage_full(false)
+  tab.click("Open into 3")
+  shown = shown_in(tab)
+  expect not tab.is_visible(not_saving)
+  tab.reload()
+  expect shown.contains("A.ooo") and shown_in(tab) == shown and pieces_offered(tab) == [seven]
+}
+
+test "Undo takes back a piece that couldn't be kept, and Redo doesn't lose it" {
+  tab = with_no_room_for_seven(ways_out[each(0..3)])
+  for _ in 0..3 { tab.click("Undo") }
+  expect tab.is_visible("Oak 7") and not tab.is_visible(not_saving)
+  tab.click("Redo")
+  expect tab.is_visible(not_saving)
+  tab.set_storage_full(false)
+  tab.click("Redo")
+  expect tab.is_visible("Oak 2") and pieces_offered(tab) == [seven]
+}
+
+test "a piece that couldn't be kept isn't forgotten when the new one happens to match it" {
+  tab = with_no_room_for_seven(ways_out[0])
+  tab.click("Open into 7")
+  tab.set_storage_full(false)
+  tab.click("Open into 3")
+  expect saved_in(tab) == "2400_A_A.ooo" and pieces_offered(tab) == [seven]
+}
+
+test "a piece that isn't being saved is kept too, if another tab's save takes its place" {
+  (tab, other) = (with_no_room_for_seven(ways_out[0]), open_tab("/"))
+  tab.set_storage_full(false)
+  other.click("Open into 6")
+  expect tab.is_visible("Oak 6") and not tab.is_visible(not_saving)
+  expect pieces_offered(tab).sorted() == ["2400_A_A.oo", seven]
+}
+
+test "Redo of a link saves the linked piece, and mine is kept once" {
+  tab = open_tab("/")
+  for target in ["Open into 3", "Oak 1", "Fatter"] { tab.click(target) }
+  tab.visit("/?piece=900_A_A.oo")
+  tab.click("Undo")
+  expect shown_in(tab) == "2400_A_A.2ooo"
+  tab.click("Redo")
+  expect shown_in(tab) == "900_A_A.oo"
+  tab.reload()
+  expect shown_in(tab) == "900_A_A.oo" and pieces_offered(tab) == ["2400_A_A.2ooo"]
+}
+
+// Every change below is to a tempo that no piece has had, so a tempo tells which piece it is. Those
 // from this one up are the person's own.
 const first_own = 3000
 

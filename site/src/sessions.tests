@@ -1,8 +1,8 @@
 // The moves of a generated session, in which pieces are changed and give way to one another.
 import random
-import test_tabs { BrowserTab }
+import test_tabs { BrowserTab, role }
 import ./examples { Example }
-import ./page_helpers { pick }
+import ./page_helpers { pick, shown_in }
 
 pub const friends_piece = "900_A_A.ooooo"
 
@@ -24,4 +24,15 @@ pub fn carry_out(tab: BrowserTab, act: Act, make_change: fn()) {
     :open_bad_link => tab.visit("/?piece=900_A")
     :reload => tab.reload()
   }
+}
+
+// Brings back each of their own pieces that the menu offers.
+pub fn pieces_offered(tab: BrowserTab) -> List<Text> {
+  tab.click("Examples")
+  items = tab.texts(role(:menuitem)).filter(item => item.starts_with("Your piece"))
+  tab.press("escape")
+  items.map(item => {
+    pick(tab, item)
+    shown_in(tab)
+  })
 }

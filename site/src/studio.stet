@@ -1,16 +1,13 @@
 // The piece that's being made, its history, the doll that's chosen and the one that's copied.
-import json
-import router
-import storage
 import extra/undo
 import widgets/toasts
 import ./changes { Change }
 import ./choosing
-import ./cupboard
 import ./following { Step, step_of, step_of_paste }
-import ./notation
+import ./link
 import ./pasting { Copied, copy_of }
 import ./piece { BarMs, Piece, Place }
+import ./saving
 import ./score { Score }
 import ./timeline { timed_at }
 import ./words
@@ -19,19 +16,7 @@ import ./doll { Girth }
 // A piece in the history, and the step that led to it from the one before.
 data Version { piece: Piece, step: Step }
 
-// Only the area `:unsent` outlasts a browser that's killed.
-live saved = storage.slot(
-  "piece",
-  "",
-  from_text: read_save,
-  area: :unsent,
-  on.outside_change: follow_other_tab(),
-)
-
-// This is where earlier versions of the page saved. It stands in until the first save by this one.
-live old_save = storage.slot("piece", "")
-
-pub var piece = saved_piece()
+pub var piece = saving.saved_piece()
 pub var chosen = choosing.first_doll
 
 // The doll whose time fills the stage, in a close look.
@@ -43,9 +28,6 @@ var copied: Copied? = none
 
 // The piece as it was when a drag began, for as long as that lasts.
 var before_trial: Piece? = none
-
-// The saved piece has given way and couldn't be kept, so the one on the stage isn't being saved.
-pub var is_held_back = false
 
 pub live score = Score(@piece)
 
@@ -64,42 +46,25 @@ pub live subject_span = if @subject is some(place) {
 pub live can_undo = @history.can_undo()
 pub live can_redo = @history.can_redo()
 pub live can_paste = @copied is not none
-live linked_text = router.query("piece")
-live linked_piece = notation.parse(@linked_text else "")
 
 // A piece from a link isn't saved over the person's own until they change it.
 task open_link {
-  restart on @linked_text
+  restart on link.text
 
-  if @linked_text is none { return }
-  linked = @linked_piece else return toasts.show("That link's rhythm can't be read.")
+  linked = link.piece else return
   if linked != @piece { record(@piece, :switch) }
   show(linked, :switch, @chosen)
 }
 
-task report_unreadable_save {
-  run while @saved.is_unreadable
+task follow_other_tabs {
+  run while saving.saves_by_other_tabs > 0
+  restart on saving.saves_by_other_tabs
 
-  toasts.show("Your saved rhythm can't be read.", kind: :error)
-}
-
-// Before it saves over a text that this refuses, the slot copies that to "piece.unread".
-fn read_save(stored: Str) -> Text? {
-  text = try json.try_decode<Text>(stored)
-  if notation.parse(text) is none { none } else { text }
-}
-
-fn saved_piece() -> Piece {
-  notation.parse(@saved.found else @old_save.value) else Piece.one_doll()
-}
-
-fn follow_other_tab() {
   @before_trial = none
   @history.clear()
-  if @linked_piece is not none { return record(saved_piece(), :switch) }
-  if @is_held_back { give_way() }
-  @is_held_back = false
-  show(saved_piece(), :switch, @chosen)
+  if link.piece is not none { return record(saving.saved_piece(), :switch) }
+  saving.accept_other_save(@piece)
+  show(saving.saved_piece(), :switch, @chosen)
 }
 
 pub fn choose(place: Place) { @chosen = @piece.nearest_place(place) }
@@ -146,13 +111,8 @@ pub fn paste() {
 // Goes on to a piece that isn't made from this one.
 pub fn switch_to(other: Piece) {
   settle()
-  give_way()
+  if other == @piece { saving.give_way(other, :switch) }
   commit(other, :switch, choosing.first_doll)
-}
-
-// Puts the person's own piece away. That's the one on the stage, unless it came from a link.
-fn give_way() {
-  cupboard.put_away(if @linked_piece is none { @piece } else { saved_piece() })
 }
 
 // Makes this the piece, as one step to undo.
@@ -184,7 +144,7 @@ pub fn settle(step: Step = :in_place) {
   before = @before_trial.take() else return
   if before == @piece { return }
   record(before, step)
-  save()
+  saving.save(before, @piece, if step is :switch { :switch } else { :change })
 }
 
 fn record(before: Piece, step: Step) {
@@ -196,31 +156,20 @@ pub fn step_back() {
   settle()
   var earlier = Version { piece: @piece, step: @last_step }
   if not @history.undo(edit earlier) { return }
+  was = @piece
   undone = replace(edit @last_step, earlier.step)
   show(earlier.piece, undone.opposite(), choosing.after_undo(@piece, @chosen, undone))
-  save(is_taken_back: undone is :switch)
+  saving.save(was, @piece, if undone is :switch { :undone_switch } else { :change })
 }
 
 pub fn step_forward() {
   settle()
   var later = Version { piece: @piece, step: @last_step }
   if not @history.redo(edit later) { return }
-  if later.step is :switch { give_way() }
+  was = @piece
   @last_step = later.step
   show(later.piece, later.step, choosing.after_redo(@piece, @chosen, later.step))
-  save()
-}
-
-// `is_taken_back` means that the piece had given way, and that Undo has just brought it back.
-fn save(is_taken_back: Bool = false) {
-  if @linked_piece is not none { give_way() }
-  if is_taken_back { cupboard.take_back(@piece) }
-  cupboard.keep_waiting()
-  @is_held_back = cupboard.is_waiting(saved_piece())
-  if not @is_held_back { @saved.set(notation.write(@piece)) }
-
-  // The link goes even so, for a reload to show the saved piece.
-  if @linked_text is not none { router.replace("?") }
+  saving.save(was, @piece, if later.step is :switch { :switch } else { :change })
 }
 
 // Every piece comes to the stage this way, so that a close look always follows its doll.
