@@ -1,6 +1,8 @@
 // The workbench, where the chosen doll is changed.
 import icons { Icon }
+import ./copying
 import ./doll { max_girth, max_inside }
+import ./editing
 import ./paint_pots { PaintPots }
 import ./palette { wood_of }
 import ./piece { max_families }
@@ -35,7 +37,7 @@ view Opening() {
         <button
           aria-label="Open into {count}"
           aria-pressed={count == studio.chosen_timed.inside.size}
-          on.click={studio.make(:open(count))}
+          on.click={editing.make(:open(count))}
         >
           "{count}"
         </button>
@@ -55,7 +57,7 @@ view Shaping() {
         class="icon"
         aria-label="Thinner"
         disabled={doll.girth == 1}
-        on.click={studio.fatten(-1)}
+        on.click={editing.fatten(-1)}
       >
         <Icon name={icons.minus}/>
       </button>
@@ -64,11 +66,11 @@ view Shaping() {
         class="icon"
         aria-label="Fatter"
         disabled={doll.girth == max_girth}
-        on.click={studio.fatten(1)}
+        on.click={editing.fatten(1)}
       >
         <Icon name={icons.plus}/>
       </button>
-      <button aria-pressed={doll.is_silent} on.click={studio.make(:toggle_silence)}>
+      <button aria-pressed={doll.is_silent} on.click={editing.make(:toggle_silence)}>
         <Icon name={icons.moon}/>"Silent"
       </button>
     </div>
@@ -82,7 +84,7 @@ view Rearranging() {
       <Rearrange how={:earlier}>"Earlier"</Rearrange>
       <Rearrange how={:later}>"Later"</Rearrange>
       <Rearrange how={:start_here}>"Start here"</Rearrange>
-      <button disabled={studio.chosen_doll.paint is none} on.click={studio.make(:backwards)}>
+      <button disabled={studio.chosen_doll.paint is none} on.click={editing.make(:backwards)}>
         "Backwards"
       </button>
     </div>
@@ -92,8 +94,8 @@ view Rearranging() {
       <Rearrange how={:ungroup}>"Ungroup"</Rearrange>
       // Where the row is too narrow, these two wrap together.
       <div class="choices">
-        <button on.click={studio.copy_chosen()}>"Copy"</button>
-        <button disabled={not studio.can_paste} on.click={studio.paste()}>"Paste"</button>
+        <button on.click={copying.copy_chosen()}>"Copy"</button>
+        <button disabled={not copying.can_paste} on.click={copying.paste()}>"Paste"</button>
       </div>
     </div>
     <div class="choices">
@@ -108,7 +110,7 @@ view Rearranging() {
 view Rearrange(how: Rearrangement, children: view(), ...button) {
   <button
     disabled={not is_offered(studio.piece, studio.chosen, how)}
-    on.click={studio.make(:rearrange(how))}
+    on.click={editing.make(:rearrange(how))}
     ...
   >
     children()
@@ -122,15 +124,15 @@ view Family() {
   <section class="family">
     <h3>"Enclose all of {title} in a larger doll"</h3>
     <div class="choices">
-      <button on.click={studio.make(:enclose(2))}>"Twice as long"</button>
-      <button on.click={studio.make(:enclose(3))}>"Three times"</button>
+      <button on.click={editing.make(:enclose(2))}>"Twice as long"</button>
+      <button on.click={editing.make(:enclose(3))}>"Three times"</button>
     </div>
   </section>
   <div class="choices">
-    <button disabled={families == max_families} on.click={studio.make(:add_family)}>
+    <button disabled={families == max_families} on.click={editing.make(:add_family)}>
       <Icon name={icons.plus}/>"Add a family"
     </button>
-    <button class="ghost" disabled={families == 1} on.click={studio.make(:remove_family)}>
+    <button class="ghost" disabled={families == 1} on.click={editing.make(:remove_family)}>
       "Remove {title}"
     </button>
   </div>

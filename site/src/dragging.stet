@@ -1,5 +1,7 @@
 // Dragging a doll to the right fattens her, and to the left thins her.
+import ./changes
 import ./doll { Girth, max_girth }
+import ./history
 import ./piece { Piece, Place }
 import ./studio
 
@@ -44,16 +46,18 @@ pub fn pull(event: PointerEvent) {
   steps = ((event.client_x - held.x) / pixels_per_girth).round()
   girth = (F64(held.girth) + steps).to_int_clamped(1, max_girth)
   if girth == studio.chosen_doll.girth { return }
-  studio.try_girth(girth)
+
+  // A girth that would be refused is passed over, since the drag may go on to one that isn't.
+  studio.try_out(changes.apply(studio.piece, studio.chosen, :set_girth(girth))) catch _ {}
   @grip = Grip { ..held, left_as: (studio.piece, studio.chosen) }
 }
 
 pub fn let_go() {
-  if @grip.take() is not none { studio.settle() }
+  if @grip.take() is not none { history.commit_drag() }
 }
 
 pub fn cancel() {
-  if @grip.take() is not none { studio.abandon() }
+  if @grip.take() is not none { history.discard_drag() }
 }
 
 // Where `cancel` leaves her chosen, this puts back the choice and the close look too.

@@ -4,21 +4,23 @@ import widgets/dialog
 import widgets/menus
 import widgets/shortcuts
 import ./cupboard
+import ./editing
 import ./examples { Example }
 import ./keyboard
 import ./piece { Piece }
 import ./player
 import ./studio
+import ./switching
 import ./tidying { Tidying }
 import ./words
 
 fn hear(example: Example) {
-  studio.switch_to(example.piece())
+  switching.pick(example.piece())
   player.play_from_start()
 }
 
 fn open_and_listen() {
-  studio.make(:open(3))
+  editing.make(:open(3))
   player.play_from_start()
 }
 
@@ -48,7 +50,7 @@ pub view ExampleMenu() {
     for example in Example.all {
       <menus.MenuItem on.click={hear(example)}>{example.title}</menus.MenuItem>
     }
-    <menus.MenuItem on.click={studio.switch_to(Piece.one_doll())}>
+    <menus.MenuItem on.click={switching.pick(Piece.one_doll())}>
       "Start again with one doll"
     </menus.MenuItem>
     if not cupboard.pieces.is_empty() {
@@ -56,7 +58,7 @@ pub view ExampleMenu() {
       <menus.MenuItem on.click={@is_tidying = true}>"Name or delete your pieces…"</menus.MenuItem>
     }
     for (kept, earlier) in cupboard.pieces key kept.id {
-      <menus.MenuItem on.click={studio.switch_to(earlier)}>
+      <menus.MenuItem on.click={switching.pick(earlier)}>
         <span class="kept">{words.kept_title(kept, earlier)}</span>
       </menus.MenuItem>
     }

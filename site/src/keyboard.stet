@@ -1,8 +1,11 @@
 // The keyboard's shortcuts.
 import widgets/shortcuts { Command }
 import ./changes { Change }
+import ./copying
 import ./doll { Count }
 import ./dragging
+import ./editing
+import ./history
 import ./lens
 import ./player
 import ./studio
@@ -71,20 +74,20 @@ pub fn press(event: KeyEvent) {
   match deed {
     :play => if not event.repeat { player.toggle() }
     :make(change) => if not event.repeat {
-      studio.make(change)
+      editing.make(change)
       if change.is_rearrangement() { focus_chosen() }
     }
-    :fatten(amount) => studio.fatten(amount)
-    :copy_chosen => if not event.repeat { studio.copy_chosen() }
-    :paste => if not event.repeat { studio.paste() }
+    :fatten(amount) => editing.fatten(amount)
+    :copy_chosen => if not event.repeat { copying.copy_chosen() }
+    :paste => if not event.repeat { copying.paste() }
     :walk(direction) => {
       studio.choose(walk(studio.piece, studio.chosen, direction))
       focus_chosen()
     }
     :look_closer => lens.look_closer()
     :show_all => lens.show_all()
-    :undo => studio.step_back()
-    :redo => studio.step_forward()
+    :undo => history.step_back()
+    :redo => history.step_forward()
   }
 }
 

@@ -1,6 +1,7 @@
 // The paints that the chosen doll can be given.
 import ./changes { refusal_of }
 import ./doll { Paint }
+import ./editing
 import ./palette { is_dotted, paint_color, paint_name, wood_of }
 import ./studio
 
@@ -14,14 +15,14 @@ pub view PaintPots() {
       data-tip="Bare wood, which closes her"
       aria-pressed={is_bare}
       style.color={wood_of(studio.chosen.family).hex}
-      on.click={studio.make(:repaint(none))}
+      on.click={editing.make(:repaint(none))}
     ></button>
     for paint in studio.piece.box.insides.keys().sorted() { <Pot paint={paint}/> }
     if not is_bare {
       <button
         class="small"
         data-tip="She keeps a copy of her insides, to change by itself"
-        on.click={studio.make(:give_own_paint)}
+        on.click={editing.make(:give_own_paint)}
       >
         "Fresh paint"
       </button>
@@ -43,6 +44,6 @@ view Pot(paint: Paint) {
     }
     aria-pressed={studio.chosen_doll.paint == paint}
     style.color={paint_color(paint)}
-    on.click={studio.make(:repaint(paint))}
+    on.click={editing.make(:repaint(paint))}
   ></button>
 }

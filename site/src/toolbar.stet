@@ -3,6 +3,7 @@ import browser
 import icons { Icon }
 import widgets/toasts
 import ./guide { ExampleMenu, Help }
+import ./history
 import ./keyboard
 import ./notation
 import ./piece { longest_bar, shortest_bar }
@@ -20,8 +21,8 @@ pub view Toolbar() {
         class="ghost icon"
         aria-label="Undo"
         data-tip="Undo"
-        disabled={not studio.can_undo}
-        on.click={studio.step_back()}
+        disabled={not history.can_undo}
+        on.click={history.step_back()}
       >
         <Icon name={icons.undo_2}/>
       </button>
@@ -29,8 +30,8 @@ pub view Toolbar() {
         class="ghost icon"
         aria-label="Redo"
         data-tip="Redo"
-        disabled={not studio.can_redo}
-        on.click={studio.step_forward()}
+        disabled={not history.can_redo}
+        on.click={history.step_forward()}
       >
         <Icon name={icons.redo_2}/>
       </button>
@@ -59,10 +60,10 @@ view Transport() {
       step="100"
       value={bar_ms}
       on.input={touching.slide_to(value)}
-      on.change={studio.settle()}
+      on.change={history.commit_drag()}
       on.keydown={keyboard.press_on_slider(event)}
-      on.pointercancel={studio.settle()}
-      on.pointerup={studio.settle()}
+      on.pointercancel={history.commit_drag()}
+      on.pointerup={history.commit_drag()}
     />
     <span id="tempo">"{(F64(bar_ms) / 1000.0).to_fixed(1)} s a bar"</span>
   </div>

@@ -2,6 +2,7 @@
 // to be a tap or a sideways drag, and a drag is taken back if it becomes a pinch after all.
 import browser
 import ./dragging
+import ./history
 import ./piece { BarMs, Place }
 import ./studio
 
@@ -35,7 +36,7 @@ pub fn press_doll(place: Place, event: PointerEvent) {
 pub fn slide_to(tempo: BarMs) {
   match edit @gesture {
     :undecided(landing) => landing.tempo = tempo
-    :idle | :sideways => studio.try_tempo(tempo)
+    :idle | :sideways => try_tempo(tempo)
     :scroll_or_pinch => {}
   }
 }
@@ -55,20 +56,22 @@ fn stray(event: browser.PointerEvent) {
   if event.pointer_id != landing.pointer or across < least_drag or across <= down { return }
   @gesture = :sideways
   if landing.doll is some(place) { dragging.grasp(place, landing.pointer, landing.x) }
-  if landing.tempo is some(tempo) { studio.try_tempo(tempo) }
+  if landing.tempo is some(tempo) { try_tempo(tempo) }
 }
 
 // A tap on a doll needs nothing here, since it ends in a click.
 fn lift() {
-  if @gesture is :undecided(landing) and landing.tempo is some(tempo) { studio.try_tempo(tempo) }
+  if @gesture is :undecided(landing) and landing.tempo is some(tempo) { try_tempo(tempo) }
   if @gesture is not :scroll_or_pinch { @gesture = :idle }
 }
 
 fn give_up() {
   if @gesture is :sideways {
     dragging.take_back()
-    studio.abandon()
+    history.discard_drag()
   }
 
   if @gesture is not :idle { @gesture = :scroll_or_pinch }
 }
+
+fn try_tempo(tempo: BarMs) { studio.try_out(studio.piece.at_tempo(tempo)) }
