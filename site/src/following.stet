@@ -124,7 +124,7 @@ fn echo_on_the_way(piece: Piece, place: Place, other: Place) -> Place? {
   paint = piece.doll_at(parent)?.paint
   for position in other.path {
     if piece.doll_at(outer)?.paint == paint { return outer.child(place.path[parent.path.size]) }
-    outer = outer.child(position)
+    outer.path.push(position)
   }
 
   none

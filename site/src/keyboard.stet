@@ -7,6 +7,7 @@ import ./dragging
 import ./editing
 import ./history
 import ./lens
+import ./pacing
 import ./player
 import ./studio
 import ./walking { Direction, walk }
@@ -22,6 +23,14 @@ pub type Deed =
   | show_all
   | undo
   | redo
+
+// Whether it's done again and again while its key is held.
+fn repeats(deed: Deed) -> Bool {
+  match deed {
+    :fatten(_) | :walk(_) | :look_closer | :show_all | :undo | :redo => true
+    :play | :make(_) | :copy_chosen | :paste => false
+  }
+}
 
 pub const commands: List<Command<Deed>> = [
   Command { id: Deed.play, label: "Play or stop", keys: "space" },
@@ -53,13 +62,7 @@ pub const commands: List<Command<Deed>> = [
 // These are kept apart, so that the help can cover all six in one sentence.
 const openings = [2, 3, 4, 5, 6, 7].map(count => opening(count))
 
-const quick_step_ms = 35.0
-const longest_rest_ms = 300.0
-
 var listener = shortcuts.Listener()
-
-// A held key makes its next step only after this time, on the clock of events and frames.
-var ready_at = 0.0
 
 fn opening(count: Count) -> Command<Deed> {
   Command { id: Deed.make(:open(count)), label: "Open into {count}", keys: "{count}" }
@@ -67,19 +70,23 @@ fn opening(count: Count) -> Command<Deed> {
 
 pub fn press(event: KeyEvent) {
   player.keep_ahead_of(event)
-  if event.key == "Escape" { return dragging.cancel() }
+  if event.key == "Escape" { return dragging.restore_girth() }
   deed = @listener.press(event, commands + openings) else return
-  if not may_step(event) { return }
-  dragging.let_go()
+  if not pacing.may_step(event) { return }
+  dragging.finish()
+  if repeats(deed) or not event.repeat { carry_out(deed) }
+}
+
+fn carry_out(deed: Deed) {
   match deed {
-    :play => if not event.repeat { player.toggle() }
-    :make(change) => if not event.repeat {
+    :play => player.toggle()
+    :make(change) => {
       editing.make(change)
       if change.is_rearrangement() { focus_chosen() }
     }
     :fatten(amount) => editing.fatten(amount)
-    :copy_chosen => if not event.repeat { copying.copy_chosen() }
-    :paste => if not event.repeat { copying.paste() }
+    :copy_chosen => copying.copy_chosen()
+    :paste => copying.paste()
     :walk(direction) => {
       studio.choose(walk(studio.piece, studio.chosen, direction))
       focus_chosen()
@@ -89,32 +96,6 @@ pub fn press(event: KeyEvent) {
     :undo => history.step_back()
     :redo => history.step_forward()
   }
-}
-
-// The slider keeps its arrows, and acts on these keys by itself.
-pub fn press_on_slider(event: KeyEvent) {
-  if not event.key.starts_with("Arrow") and not event.key.starts_with("Page") { return }
-  event.stop_propagation()
-  player.keep_ahead_of(event)
-  if not may_step(event) { event.prevent_default() }
-}
-
-// A held key's repeats are dropped until its last step is drawn. A separate press never is.
-fn may_step(event: KeyEvent) -> Bool {
-  if event.repeat and (let_page_draw.running or event.time_stamp <= @ready_at) { return false }
-  let_page_draw(event.time_stamp)
-  true
-}
-
-// The second frame can't begin until the first is drawn, and the player has a turn in each. A slow
-// step leaves the browser more to paint after that, so it's given as long again. That doesn't go by
-// a timer, which a held key could keep waiting too.
-action let_page_draw(pressed_at: F64) {
-  restart if running
-
-  _ = await Window.next_frame()
-  drawn_at = await Window.next_frame()
-  @ready_at = drawn_at + (drawn_at - pressed_at - quick_step_ms).clamp(0.0, longest_rest_ms)
 }
 
 fn focus_chosen() { Window.focus_match(".doll[aria-pressed=true]", 0) }

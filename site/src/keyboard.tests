@@ -136,3 +136,11 @@ test "Undo that's held for two seconds undoes many steps, and so does Redo" {
   hold(tab, "mod+shift+z", 60, 33ms)
   expect saved_in(tab) == "4400_o"
 }
+
+test "a held key that changes her acts once, however slowly it repeats" {
+  keys = each("s", "w", "shift+right", "e")
+  (pressed, held) = (ready_to_hold("pressed", chosen), ready_to_hold("held", chosen))
+  hold(pressed, keys, 0, 0s)
+  hold(held, keys, 3, 200ms)
+  expect made_in(held) == made_in(pressed)
+}

@@ -1,11 +1,12 @@
 // The shelves, and the dolls that stand on them.
 import viewport
 import ./doll_art { DollArt }
-import ./dragging
+import ./dragging { Press }
 import ./frame { Frame, shelf_thickness }
 import ./layout { Figure, lay_out }
 import ./marks { Jumbles, Marks }
 import ./palette { wood_of }
+import ./piece { Place }
 import ./player
 import ./lens
 import ./ruler { Ruler }
@@ -41,8 +42,8 @@ pub view Stage() {
     aria-label="The dolls"
     on.pointerdown={}
     on.pointermove={dragging.pull(event)}
-    on.pointerup={dragging.let_go()}
-    on.pointercancel={dragging.cancel()}
+    on.pointerup={dragging.finish()}
+    on.pointercancel={dragging.restore_girth()}
   >
     for family in 0..@shelves { <Shelf frame={@frame} family={family}/> }
     <Jumbles score={studio.score} frame={@frame}/>
@@ -91,10 +92,16 @@ view StandingDoll(figure: Figure) {
     aria-description={words.doll_kind(figure.doll)}
     aria-pressed={@is_chosen}
     tabindex={if @is_chosen { 0 } else { -1 }}
-    on.pointerdown={touching.press_doll(figure.place, event)}
+    on.pointerdown={press_doll(figure.place, event)}
     on.keydown.enter={studio.choose(figure.place)}
     on.click={studio.choose(figure.place)}
   >
     <DollArt figure={figure}/>
   </g>
+}
+
+fn press_doll(place: Place, event: PointerEvent) {
+  if event.touch or event.pen { return touching.wait_with_doll(place) }
+  if event.button != 0 { return }
+  dragging.begin(Press { pointer: event.id, x: event.client_x, y: event.client_y, doll: place })
 }

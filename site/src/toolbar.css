@@ -11,7 +11,6 @@ h1 { margin: 0; font-size: 1.55rem; color: var(--gold); }
 
 .transport { display: flex; flex: 0 1 380px; gap: 12px; align-items: center; min-width: 0; }
 .transport button { flex: none; width: 100px; height: 40px; border-radius: 20px; font-size: 1rem; }
-.transport input { flex: 1; min-width: 0; }
 #tempo { font-size: 0.85rem; font-variant-numeric: tabular-nums; white-space: nowrap; }
 
 .tools { display: flex; flex-wrap: wrap; justify-content: end; gap: 2px; margin-inline-start: auto; }

@@ -4,12 +4,10 @@ import icons { Icon }
 import widgets/toasts
 import ./guide { ExampleMenu, Help }
 import ./history
-import ./keyboard
 import ./notation
-import ./piece { longest_bar, shortest_bar }
 import ./player
+import ./slider { Slider }
 import ./studio
-import ./touching
 
 pub view Toolbar() {
   <header>
@@ -52,19 +50,7 @@ view Transport() {
         <Icon name={icons.play}/>"Play"
       }
     </button>
-    <input
-      type="range"
-      aria-label="Length of a bar"
-      min={shortest_bar}
-      max={longest_bar}
-      step="100"
-      value={bar_ms}
-      on.input={touching.slide_to(value)}
-      on.change={history.commit_drag()}
-      on.keydown={keyboard.press_on_slider(event)}
-      on.pointercancel={history.commit_drag()}
-      on.pointerup={history.commit_drag()}
-    />
+    <Slider/>
     <span id="tempo">"{(F64(bar_ms) / 1000.0).to_fixed(1)} s a bar"</span>
   </div>
 }

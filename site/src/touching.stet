@@ -1,77 +1,62 @@
-// A finger or a pen may be about to scroll or pinch. So it changes nothing until it has turned out
-// to be a tap or a sideways drag, and a drag is taken back if it becomes a pinch after all.
+// A finger or a pen may be about to scroll or pinch. So its press waits here until it has turned
+// out to be a tap or a sideways drag, and a drag is given back if it becomes a pinch after all.
 import browser
-import ./dragging
-import ./history
+import ./dragging { Press }
 import ./piece { BarMs, Place }
-import ./studio
 
 // A finger that has gone this many pixels, more sideways than up or down, is dragging.
 const least_drag = 12.0
 
-// It has the doll that it landed on, or the tempo that the slider asks for there.
-data Landing { pointer: Int, x: F64, y: F64, doll: Place? = none, tempo: BarMs? = none }
+// What the fingers are doing. A mouse leaves them `idle`.
+pub type Fingers = idle | undecided(Press) | sideways | scroll_or_pinch
 
-type Gesture = idle | undecided(Landing) | sideways | scroll_or_pinch
-
-var gesture = Gesture.idle
+pub var fingers = Fingers.idle
 
 // A second finger may land anywhere, so this listens to the whole page, ahead of its handlers.
 task watch_fingers {
   document.on_pointerdown(event => land(event), capture: true)
   document.on_pointermove(event => stray(event), capture: true)
   document.on_pointerup(_ => lift(), capture: true)
-  document.on_pointercancel(_ => give_up(), capture: true)
+  document.on_pointercancel(_ => yield_to_browser(), capture: true)
 
   // The slider goes on following a finger that the browser has taken over, until it's lifted.
-  document.on_touchend(event => if event.touches.is_empty() { @gesture = :idle })
-  document.on_keydown(_ => if @gesture is :scroll_or_pinch { @gesture = :idle }, capture: true)
+  document.on_touchend(event => if event.touches.is_empty() { @fingers = :idle })
+  document.on_keydown(_ => if @fingers is :scroll_or_pinch { @fingers = :idle }, capture: true)
 }
 
-pub fn press_doll(place: Place, event: PointerEvent) {
-  if not event.touch and not event.pen { return dragging.take_hold(place, event) }
-  if edit @gesture is :undecided(landing) { landing.doll = place }
+// These two say what an undecided finger has landed on.
+pub fn wait_with_doll(place: Place) {
+  if edit @fingers is :undecided(press) { press.doll = place }
 }
 
-pub fn slide_to(tempo: BarMs) {
-  match edit @gesture {
-    :undecided(landing) => landing.tempo = tempo
-    :idle | :sideways => try_tempo(tempo)
-    :scroll_or_pinch => {}
-  }
+pub fn wait_with_tempo(tempo: BarMs) {
+  if edit @fingers is :undecided(press) { press.tempo = tempo }
 }
 
 fn land(event: browser.PointerEvent) {
-  if not event.is_primary { return give_up() }
-  @gesture = if event.pointer_type == "mouse" {
+  if not event.is_primary { return yield_to_browser() }
+  @fingers = if event.pointer_type == "mouse" {
     :idle
   } else {
-    :undecided(Landing { pointer: event.pointer_id, x: event.client_x, y: event.client_y })
+    :undecided(Press { pointer: event.pointer_id, x: event.client_x, y: event.client_y })
   }
 }
 
 fn stray(event: browser.PointerEvent) {
-  :undecided(landing) = @gesture else return
-  (across, down) = ((event.client_x - landing.x).abs(), (event.client_y - landing.y).abs())
-  if event.pointer_id != landing.pointer or across < least_drag or across <= down { return }
-  @gesture = :sideways
-  if landing.doll is some(place) { dragging.grasp(place, landing.pointer, landing.x) }
-  if landing.tempo is some(tempo) { try_tempo(tempo) }
+  :undecided(press) = @fingers else return
+  (across, down) = ((event.client_x - press.x).abs(), (event.client_y - press.y).abs())
+  if event.pointer_id != press.pointer or across < least_drag or across <= down { return }
+  @fingers = :sideways
+  dragging.begin(press)
 }
 
 // A tap on a doll needs nothing here, since it ends in a click.
 fn lift() {
-  if @gesture is :undecided(landing) and landing.tempo is some(tempo) { try_tempo(tempo) }
-  if @gesture is not :scroll_or_pinch { @gesture = :idle }
+  if @fingers is :undecided(press) and press.tempo is some(tempo) { dragging.slide_to(tempo) }
+  if @fingers is not :scroll_or_pinch { @fingers = :idle }
 }
 
-fn give_up() {
-  if @gesture is :sideways {
-    dragging.take_back()
-    history.discard_drag()
-  }
-
-  if @gesture is not :idle { @gesture = :scroll_or_pinch }
+fn yield_to_browser() {
+  if @fingers is :sideways { dragging.restore_all() }
+  if @fingers is not :idle { @fingers = :scroll_or_pinch }
 }
-
-fn try_tempo(tempo: BarMs) { studio.try_out(studio.piece.at_tempo(tempo)) }

@@ -1,0 +1,1 @@
+input { flex: 1; min-width: 0; }
