@@ -1,12 +1,11 @@
 // Reverses all that's inside a doll, and leaves alone the dolls elsewhere that share her paints.
 import ./doll { Doll, Insides, Paint }
-import ./draft { Draft, paints_elsewhere, repainted }
-import ./mirrored {
-  are_copied_as_needed, are_turned_apart, families_turn, has_reverses, is_reverse, is_symmetric,
-  is_turned, slot_of, turning_keeps_the_rest,
-}
+import ./draft { Draft }
+import ./mirrored { are_copied_as_needed, is_symmetric, is_turned, turning_spares_the_rest }
 import ./paintbox { Paintbox }
 import ./piece { Piece, Place, paints_in_use }
+import ./renamed { are_given_apart }
+import ./renaming { paints_elsewhere, put_renamed }
 
 // Dolls read alike only if they're painted alike, even where two paints have the same insides.
 pub fn reads_both_ways(box: Paintbox, doll: Doll) -> Bool {
@@ -29,16 +28,8 @@ pub fn turn_backwards(piece: Piece, place: Place) -> Piece {
 
   elsewhere = paints_elsewhere(piece, place)
   turned = turned_paints(piece, her, elsewhere)
-  var draft = Draft { families: piece.families, insides: with_reverses(piece.box, turned) }
-  spec reversed = draft.insides
-  image = repainted(her, turned)
-  draft.put(piece, place, image)
-  spec slot = slot_of(piece, place)
-  spec written = draft.insides
-  proof turning_keeps_the_rest(piece.box, reversed, written, elsewhere, slot, turned, her, image)
-  changed = Piece(draft.families, draft.insides, piece.bar_ms)
-  proof families_turn(piece, changed, place, written, elsewhere, turned)
-  changed
+  proof turning_spares_the_rest(piece.box, turned, elsewhere)
+  put_renamed(piece, place, her, her.girth, piece.box, turned, :backwards, elsewhere).0
 }
 
 // Gives each of her paints one to be reversed in, which is itself unless that would show elsewhere.
@@ -47,7 +38,7 @@ fn turned_paints(piece: Piece, her: Doll, elsewhere: Map<Paint, Insides>) -> Map
     her.paint is none or her.paint is some(paint) and result.has(paint)
   }
 
-  claim if succeeds { are_turned_apart(piece.box, result) }
+  claim if succeeds { are_given_apart(piece.box, result) }
   claim if succeeds { are_copied_as_needed(piece.box, result, elsewhere) }
 
   var draft = Draft { families: piece.families, insides: piece.box.insides }
@@ -70,25 +61,4 @@ fn turned_paints(piece: Piece, her: Doll, elsewhere: Map<Paint, Insides>) -> Map
   }
 
   turned
-}
-
-fn with_reverses(box: Paintbox, turned: Map<Paint, Paint>) -> Map<Paint, Insides> {
-  proved require are_turned_apart(box, turned)
-  claim has_reverses(box, result, turned)
-
-  var insides = copy box.insides
-  for paint, new in turned {
-    invariant every done, given in turned {
-      _rest.has(done)
-        or insides.get(given) is some(holds) and is_reverse(box.insides[done], holds, turned)
-    }
-
-    invariant every worn, dolls in box.insides {
-      turned.get(worn) == worn or insides.get(worn) == dolls
-    }
-
-    insides[new] = box.insides[paint].reversed().map(doll => repainted(doll, turned))
-  }
-
-  insides
 }

@@ -23,6 +23,9 @@ pub data Doll { paint: Paint? = none, girth: Girth = 1, is_silent: Bool = false 
 
 pub type Insides = List<Doll> where 2 <= it.size <= max_inside
 
+// The way that a row of dolls is read.
+pub type Order = forwards | backwards
+
 // Why a change to the dolls can't be made.
 pub table Refusal | reason: Str {
   contains_itself | "No doll can contain itself."

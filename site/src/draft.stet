@@ -1,8 +1,6 @@
 // A piece while it's being changed, before the rules are checked.
 import ./doll { Count, Doll, Girth, Insides, Paint, Refusal, paint_count }
-import ./mirrored { are_worn_around, slot_of }
-import ./paintbox { is_described }
-import ./piece { Families, Piece, Place, paints_in_use }
+import ./piece { Families, Piece, Place }
 
 pub data Draft { families: Families, insides: Map<Paint, Insides> }
 
@@ -34,22 +32,4 @@ pub fn Draft.unused_paint(self) -> Paint {
   }
 
   fail Refusal.out_of_paint
-}
-
-// These are the paints that would be left if the doll at `place` and her echoes were closed.
-pub fn paints_elsewhere(piece: Piece, place: Place) -> Map<Paint, Insides> {
-  claim if succeeds { are_worn_around(piece.box, slot_of(piece, place), result) }
-  claim if succeeds {
-    every family, doll in piece.families {
-      place == Place { family, repeat: place.repeat } or is_described(doll, result)
-    }
-  }
-
-  var closed = Draft { families: piece.families, insides: piece.box.insides }
-  closed.put(piece, place, Doll {})
-  paints_in_use(closed.families, closed.insides)
-}
-
-pub fn repainted(doll: Doll, new_paints: Map<Paint, Paint>) -> Doll {
-  Doll { ..doll, paint: doll.paint.map(paint => new_paints[paint]) }
 }

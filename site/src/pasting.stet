@@ -1,13 +1,10 @@
 // Copies a doll, and pastes her in place of another, in the same piece or a different one.
 import ./doll { Doll, Insides, Paint, Refusal, paint_count }
-import ./draft { Draft, paints_elsewhere, repainted }
-import ./mirrored { slot_of }
 import ./paintbox { Paintbox }
-import ./pasted {
-  are_given_apart, are_given_as_needed, copies_keep_the_rest, families_take_her, has_copies,
-  is_alike, is_copy, is_intact, is_pasted, renaming_is_alike,
-}
+import ./pasted { are_given_as_needed, is_alike, is_intact, pasting_spares_the_rest }
 import ./piece { Piece, Place, paints_in_use }
+import ./renamed { are_given_apart, is_replaced }
+import ./renaming { paints_elsewhere, put_renamed }
 
 // She has a paintbox of her own, so nothing that happens to the original reaches her.
 pub type Copied { doll: Doll, box: Paintbox, is_outermost: Bool }
@@ -34,24 +31,19 @@ pub fn paste(piece: Piece, place: Place, edit copied: Copied) -> Piece {
   claim if succeeds { result.bar_ms == piece.bar_ms and result.box == copied.box }
   claim if succeeds {
     piece.doll_at(place) is some(chosen)
-      and is_pasted(piece, result, place, as_pasted(copied, chosen, place))
+      and is_replaced(piece, result, place, as_pasted(copied, chosen, place))
   }
 
   replaced = piece.doll_at(place) else panic("she takes the place of a doll of the piece")
   elsewhere = paints_elsewhere(piece, place)
   given = paints_given(piece.box, copied, elsewhere)
-  var draft = Draft { families: piece.families, insides: with_copies(piece.box, copied.box, given) }
-  proof copies_keep_the_rest(copied.box, piece.box, draft.insides, given, elsewhere)
+  proof pasting_spares_the_rest(copied.box, piece.box, given, elsewhere)
 
   // Bars aren't shares.
-  her = repainted(copied.doll, given)
+  her = copied.doll
   girth = if copied.is_outermost == place.path.is_empty() { her.girth } else { replaced.girth }
-  draft.put(piece, place, Doll { ..her, girth })
-  changed = Piece(draft.families, draft.insides, piece.bar_ms)
-  spec slot = slot_of(piece, place)
-  proof families_take_her(piece, changed, place, elsewhere, Doll { ..her, girth })
-  proof renaming_is_alike(copied.box, copied.doll, changed.box, her, given, slot.paint)
-  copied = Copied { ..copied, doll: her, box: changed.box }
+  (changed, image) = put_renamed(piece, place, her, girth, copied.box, given, :forwards, elsewhere)
+  copied = Copied { ..copied, doll: image, box: changed.box }
   changed
 }
 
@@ -134,25 +126,4 @@ fn fresh_paint(box: Paintbox, elsewhere: Map<Paint, Insides>, given: Map<Paint, 
   }
 
   free.min_by(paint => box.insides.has(paint)) else fail Refusal.too_many_paints
-}
-
-fn with_copies(box: Paintbox, hers: Paintbox, given: Map<Paint, Paint>) -> Map<Paint, Insides> {
-  proved require are_given_apart(hers, given)
-  claim has_copies(hers, box, result, given)
-
-  var insides = copy box.insides
-  for paint, new in given {
-    invariant every done, taken in given {
-      _rest.has(done)
-        or insides.get(taken) is some(holds) and is_copy(hers.insides[done], holds, given)
-    }
-
-    invariant every worn, dolls in box.insides {
-      (any _, taken in given { taken == worn }) or insides.get(worn) == dolls
-    }
-
-    insides[new] = hers.insides[paint].map(doll => repainted(doll, given))
-  }
-
-  insides
 }

@@ -1,4 +1,4 @@
-// The ways that another piece takes the stage: it's picked, it's linked to, or another tab saves it.
+// The ways that another piece takes the stage: a pick from the menu, a link or another tab's save.
 import ./choosing
 import ./history
 import ./link
