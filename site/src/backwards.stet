@@ -1,7 +1,7 @@
 // Reverses all that's inside a doll, and leaves alone the dolls elsewhere that share her paints.
 import ./doll { Doll, Insides, Paint }
 import ./draft { Draft }
-import ./mirrored { are_copied_as_needed, is_symmetric, is_turned, turning_spares_the_rest }
+import ./mirrored { are_copied_as_needed, is_symmetric, is_turned }
 import ./paintbox { Paintbox }
 import ./piece { Piece, Place, paints_in_use }
 import ./renamed { are_given_apart }
@@ -28,7 +28,6 @@ pub fn turn_backwards(piece: Piece, place: Place) -> Piece {
 
   elsewhere = paints_elsewhere(piece, place)
   turned = turned_paints(piece, her, elsewhere)
-  proof turning_spares_the_rest(piece.box, turned, elsewhere)
   put_renamed(piece, place, her, her.girth, piece.box, turned, :backwards, elsewhere).0
 }
 

@@ -3,7 +3,7 @@
 import ./doll { Doll, Insides, Paint }
 import ./paintbox { Paintbox, level_of }
 import ./piece { Piece, Place }
-import ./renamed { are_given_apart, is_image, is_replaced, spares_the_rest }
+import ./renamed { is_image, is_replaced }
 
 // She and her echoes are their own mirror images, and every doll outside them is just as she was.
 pub spec fn is_turned(was: Piece, now: Piece, place: Place) -> Bool {
@@ -34,15 +34,4 @@ pub spec fn are_copied_as_needed(
     (new == paint or not box.insides.has(new))
       and (new == paint) == (not elsewhere.has(paint) or is_symmetric(box, paint))
   }
-}
-
-// Reversing a paint where it's worn elsewhere changes nothing, since it reads the same both ways.
-pub proof fn turning_spares_the_rest(
-  box: Paintbox,
-  turned: Map<Paint, Paint>,
-  elsewhere: Map<Paint, Insides>,
-) {
-  require are_given_apart(box, turned), are_copied_as_needed(box, turned, elsewhere)
-  require every paint, _ in elsewhere { box.insides.has(paint) }
-  claim spares_the_rest(box, box, turned, :backwards, elsewhere)
 }

@@ -2,7 +2,7 @@
 // is in renamed.stet. None of this runs.
 import ./doll { Doll, Insides, Paint }
 import ./paintbox { Paintbox, level_of }
-import ./renamed { are_given_apart, is_image, spares_the_rest }
+import ./renamed { is_image }
 import ./rhythm { Beat, beats_of_doll, beats_of_first, girth_of, share_of }
 
 // They have the same girth and silence, and so do all the dolls inside them, whatever their paints.
@@ -28,17 +28,6 @@ pub spec fn are_given_as_needed(
   every paint, new in given {
     if is_intact(hers, box, paint) { new == paint } else { not elsewhere.has(new) }
   }
-}
-
-// A paint that's worn elsewhere is given only to itself, when it's intact.
-pub proof fn pasting_spares_the_rest(
-  hers: Paintbox,
-  box: Paintbox,
-  given: Map<Paint, Paint>,
-  elsewhere: Map<Paint, Insides>,
-) {
-  require are_given_apart(hers, given), are_given_as_needed(hers, box, given, elsewhere)
-  claim spares_the_rest(hers, box, given, :forwards, elsewhere)
 }
 
 // Given the same time to fill, dolls that are alike have exactly the same hits.

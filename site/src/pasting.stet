@@ -1,7 +1,7 @@
 // Copies a doll, and pastes her in place of another, in the same piece or a different one.
 import ./doll { Doll, Insides, Paint, Refusal, paint_count }
 import ./paintbox { Paintbox }
-import ./pasted { are_given_as_needed, is_alike, is_intact, pasting_spares_the_rest }
+import ./pasted { are_given_as_needed, is_alike, is_intact }
 import ./piece { Piece, Place, paints_in_use }
 import ./renamed { are_given_apart, is_replaced }
 import ./renaming { paints_elsewhere, put_renamed }
@@ -37,7 +37,6 @@ pub fn paste(piece: Piece, place: Place, edit copied: Copied) -> Piece {
   replaced = piece.doll_at(place) else panic("she takes the place of a doll of the piece")
   elsewhere = paints_elsewhere(piece, place)
   given = paints_given(piece.box, copied, elsewhere)
-  proof pasting_spares_the_rest(copied.box, piece.box, given, elsewhere)
 
   // Bars aren't shares.
   her = copied.doll

@@ -1,10 +1,9 @@
 // What Backwards and Paste both do: a doll takes a place in renamed paints, and no other doll
 // changes. This says what that is, and why it holds. None of this runs.
 //
-// One step stays double, in mirrored.stet and pasted.stet: that the paints which are given out
-// spare the rest. The two give them by different rules, so it's true for different reasons.
-// Backwards reuses a paint that reads the same both ways, and Paste one whose insides haven't
-// changed.
+// One part stays double: the loop that gives out the paints, and what it's proved to do. Backwards
+// keeps a paint that only she wears or that reads the same both ways (mirrored.stet), and Paste one
+// whose insides haven't changed (pasted.stet). So each has its own reason why it `spares_the_rest`.
 import ./doll { Doll, Insides, Order, Paint }
 import ./paintbox { Paintbox, is_described, level_of }
 import ./piece { Piece, Place, doll_along }

@@ -39,6 +39,7 @@ pub fn find_runs(is_close: [Bool]) -> List<Run> {
   if count > 0 and is_close.all(close => close) { return [Run { first: 0, gaps: count }] }
   var runs = List<Run>()
   for first, close in is_close {
+    // The runs so far are just those that begin before this moment.
     invariant every run in runs { is_run(run, is_close) and run.first < first }
     invariant every run: Run {
       if is_run(run, is_close) and run.first < first { runs.has(run) }

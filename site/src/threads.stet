@@ -32,8 +32,9 @@ pub fn find_threads(hits: [Hit]) -> List<Thread> {
   var threads = List<Thread>()
   moments = by_time(hits)
   for time, together in moments {
-    invariant every thread in threads { not _rest.has(thread.time) }
+    // Each moment is met once, so no two threads share a time.
     invariant have_different_times(threads)
+    invariant every thread in threads { not _rest.has(thread.time) }
     invariant every moment, group in moments {
       if not _rest.has(moment) and group.size >= 2 {
         any thread in threads { thread.time == moment }
