@@ -16,8 +16,8 @@
   --stage: #1f0f10;
   --gold: #f6cd6b;
   --near: #8fd3ff;
-  --blur: #ff7a8a;
-  --jumble: #c3a2ff;
+  --buzz: #ff7a8a;
+  --together: #c3a2ff;
   --font-heading: "Iowan Old Style", "Palatino Linotype", Palatino, Georgia, serif;
 }
 
@@ -34,7 +34,7 @@ h2 { font-family: var(--font-heading); }
 dialog.confirm { overflow-wrap: anywhere; }
 
 #hint { margin: 0; font: italic 1.05rem / 1.3 var(--font-heading); color: var(--muted-foreground); }
-#hint[role="alert"] { color: var(--blur); font-style: normal; }
+#hint[role="alert"] { color: var(--buzz); font-style: normal; }
 
 .app > main { display: grid; grid-template: "hint" "stage" / minmax(0, 1fr); gap: 8px; align-content: start; }
 .app > main > footer { display: flex; flex-wrap: wrap; gap: 4px 20px; }

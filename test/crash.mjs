@@ -11,10 +11,10 @@ await withTab(process.env.SITE, "", async (tab, crash) => {
     await press(tab, label);
   }
 
-  const tidying = ["Examples", "Start again with one doll", "Open into 3", "Examples",
+  const presses = ["Examples", "Start again with one doll", "Open into 3", "Examples",
     "Start again with one doll", "Open into 7", "Examples", "Name or delete your pieces…",
     "Delete piece 3", "Delete", "Name piece 2"];
-  for (const label of tidying) await press(tab, label);
+  for (const label of presses) await press(tab, label);
   await find(tab, "Save");
   await tab.run(`document.execCommand("insertText", false, "Seven")`);
   await press(tab, "Save");

@@ -24,14 +24,14 @@ test "the page fits a phone" {
 test "the longest warning fits a phone" {
   tab = open_tab("/?piece=500_A_A.B9o_B.C9o_C.D9o_D.o9o")
   tab.resize(360, 740)
-  expect tab.has_text(css("#blurs"), "under 0.1 ms")
+  expect tab.has_text(css("#buzzes"), "under 0.1 ms")
   expect not tab.overflows_horizontally(css("html"))
 }
 
 test "the whole key and the lens fit a laptop's window" {
   tab = open_tab("/?piece=500_2A2B2A_A.CCCo_B.DDDDD_C.ooooooo_D.-oooo")
   tab.resize(1366, 768)
-  expect tab.count(css("#threads, #near-misses, #blurs, #jumbles")) == 4
+  expect tab.count(css("#threads, #near-misses, #buzzes, #together")) == 4
   box = tab.bounding_box(css("main > footer"))
   expect box.y + box.height <= 768.0
 }

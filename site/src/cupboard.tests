@@ -7,7 +7,7 @@ import ./speaker { Speaker }
 
 with test_tabs
 
-const tidying = "Name or delete your pieces…"
+const name_or_delete = "Name or delete your pieces…"
 
 fn label(number: Int) -> Text { "Your piece {number}: 1 family, 1 paint" }
 
@@ -27,11 +27,11 @@ fn menu(tab: BrowserTab) -> List<Text> {
   tab.click("Examples")
   items = tab.texts(role(:menuitem))
   tab.press("escape")
-  items[(items.find(tidying) else return []) + 1..]
+  items[(items.find(name_or_delete) else return []) + 1..]
 }
 
 fn begin_naming(tab: BrowserTab, number: Int, name: Str) {
-  pick(tab, tidying)
+  pick(tab, name_or_delete)
   tab.click("Name piece {number}")
   tab.type(role(:field, "Name"), name)
 }
@@ -43,7 +43,7 @@ fn give_name(tab: BrowserTab, number: Int, name: Str) {
 }
 
 fn throw_out(tab: BrowserTab, number: Int, answer: Str = "Delete") {
-  pick(tab, tidying)
+  pick(tab, name_or_delete)
   tab.click("Delete piece {number}")
   tab.click(css("dialog.confirm button", text: answer))
   tab.click("Close")
@@ -164,8 +164,8 @@ test "many pieces with the longest names can be reached on the narrowest phone" 
   give_name(tab, 1, "W".repeat(40))
   tab.tap("Examples")
   expect_on_screen(tab, role(:menu))
-  tab.tap(tidying)
-  expect_on_screen(tab, css("dialog.tidying"))
+  tab.tap(name_or_delete)
+  expect_on_screen(tab, css("dialog.kept-pieces"))
   tab.tap("Delete piece 1")
   expect_on_screen(tab, css("dialog.confirm"))
   tab.tap(css("dialog.confirm button", text: "Delete"))

@@ -8,9 +8,9 @@ test "So close has near misses, and meets only on the first beat" {
 }
 
 test "no example is too fast together" {
-  expect Example.all.all(example => Score(example.piece()).jumbles.is_empty())
+  expect Example.all.all(example => Score(example.piece()).too_fast_together.is_empty())
 }
 
 test "only the ball gets too fast to hear" {
-  expect Example.all.filter(example => not Score(example.piece()).blurs.is_empty()) == [:ball]
+  expect Example.all.filter(example => not Score(example.piece()).buzzes.is_empty()) == [:ball]
 }

@@ -13,15 +13,15 @@ button {
 i { flex: none; width: 12px; height: 12px; border-radius: 50%; }
 .thread { background: currentColor; }
 .near { border: 2px solid; }
-#blurs i {
+#buzzes i {
   width: 22px;
   border: 1px solid;
   border-radius: 2px;
   background: repeating-linear-gradient(135deg, currentColor 0 2px, #0000 2px 5px);
 }
-#jumbles i { width: 22px; border-top: 3px solid; border-radius: 2px; background: color-mix(in srgb, currentColor 35%, #0000); }
+#together i { width: 22px; border-top: 3px solid; border-radius: 2px; background: color-mix(in srgb, currentColor 35%, #0000); }
 
 #threads { color: var(--gold); }
 #near-misses { color: var(--near); }
-#blurs { color: var(--blur); }
-#jumbles { color: var(--jumble); }
+#buzzes { color: var(--buzz); }
+#together { color: var(--together); }

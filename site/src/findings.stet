@@ -1,5 +1,5 @@
 // The key under the stage, which counts what's marked on it.
-import ./hearing { Blur, near_miss_ms }
+import ./hearing { Warning, near_miss_ms }
 import ./piece { Place }
 import ./studio
 import ./words
@@ -25,22 +25,22 @@ pub view Findings() {
         "{score.near_misses.size.with_noun("hit misses", "hits miss")} by under {near_miss_ms} ms"
       </button>
     }
-    <TooFast id="blurs" title="Too fast to hear" blurs={score.blurs}/>
-    <TooFast id="jumbles" title="Too fast together" blurs={score.jumbles}/>
+    <TooFast id="buzzes" title="Too fast to hear" warnings={score.buzzes}/>
+    <TooFast id="together" title="Too fast together" warnings={score.too_fast_together}/>
   </div>
 }
 
-view TooFast(title: Str, blurs: [Blur], ...button) {
-  gap = blurs.map(blur => blur.shortest_gap_ms).min() else return
+view TooFast(title: Str, warnings: [Warning], ...button) {
+  gap = warnings.map(warning => warning.shortest_gap_ms).min() else return
 
   <button
     class="plain"
     data-tip="Choose the next one"
-    on.click={choose_next(blurs.map(blur => blur.first))}
+    on.click={choose_next(warnings.map(warning => warning.first))}
     ...
   >
     <i></i>
-    "{title} in {blurs.size.with_noun("place", "places")}: down to {words.duration(gap)} apart"
+    "{title} in {warnings.size.with_noun("place", "places")}: down to {words.duration(gap)} apart"
   </button>
 }
 

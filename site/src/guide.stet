@@ -6,12 +6,12 @@ import widgets/shortcuts
 import ./cupboard
 import ./editing
 import ./examples { Example }
+import ./kept_dialog { KeptDialog }
 import ./keyboard
 import ./piece { Piece }
 import ./player
 import ./studio
 import ./switching
-import ./tidying { Tidying }
 import ./words
 
 fn hear(example: Example) {
@@ -43,7 +43,7 @@ pub view Welcome() {
 }
 
 pub view ExampleMenu() {
-  var is_tidying = false
+  var shows_kept = false
 
   <menus.Menu class="ghost">
     view label() { <Icon name={icons.music}/>"Examples" }
@@ -55,7 +55,7 @@ pub view ExampleMenu() {
     </menus.MenuItem>
     if not cupboard.pieces.is_empty() {
       <hr/>
-      <menus.MenuItem on.click={@is_tidying = true}>"Name or delete your pieces…"</menus.MenuItem>
+      <menus.MenuItem on.click={@shows_kept = true}>"Name or delete your pieces…"</menus.MenuItem>
     }
     for (kept, earlier) in cupboard.pieces key kept.id {
       <menus.MenuItem on.click={switching.pick(earlier)}>
@@ -63,7 +63,7 @@ pub view ExampleMenu() {
       </menus.MenuItem>
     }
   </menus.Menu>
-  if @is_tidying { <Tidying on.close={@is_tidying = false}/> }
+  if @shows_kept { <KeptDialog on.close={@shows_kept = false}/> }
 }
 
 pub view Help() {

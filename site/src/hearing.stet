@@ -7,10 +7,10 @@ import ./runs { Run, find_runs, wrapped }
 import ./timeline { Hit }
 
 // At more than twenty a second, knocks fuse into a buzz.
-pub const blur_ms = 50
+pub const too_fast_ms = 50
 
-// Families that take turns that fast make a jumble, once it has this many moments.
-const least_jumble = 6
+// Families that take turns that fast are too fast together, once a run has this many moments.
+const least_together = 6
 
 // Two different knocks that are closer than this are heard as one.
 pub const near_miss_ms = 20
@@ -18,8 +18,9 @@ pub const near_miss_ms = 20
 // What one family plays. The hits are in order, and go round again after `loop_bars`.
 pub data Track { hits: List<Hit>, loop_bars: LoopBars, bar_ms: BarMs }
 
-// A run of hits that are too fast to hear. If it passes the loop's end, it has two stretches.
-pub data Blur { first: Place, stretches: List<Stretch>, shortest_gap_ms: F64 }
+// One family's buzz, or a run in which the families are too fast together. If it passes the loop's
+// end, it has two stretches.
+pub data Warning { first: Place, stretches: List<Stretch>, shortest_gap_ms: F64 }
 pub data Stretch { from: Fraction, to: Fraction }
 
 // It's `top / bottom` ms from one time to another. As a float, exactly 50 ms can come out as less.
@@ -53,17 +54,17 @@ fn Track.fast_runs(self) -> List<Run> {
   claim every run in result { @has_room_for(run) }
   claim never panics
 
-  find_runs(List.filled_by(@hits.size, index => @gap_after(index).is_under(blur_ms)))
+  find_runs(List.filled_by(@hits.size, index => @gap_after(index).is_under(too_fast_ms)))
 }
 
-pub fn Track.blurs(self) -> List<Blur> {
+pub fn Track.buzzes(self) -> List<Warning> {
   claim never panics
 
-  @fast_runs().map(run => @blur_of(run, @hits[0].time))
+  @fast_runs().map(run => @warning_for(run, @hits[0].time))
 }
 
 // A run that passes the loop's end is marked again from `resumed_at`.
-fn Track.blur_of(self, run: Run, resumed_at: Fraction) -> Blur {
+fn Track.warning_for(self, run: Run, resumed_at: Fraction) -> Warning {
   proved require @has_room_for(run)
   claim never panics
 
@@ -75,30 +76,30 @@ fn Track.blur_of(self, run: Run, resumed_at: Fraction) -> Blur {
     [Stretch { from, to: Fraction(@loop_bars, 1) }, Stretch { from: resumed_at, to }]
   }
 
-  var shortest_gap_ms = F64(blur_ms)
+  var shortest_gap_ms = F64(too_fast_ms)
   for index in run.first..last {
     shortest_gap_ms = min(shortest_gap_ms, @ms_to_next(wrapped(index, count)))
   }
 
-  Blur { first: first.place, stretches: stretches.filter(it => it.from != it.to), shortest_gap_ms }
+  Warning { first: first.place, stretches: stretches.filter(it => it.from != it.to), shortest_gap_ms }
 }
 
 // The runs that are too fast only with the families together. One that a single family has every
-// moment of is already that family's blur.
-pub fn find_jumbles(tracks: [Track]) -> List<Blur> {
+// moment of is already that family's buzz.
+pub fn find_too_fast_together(tracks: [Track]) -> List<Warning> {
   claim never panics
 
   top = tracks.first() else return []
   together = Track { ..top, hits: moments_of(tracks.flat_map(track => track.hits)) }
   times_by_family = tracks.map(track => Set.of(track.hits.map(hit => hit.time)))
-  var jumbles = List<Blur>()
+  var warnings = List<Warning>()
   for run in together.fast_runs() {
-    if run.gaps + 1 < least_jumble { continue }
+    if run.gaps + 1 < least_together { continue }
     if times_by_family.any(times => together.is_run_among(run, times)) { continue }
-    jumbles.push(together.blur_of(run, Fraction(0, 1)))
+    warnings.push(together.warning_for(run, Fraction(0, 1)))
   }
 
-  jumbles
+  warnings
 }
 
 // One hit for each different time, in order. The sort is stable, so it's the first that's listed.

@@ -74,10 +74,10 @@ pub fn press(event: KeyEvent) {
   deed = @listener.press(event, commands + openings) else return
   if not pacing.may_step(event) { return }
   dragging.finish()
-  if repeats(deed) or not event.repeat { carry_out(deed) }
+  if repeats(deed) or not event.repeat { perform(deed) }
 }
 
-fn carry_out(deed: Deed) {
+fn perform(deed: Deed) {
   match deed {
     :play => player.toggle()
     :make(change) => {

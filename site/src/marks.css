@@ -7,6 +7,6 @@
 .threaded { fill: var(--gold); }
 .near { fill: none; stroke: var(--near); }
 
-pattern rect { fill: var(--blur); opacity: 0.6; }
-.blur { stroke: var(--blur); stroke-width: 2; }
-.jumble { fill: var(--jumble); }
+pattern rect { fill: var(--buzz); opacity: 0.6; }
+.buzz { stroke: var(--buzz); stroke-width: 2; }
+.together { fill: var(--together); }

@@ -16,7 +16,7 @@ pub view Marks(score: Score, frame: Frame) {
     >
       <rect width="4" height="8"/>
     </pattern>
-    <Blurs score={score} frame={frame}/>
+    <Buzzes score={score} frame={frame}/>
     for i, thread in score.threads key i {
       if frame.shows_moment(thread.time) { <Strand thread={thread} frame={frame}/> }
     }
@@ -27,14 +27,14 @@ pub view Marks(score: Score, frame: Frame) {
 // Marks shrink where hits are crowded, so that they don't hide the dolls or the hatching.
 fn fineness(hit: Hit, frame: Frame) -> F64 { (frame.pixels(hit.length) / 14.0).clamp(0.3, 1.0) }
 
-view Blurs(score: Score, frame: Frame) {
-  for i, blur in score.blurs key i {
-    for j, stretch in blur.stretches key j {
+view Buzzes(score: Score, frame: Frame) {
+  for i, buzz in score.buzzes key i {
+    for j, stretch in buzz.stretches key j {
       left = frame.x(stretch.from)
       <rect
-        class="blur"
+        class="buzz"
         x={left}
-        y={frame.shelf_y(blur.first.family)}
+        y={frame.shelf_y(buzz.first.family)}
         width={max(frame.x(stretch.to) - left, 1.0)}
         height={shelf_thickness}
         fill="url(#hatching)"
@@ -44,12 +44,12 @@ view Blurs(score: Score, frame: Frame) {
 }
 
 // A band across every shelf, with a solid top. It goes behind the dolls, the beads and the threads.
-pub view Jumbles(score: Score, frame: Frame) {
+pub view TooFastTogether(score: Score, frame: Frame) {
   <g class="marks">
-    for i, stretch in score.jumbles.flat_map(jumble => jumble.stretches) key i {
+    for i, stretch in score.too_fast_together.flat_map(it => it.stretches) key i {
       left = frame.x(stretch.from)
       width = max(frame.x(stretch.to) - left, 2.0)
-      <g class="jumble">
+      <g class="together">
         <rect x={left} width={width} height={frame.height} opacity="0.25"/>
         <rect x={left} width={width} height="3"/>
       </g>

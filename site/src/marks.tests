@@ -6,25 +6,24 @@ import ./page_helpers { open_wide }
 
 with test_tabs
 
-fn is_drawn(tab: BrowserTab, selector: Str) -> Bool { tab.count(css("#stage {selector}")) == 1 }
+fn has_one(tab: BrowserTab, selector: Str) -> Bool { tab.count(css("#stage {selector}")) == 1 }
 
 test "threads run between the beads that coincide, and break around a shelf that they skip" {
   tab = open_wide("2400_ABC_A.oo_B.ooooo_C.4oo5o")
   expect tab.texts(css("#threads")) == ["3 threads, where hits coincide exactly"]
   expect tab.count(css("#stage .thread")) == 4
   for path in ["M22.0 189V389", "M22.0 389V589", "M422.0 389V589", "M522.0 189V367M522.0 411V589"] {
-    expect is_drawn(tab, ".thread[d='{path}']")
+    expect has_one(tab, ".thread[d='{path}']")
   }
 
   expect tab.count(css(".bead")) == 10 and tab.count(css(".bead.threaded")) == 7
-  expect is_drawn(tab, ".bead[cx='222.0'][cy='389']:not(.threaded)")
+  expect has_one(tab, ".bead[cx='222.0'][cy='389']:not(.threaded)")
 }
 
 test "a family that repeats has threads in every round" {
   tab = open_wide("2400_o2A_A.oo")
   expect tab.count(css("#stage .thread")) == 2
-  expect is_drawn(tab, ".thread[d='M22.0 289V589']")
-    and is_drawn(tab, ".thread[d='M522.0 289V589']")
+  expect has_one(tab, ".thread[d='M22.0 289V589']") and has_one(tab, ".thread[d='M522.0 289V589']")
 }
 
 // Deep dolls' marks may fall on the same tenth of a pixel, so a selector may be listed twice.
@@ -71,7 +70,7 @@ test "hits that are under a pixel apart are ringed, and not joined" {
   // 1/41 and 1/42 are 1/1722 of a bar apart.
   tab = open_wide("1722_AB_A.-o4o9-o9-o9-o9-o_B.-o5o9-o9-o9-o9-o")
   expect tab.count(css("#stage .thread")) == 0
-  expect is_drawn(tab, ".near[cx='46.4']") and is_drawn(tab, ".near[cx='45.8']")
+  expect has_one(tab, ".near[cx='46.4']") and has_one(tab, ".near[cx='45.8']")
   tab.click("2 hits miss by under 20 ms")
   expect tab.texts(css("#sound")) == ["Cherry knocks 1.0 ms earlier."]
   tab.click("2 hits miss by under 20 ms")
@@ -80,25 +79,25 @@ test "hits that are under a pixel apart are ringed, and not joined" {
 
 test "detail that's too fast is hatched, and the warning leads to it" {
   tab = open_wide("1000_ooA_A.oBoo_B.ooooo")
-  expect tab.count(css("#blurs")) == 0
+  expect tab.count(css("#buzzes")) == 0
   page_helpers.choose(tab, "Birch 2")
   tab.click("Open into 6")
-  expect is_drawn(tab, ".blur[x='272'][width='250'][y='578']")
+  expect has_one(tab, ".buzz[x='272'][width='250'][y='578']")
   tab.click("Too fast to hear in 1 place: down to 41.7 ms apart")
   expect tab.texts(css("aside h2")) == ["Birch 2.1"]
 }
 
-test "the warning counts every family's blurs, and gives the worst gap" {
+test "the warning counts every family's buzzes, and gives the worst gap" {
   tab = open_wide("800_AB_A.o9o9oo9o9o2-o_B.o9o9o-o")
-  expect tab.texts(css("#blurs")) == ["Too fast to hear in 3 places: down to 20.0 ms apart"]
+  expect tab.texts(css("#buzzes")) == ["Too fast to hear in 3 places: down to 20.0 ms apart"]
 }
 
 test "a buzz that passes the loop's end is one place, which begins before the end" {
   tab = open_wide("1000_A_A.B9o9oB_B.oo")
-  expect tab.count(css("#stage .blur")) == 2
-  expect is_drawn(tab, ".blur[x='22'][width='50']") and is_drawn(tab, ".blur[x='972'][width='50']")
-  expect tab.texts(css("#blurs")) == ["Too fast to hear in 1 place: down to 25.0 ms apart"]
-  tab.click(css("#blurs"))
+  expect tab.count(css("#stage .buzz")) == 2
+  expect has_one(tab, ".buzz[x='22'][width='50']") and has_one(tab, ".buzz[x='972'][width='50']")
+  expect tab.texts(css("#buzzes")) == ["Too fast to hear in 1 place: down to 25.0 ms apart"]
+  tab.click(css("#buzzes"))
   expect tab.texts(css("aside h2")) == ["Oak 4.1"]
 }
 
@@ -106,6 +105,6 @@ test "the dolls that a change would echo in are outlined" {
   tab = open_wide("2400_AB_A.BoB_B.oo")
   tab.click("Oak 1.2")
   expect tab.count(css(".echo")) == 2
-  expect is_drawn(tab, ".echo[aria-label='Oak 3.2']")
-    and is_drawn(tab, ".echo[aria-label='Cherry 2']")
+  expect has_one(tab, ".echo[aria-label='Oak 3.2']")
+    and has_one(tab, ".echo[aria-label='Cherry 2']")
 }

@@ -139,9 +139,9 @@ test "a browser that has no sound says so, and doesn't play" with test_tabs, Spe
 test "slowing down clears the warning, and can be undone" with test_tabs {
   tab = open_piece("1000_A_A.BBB_B.ooooooo")
   tab.type("Length of a bar", "1100")
-  expect tab.texts(css("#tempo")) == ["1.1 s a bar"] and tab.count(css("#blurs")) == 0
+  expect tab.texts(css("#tempo")) == ["1.1 s a bar"] and tab.count(css("#buzzes")) == 0
   tab.click("Undo")
-  expect saved_in(tab) == "1000_A_A.BBB_B.ooooooo" and tab.count(css("#blurs")) == 1
+  expect saved_in(tab) == "1000_A_A.BBB_B.ooooooo" and tab.count(css("#buzzes")) == 1
 }
 
 test "the browser's own speaker starts, stops and starts again" with test_tabs {

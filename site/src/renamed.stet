@@ -18,11 +18,11 @@ pub spec fn is_image(was: Paintbox, doll: Doll, now: Paintbox, image: Doll, orde
     and doll.is_silent == image.is_silent
     and holds.size == held.size
     and every i, inner in held {
-      is_image(was, inner, now, holds[moved(i, held.size, order)], order)
+      is_image(was, inner, now, holds[position_in(i, held.size, order)], order)
     }
 }
 
-spec fn moved(position: Int, size: Int, order: Order) -> Int {
+spec fn position_in(position: Int, size: Int, order: Order) -> Int {
   if order is :backwards { size - 1 - position } else { position }
 }
 
@@ -106,7 +106,7 @@ pub spec fn is_renamed_row(
   order: Order,
 ) -> Bool {
   holds.size == held.size
-    and every i, doll in held { is_renamed(doll, holds[moved(i, held.size, order)], given) }
+    and every i, doll in held { is_renamed(doll, holds[position_in(i, held.size, order)], given) }
 }
 
 // A paint that's worn elsewhere is given out only if it holds the right dolls already.
@@ -171,7 +171,7 @@ proof fn rows_agree(held: [Doll], a: [Doll], b: [Doll], given: Map<Paint, Paint>
   claim a == b
 
   prove every i in 0..held.size { a[i] == b[i] } by {
-    doll = held[moved(i, held.size, order)]
+    doll = held[position_in(i, held.size, order)]
     prove is_renamed(doll, a[i], given) and is_renamed(doll, b[i], given)
   }
 }
@@ -314,13 +314,13 @@ pub proof fn renaming_makes_an_image(
 
   (held, holds) = (hers.inside(doll), now.inside(image))
   prove every i, inner in held {
-    is_image(hers, inner, now, holds[moved(i, held.size, order)], order)
+    is_image(hers, inner, now, holds[position_in(i, held.size, order)], order)
   } by {
     renaming_makes_an_image(
       hers,
       inner,
       now,
-      holds[moved(i, held.size, order)],
+      holds[position_in(i, held.size, order)],
       given,
       order,
       parent,

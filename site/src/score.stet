@@ -1,7 +1,7 @@
 // Everything that's worked out from a piece, for the page to draw and to play.
 import ./doll { Paint }
 import ./fraction { Fraction }
-import ./hearing { Blur, Track, find_jumbles }
+import ./hearing { Track, Warning, find_too_fast_together }
 import ./piece { Piece, Place }
 import ./rhythm { beats_of }
 import ./threads { Thread, are_threads_of, find_threads, have_different_times }
@@ -18,8 +18,8 @@ pub data Score {
   threads: List<Thread>,
   threaded: Set<Place>,
   near_misses: List<Place>,
-  blurs: List<Blur>,
-  jumbles: List<Blur>,
+  buzzes: List<Warning>,
+  too_fast_together: List<Warning>,
 }
 
 pub fn Score.new(piece: Piece) -> Score {
@@ -58,9 +58,20 @@ pub fn Score.new(piece: Piece) -> Score {
   near_misses = hits
     .filter(hit => not threaded.has(hit.place) and is_near_another(tracks, hit))
     .map(hit => hit.place)
-  blurs = tracks.flat_map(track => track.blurs())
-  jumbles = find_jumbles(tracks)
-  Score { loop_bars, bar_ms, dolls, hits, tracks, threads, threaded, near_misses, blurs, jumbles }
+  buzzes = tracks.flat_map(track => track.buzzes())
+  too_fast_together = find_too_fast_together(tracks)
+  Score {
+    loop_bars,
+    bar_ms,
+    dolls,
+    hits,
+    tracks,
+    threads,
+    threaded,
+    near_misses,
+    buzzes,
+    too_fast_together,
+  }
 }
 
 fn is_near_another(tracks: [Track], hit: Hit) -> Bool {

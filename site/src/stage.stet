@@ -4,7 +4,7 @@ import ./doll_art { DollArt }
 import ./dragging { Press }
 import ./frame { Frame, shelf_thickness }
 import ./layout { Figure, lay_out }
-import ./marks { Jumbles, Marks }
+import ./marks { Marks, TooFastTogether }
 import ./palette { wood_of }
 import ./piece { Place }
 import ./player
@@ -46,7 +46,7 @@ pub view Stage() {
     on.pointercancel={dragging.restore_girth()}
   >
     for family in 0..@shelves { <Shelf frame={@frame} family={family}/> }
-    <Jumbles score={studio.score} frame={@frame}/>
+    <TooFastTogether score={studio.score} frame={@frame}/>
     <Ruler frame={@frame}/>
     for figure in @figures key words.place_name(figure.place) { <StandingDoll figure={figure}/> }
     for family in 0..@shelves { <ShelfName frame={@frame} family={family}/> }

@@ -77,7 +77,7 @@ test "deeper dolls are higher, first dolls are louder, and tiny ones are soft" {
 test "a tiny doll whose sisters are all silent is as loud as any other" {
   score = Score(piece_of("1000_A_A.B9-o9-o_B.C9-o9-o_C.D9-o9-o_D.o9-o9-o"))
   var transport = Transport(0.0)
-  expect score.blurs.is_empty()
+  expect score.buzzes.is_empty()
   expect transport.advance(score, 0.0, 0.5).map(knock => knock.loudness) == [1.0]
 }
 
@@ -87,9 +87,9 @@ test "every hit is either warned of or loud enough to hear" (seed: u32) {
   knocks = transport.advance(score, 0.0, F64(score.loop_bars + 1) * bar_seconds(score))
   for i, hit in score.hits {
     expect knocks[i].time == hit.time.to_float() * bar_seconds(score)
-    is_warned_of = score.blurs.any(blur => {
-      blur.first.family == hit.place.family
-        and blur.stretches.any(it => not hit.time.is_before(it.from) and hit.time.is_before(it.to))
+    is_warned_of = score.buzzes.any(buzz => {
+      buzz.first.family == hit.place.family
+        and buzz.stretches.any(it => not hit.time.is_before(it.from) and hit.time.is_before(it.to))
     })
 
     if not is_warned_of { expect knocks[i].loudness > 1.0 / 3.0 }

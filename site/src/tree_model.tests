@@ -116,7 +116,7 @@ fn change_row(edit row: List<Tree>, at: Int, change: Change) {
       first = row.remove(0)
       row.push(first)
     }
-    :twin => row.insert(at + 1, copy_of(row[at]))
+    :twin => row.insert(at + 1, twin_of(row[at]))
     :take_out => _ = row.remove(at)
     :group(count) => if at + count <= row.size and count < row.size {
       var group = Tree { paint: fresh, girth: 0, is_silent: false, from: none, inside: [] }
@@ -143,8 +143,8 @@ fn change_row(edit row: List<Tree>, at: Int, change: Change) {
   if row.any(tree => tree.girth > 9) { fail Refusal.too_many_shares }
 }
 
-fn copy_of(tree: Tree) -> Tree {
-  Tree { ..tree, from: none, inside: tree.inside.map(copy_of) }
+fn twin_of(tree: Tree) -> Tree {
+  Tree { ..tree, from: none, inside: tree.inside.map(twin_of) }
 }
 
 fn shares(row: [Tree]) -> Int { row.sum(tree => tree.girth) }

@@ -1,4 +1,4 @@
-.tidying { width: min(34rem, 100vw - 2rem); max-width: none; }
+.kept-pieces { width: min(34rem, 100vw - 2rem); max-width: none; }
 
 /* The list scrolls by itself, so that Close stays in sight. */
 ul { max-height: 60dvh; overflow-y: auto; padding-inline: 4px; }

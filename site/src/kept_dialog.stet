@@ -17,10 +17,10 @@ action ask_to_delete(id: Text, title: Text) {
   if is_sure { cupboard.delete(id) }
 }
 
-pub view Tidying(on.close) {
+pub view KeptDialog(on.close) {
   var naming: Kept? = none
 
-  <dialog.Dialog class="tidying" aria-label="Your pieces" on.close={on.close()}>
+  <dialog.Dialog class="kept-pieces" aria-label="Your pieces" on.close={on.close()}>
     <h2>"Your pieces"</h2>
     <ul class="list" tabindex="-1">
       for (kept, piece) in cupboard.pieces key kept.id {
