@@ -22,7 +22,7 @@ pub type Change =
 // Backwards counts as one, as it does at the workbench.
 pub fn Change.is_rearrangement(self) -> Bool { self is :rearrange(_) | :backwards }
 
-// Changes the doll at `place`, or its family.
+// Changes the doll at `place`, or her family.
 pub fn apply(piece: Piece, place: Place, change: Change) -> Piece {
   // A change does what's asked, and leaves every other doll and the tempo as they were.
   claim if succeeds { result.bar_ms == piece.bar_ms }
@@ -42,7 +42,7 @@ pub fn apply(piece: Piece, place: Place, change: Change) -> Piece {
   var draft = Draft { families: piece.families, insides: piece.box.insides }
   match change {
     :open(count) => {
-      // A doll that's already open keeps as many of its dolls as there's room for.
+      // A doll who's already open keeps as many of her dolls as there's room for.
       paint = doll.paint else draft.unused_paint()
       draft.insides[paint] = List.filled_by(count, i => piece.box.inside(doll).get(i) else Doll {})
       draft.put(piece, place, Doll { ..doll, paint })

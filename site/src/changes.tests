@@ -2,7 +2,7 @@ import ./helpers { Edit, after, built_by, in_every_paint, random_piece }
 import ./model
 import ./notation
 
-test "opening a bare doll gives it the first paint that's free" {
+test "opening a bare doll gives her the first paint that's free" {
   expect after("o", [], :open(3)) == "A_A.ooo"
   expect after("B_B.o2o", [1], :open(7)) == "B_A.ooooooo_B.o2A"
 }
@@ -22,7 +22,7 @@ test "dolls that are painted alike don't share their own girth or silence" {
   expect after("A_A.BB_B.oo", [0], :set_girth(2)) == "A_A.2BB_B.oo"
 }
 
-test "a doll is repainted, closed or given a paint of its own" {
+test "a doll is repainted, closed or given a paint of her own" {
   expect after("A_A.Bo_B.2oo", [1], :repaint(1)) == "A_A.BB_B.2oo"
   expect after("A_A.Bo_B.2oo", [0], :repaint(none)) == "A_A.oo"
   expect after("A_A.BB_B.2oo", [1], :give_own_paint) == "A_A.BC_B.2oo_C.2oo"
@@ -41,7 +41,7 @@ test "a silent doll that's enclosed stays silent, and her new sisters knock" {
   expect after("3-A_A.oo", [], :enclose(3)) == "9B_A.oo_B.-Aoo"
 }
 
-test "a doll can't take the paint of one around it, even by way of another family" {
+test "a doll can't take the paint of one around her, even by way of another family" {
   expect after("A_A.oB_B.oo", [1, 0], :repaint(each(0, 1))) fails Refusal.contains_itself
   expect after("AB_A.oo_B.Ao", [0], :repaint(1)) fails Refusal.contains_itself
 }
@@ -50,7 +50,7 @@ test "a doll can't take a paint that has no insides" {
   expect after("o", [], :repaint(2)) fails Refusal.unknown_paint
 }
 
-test "enclosing a family leaves its old doll the time that it had" {
+test "enclosing a family leaves its old doll the time that she had" {
   expect after("A_A.ooo", [2], :enclose(2)) == "2B_A.ooo_B.Ao"
   expect after("o3o", [], :enclose(3), family: 1) == "o9A_A.ooo"
   expect after("5o", [], :enclose(2)) fails Refusal.too_long

@@ -15,10 +15,10 @@ pub type Paint = Int where 0 <= it < paint_count
 pub type Girth = Int where 1 <= it <= max_girth
 pub type Count = Int where 2 <= it <= max_inside
 
-// A doll's paint says what's inside it. One of bare wood is solid, and knocks once.
+// A doll's paint says what's inside her. One of bare wood is solid, and knocks once.
 //
-// Its girth is its share of its parent's time. A family's outermost doll has no parent, so its
-// girth is the number of bars that it lasts.
+// Her girth is her share of her parent's time. A family's outermost doll has no parent, so her
+// girth is the number of bars that she lasts.
 pub data Doll { paint: Paint? = none, girth: Girth = 1, is_silent: Bool = false }
 
 pub type Insides = List<Doll> where 2 <= it.size <= max_inside

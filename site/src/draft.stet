@@ -4,17 +4,17 @@ import ./piece { Families, Piece, Place }
 
 pub data Draft { families: Families, insides: Map<Paint, Insides> }
 
-// An inner doll belongs to its parent's paint, so this reaches every doll that wears that paint.
+// An inner doll belongs to her parent's paint, so this reaches every doll that wears that paint.
 pub fn Draft.put(edit self, piece: Piece, place: Place, doll: Doll) {
   if place.parent() is some(parent) {
-    paint = piece.doll_at(parent)?.paint else panic("a doll with another inside it is painted")
+    paint = piece.doll_at(parent)?.paint else panic("a doll with another inside her is painted")
     @insides[paint][place.path[parent.path.size]] = doll
   } else {
     @families[place.family] = doll
   }
 }
 
-// The larger doll lasts `count` times as long, so the one that goes inside keeps its speed.
+// The larger doll lasts `count` times as long, so the one that goes inside keeps her speed.
 pub fn Draft.enclose(edit self, family: Int, count: Count) {
   inner = @families[family]
   girth = Girth.of(inner.girth * count) else fail Refusal.too_long

@@ -81,7 +81,11 @@ fn Track.warning_for(self, run: Run, resumed_at: Fraction) -> Warning {
     shortest_gap_ms = min(shortest_gap_ms, @ms_to_next(wrapped(index, count)))
   }
 
-  Warning { first: first.place, stretches: stretches.filter(it => it.from != it.to), shortest_gap_ms }
+  Warning {
+    first: first.place,
+    stretches: stretches.filter(it => it.from != it.to),
+    shortest_gap_ms,
+  }
 }
 
 // The runs that are too fast only with the families together. One that a single family has every

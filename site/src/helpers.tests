@@ -35,7 +35,7 @@ pub fn in_every_paint() -> Text {
   text
 }
 
-// An edit opens some doll and then changes it. `turns` choose the way in to that doll.
+// An edit opens some doll and then changes her. `turns` choose the way in to that doll.
 pub data Edit { family: u8, turns: List<u8>, count: Count, change: Change }
 
 pub fn built_by(edits: [Edit]) -> Piece {

@@ -1,4 +1,4 @@
-// Works out how large each doll is drawn, and where it stands. A doll that lasts longer is larger.
+// Works out how large each doll is drawn, and where she stands. A doll that lasts longer is larger.
 import ./doll { Doll }
 import ./frame { Frame }
 import ./piece { Place }
@@ -7,8 +7,8 @@ import ./timeline { Timed }
 
 const largest_scale = 10.0
 
-// `left` and `right` bound the doll's time. An open doll is that wide, and holds its dolls in a
-// belly with walls of thickness `wall`. A bare one stands at the left, where it knocks.
+// `left` and `right` bound the doll's time. An open doll is that wide, and holds her dolls in a
+// belly with walls of thickness `wall`. A bare one stands at the left, where she knocks.
 pub data Figure {
   place: Place,
   doll: Doll,
@@ -47,7 +47,7 @@ fn lay_out_family(dolls: [Timed], family: Int, frame: Frame, scale: F64) -> List
 
 type Shelf { frame: Frame, scale: F64, figures: List<Figure> = [] }
 
-// In a close look, the dolls around the one that fills the view are left out, to give it room.
+// In a close look, the dolls around the one that fills the view are left out, to give her room.
 pub fn is_around_view(timed: Timed, window: Span) -> Bool {
   timed.inside.any(inner => inner.span.covers(window))
 }
@@ -70,7 +70,7 @@ fn Shelf.edges(self, timed: Timed) -> (F64, F64) {
   (@frame.x(timed.span.start()), @frame.x(timed.span.end()))
 }
 
-// Adds a doll and those inside it, and returns its height.
+// Adds a doll and those inside her, and returns her height.
 fn Shelf.add(edit self, timed: Timed, left: F64, right: F64, floor: F64) -> F64 {
   var figure = Figure {
     place: timed.place,

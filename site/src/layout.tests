@@ -19,7 +19,7 @@ test "a close look leaves out the dolls around and beside" {
   expect (figures[0].left, figures[0].right) == (22.0, 1022.0)
 }
 
-test "every doll is drawn, inside its parent's belly and under the next shelf" (edits: List<Edit>) {
+test "every doll is drawn, inside her parent's belly and under the next shelf" (edits: List<Edit>) {
   piece = built_by(edits)
   frame = frame_of(Span { from: 0, to: piece.loop_bars() }, piece.families.size)
   dolls = timeline.unfold(piece)

@@ -1,8 +1,8 @@
 // Writes a piece as a short text, for saving and for links, and reads it back.
 //
 // In "2400_A2o_A.B-o_B.3oo", a bar lasts 2400 ms and the families are "A" and "2o". The other parts
-// say what's inside the paints A and B. A doll is its girth if that isn't 1, a "-" if it's silent,
-// and then its paint's letter, or "o" for bare wood.
+// say what's inside the paints A and B. A doll is her girth if that isn't 1, a "-" if she's silent,
+// and then her paint's letter, or "o" for bare wood.
 import ./doll { Doll, Girth, Insides, Paint }
 import ./piece { BarMs, Families, Piece }
 

@@ -18,7 +18,7 @@ test "a piece that's out of range or incomplete is refused" {
   expect parse(each("2400_A", "2400_A_A.oB", "2400_A_A.oo_A.ooo")) is none
 }
 
-test "a text can't bring in a doll that contains itself" {
+test "a text can't bring in a doll who contains herself" {
   expect parse(each("2400_A_A.oA", "2400_A_A.oB_B.oC_C.-Ao")) is none
 }
 

@@ -5,7 +5,7 @@ import ./doll { Doll, Insides, Paint, Refusal, max_nesting }
 // A paint's level is how many times its doll can be opened, one inside another.
 type Level = Int where it > 0
 
-// Every doll is of a lower level than the one that it's in, so none can contain itself.
+// Every doll is of a lower level than the one that she's in, so none can contain herself.
 pub type Paintbox { pub readonly insides: Map<Paint, Insides>, levels: Map<Paint, Level> }
   claim every paint, dolls in @insides {
     @levels.get(paint) is some(level) and are_below(dolls, level, @levels)
@@ -62,7 +62,7 @@ pub fn Paintbox.inside(self, doll: Doll) -> [Doll] {
   @insides.get(paint) else return []
 }
 
-// However many times you open a doll and take out one of those inside it, you never come to
+// However many times you open a doll and take out one of those inside her, you never come to
 // another with the same paint.
 pub proof fn no_doll_contains_itself(box: Paintbox, chain: [Doll]) {
   require chain.size >= 2

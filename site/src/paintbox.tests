@@ -11,7 +11,7 @@ fn chain_of(size: Int, innermost: Paint?) -> Map<Paint, Insides> {
   insides
 }
 
-test "a doll can't contain itself, directly or at any depth" {
+test "a doll can't contain herself, directly or at any depth" {
   expect Paintbox(chain_of(each(1, 2, 8, 9, 24), 0)) fails Refusal.contains_itself
 }
 

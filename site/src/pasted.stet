@@ -1,4 +1,4 @@
-// What only Paste's proofs need: which paints a copy keeps, and that it sounds as she did. The rest
+// What only Paste's proofs need: which paints she keeps, and that she sounds as she did. The rest
 // is in renamed.stet. None of this runs.
 import ./doll { Doll, Insides, Paint }
 import ./paintbox { Paintbox, level_of }

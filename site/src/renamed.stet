@@ -105,8 +105,9 @@ pub spec fn is_renamed_row(
   given: Map<Paint, Paint>,
   order: Order,
 ) -> Bool {
-  holds.size == held.size
-    and every i, doll in held { is_renamed(doll, holds[position_in(i, held.size, order)], given) }
+  holds.size == held.size and every i, doll in held {
+    is_renamed(doll, holds[position_in(i, held.size, order)], given)
+  }
 }
 
 // A paint that's worn elsewhere is given out only if it holds the right dolls already.

@@ -9,7 +9,7 @@ import ./rhythm {
 }
 import ./span { Span, add_up_to, follow_on }
 
-// One appearance of a doll. It's hushed if it's silent, or inside a doll that is.
+// One appearance of a doll. She's hushed if she's silent, or inside a doll who is.
 pub type Timed {
   pub readonly doll: Doll,
   pub readonly place: Place,
@@ -25,7 +25,7 @@ pub type Timed {
   // No doll is too deep, or has numbers that are too large to work with.
   claim @place.path.size <= max_nesting and @span.to <= max_top and @span.scale <= max_bottom
 
-// A bare doll knocks as its time begins.
+// A bare doll knocks as her time begins.
 pub type Hit {
   pub readonly place: Place,
   pub readonly time: Fraction,
@@ -145,7 +145,7 @@ proof fn one_level_deeper(span: Span, depth: Int, shares: Int) {
   claim span.to * shares <= max_loop_bars * span.scale * shares
 }
 
-// Visits each doll before those that are inside it.
+// Visits each doll before those that are inside her.
 pub fn visit_all(dolls: [Timed], visit: fn(Timed)) {
   for doll in dolls {
     visit(doll)

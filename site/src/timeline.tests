@@ -7,7 +7,7 @@ test "a fat doll takes a larger share, and a shared paint is heard at each size"
   expect times("2400_A_A.2BB_B.3oo") == ["0", "1/2", "2/3", "11/12"]
 }
 
-test "a silent doll keeps its time, and hushes all that's inside it" {
+test "a silent doll keeps her time, and hushes all that's inside her" {
   expect times("2400_A_A.-o-BB_B.oo") == ["2/3", "5/6"]
   expect times("2400_-A_A.oo").is_empty()
 }
@@ -39,7 +39,7 @@ test "a deep doll at the end of a long loop is still exact" {
   expect last?.time.text() == "34507316287627371/191707312997281"
 }
 
-test "a doll's span is found by its place" {
+test "a doll's span is found by her place" {
   dolls = unfold(piece_of("2400_A2o_A.o2o"))
   expect timed_at(dolls, Place { family: 0, repeat: 1, path: [1] })?.span
     == Span { from: 4, to: 6, scale: 3 }

@@ -1,4 +1,4 @@
-// A slow, plain account of rearranging and pasting, from the tickets' words. It has every doll of a
+// A slow, plain account of rearranging and pasting, from README.md's words. It has every doll of a
 // piece standing by herself, and changes each echo separately. It calls none of the code that it
 // checks.
 import random
