@@ -2,6 +2,7 @@ import test_tabs { css, open_tab }
 import ./examples { Example }
 import ./helpers { random_piece }
 import ./notation
+import ./page_helpers { chosen_in, hit_times_in, shown_in, thread_times_in }
 
 with test_tabs
 
@@ -13,6 +14,19 @@ test "the page begins with one doll, which opens into dolls that open in turn" {
   tab.click("Oak 2")
   tab.click("Open into 7")
   expect tab.count(css(".doll")) == 11 and tab.is_visible("Oak 2.7")
+}
+
+test "README.md's first rhythm works as it's shown there" {
+  tab = open_tab("/")
+  tab.click("Open into 2")
+  expect hit_times_in(tab, 0) == "0 1/2"
+  for target in ["Oak 1", "Fatter"] { tab.click(target) }
+  expect tab.texts(css("#girth")) == ["2 of 3 shares"] and hit_times_in(tab, 0) == "0 2/3"
+  tab.click("Add a family")
+  expect chosen_in(tab) == "Cherry" and thread_times_in(tab) == ["0"]
+  tab.click("Open into 3")
+  expect hit_times_in(tab, 1) == "0 1/3 2/3" and thread_times_in(tab) == ["0", "2/3"]
+  expect shown_in(tab) == "2400_AB_A.2oo_B.ooo"
 }
 
 test "the page fits a phone" {
